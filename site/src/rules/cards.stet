@@ -1,0 +1,77 @@
+// Rule cards. The secret laws and the player's theories are both written with them, so every law
+// can be matched.
+import json { Json }
+import ./situation { Cell, Count, Situation }
+
+// The neighbors that a condition counts.
+pub table Counted | singular: Str {
+  ferns           | "fern"
+  bells           | "bell"
+  puffs           | "puff"
+  plants          | "plant"
+}
+
+pub fn Counted.around(self, situation: Situation) -> Count {
+  match self {
+    :ferns => situation.ferns
+    :bells => situation.bells
+    :puffs => situation.puffs
+    :plants => situation.crowd()
+  }
+}
+
+// This holds when the number of counted neighbors is any one of `counts`.
+pub data Condition { counted: Counted, counts: List<Count> }
+
+pub fn Condition.holds(self, situation: Situation) -> Bool {
+  @counts.has(@counted.around(situation))
+}
+
+// A plant sprouts on bare ground, dies back to it, or spreads over another plant.
+pub data Change { from: Cell, to: Cell } where from != to
+
+pub data Card { change: Change, conditions: List<Condition> }
+
+pub fn Card.fits(self, situation: Situation) -> Bool {
+  @change.from == situation.center and @conditions.all(condition => condition.holds(situation))
+}
+
+pub data Theory { cards: List<Card> = [] }
+
+// The position of the highest card that fits.
+pub fn Theory.deciding_card(self, situation: Situation) -> Size? {
+  @cards.find_where(card => card.fits(situation))
+}
+
+// What the cell holds a season later.
+pub fn Theory.outcome(self, situation: Situation) -> Cell {
+  // A cell that no card fits waits as it is. Otherwise the highest card that fits decides.
+  claim if not @cards.any(card => card.fits(situation)) { result == situation.center }
+  claim every i in 0..@cards.size {
+    if @cards[i].fits(situation) and every higher in 0..i { not @cards[higher].fits(situation) } {
+      result == @cards[i].change.to
+    }
+  }
+
+  position = @deciding_card(situation) else return situation.center
+  @cards[position].change.to
+}
+
+// These four let a card be written as it's read: `sprouts(:fern).beside([2], :ferns)`.
+pub fn sprouts(plant: Cell) -> Card { spreads_over(plant, :bare) }
+
+pub fn dies(plant: Cell) -> Card { spreads_over(:bare, plant) }
+
+pub fn spreads_over(winner: Cell, loser: Cell) -> Card {
+  Card { change: Change { from: loser, to: winner }, conditions: [] }
+}
+
+pub fn Card.beside(self, counts: [Count], counted: Counted) -> Card {
+  Card { change: @change, conditions: @conditions + [Condition { counted, counts }] }
+}
+
+pub Counted is Json
+pub Condition is Json
+pub Change is Json
+pub Card is Json
+pub Theory is Json
