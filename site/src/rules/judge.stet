@@ -61,3 +61,11 @@ pub proof fn the_patch_goes_wrong(theory: Theory, truth: Theory) {
       != patch_for(shown).next_season(truth).at(patch_center)
   }
 }
+
+// Whether the theory would do anything differently without this card.
+pub fn is_needed(theory: Theory, position: Size) -> Bool {
+  require position < theory.cards.size
+
+  others = Theory { cards: theory.cards[..position] + theory.cards[position + 1..] }
+  not is_right(others, theory)
+}

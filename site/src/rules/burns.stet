@@ -1,0 +1,57 @@
+// The burns that there are to study. This file has the answers in it.
+import ./cards { Card, Theory, dies, spreads_over, sprouts }
+
+pub data Burn { name: Text, story: Text, laws: Theory }
+
+// The moves that a careful player needs.
+pub fn Burn.par(self) -> Int { @laws.cards.sum(law => law.conditions.size) + 2 }
+
+pub fn Burn.stars_for(self, moves: Int) -> Int {
+  if moves <= @par() { 3 } else if moves <= 2 * @par() { 2 } else { 1 }
+}
+
+// Each of these brings in one new idea.
+pub const charted: List<Burn> = [
+  chart("Cinder Flat", "The ash is still warm, and the ferns are first to stir.", [
+    sprouts(:fern).beside([2], :ferns),
+    sprouts(:bell).beside([3, 4, 5, 6], :ferns),
+    dies(:puff).beside([0], :plants),
+  ]),
+  chart("Whorl Ridge", "Nothing dies here, but every plant has a rival that spreads over it.", [
+    sprouts(:bell).beside([2], :bells),
+    spreads_over(:bell, :fern).beside([2, 3, 4, 5, 6], :bells),
+    spreads_over(:puff, :bell).beside([2, 3, 4, 5, 6], :puffs),
+    spreads_over(:fern, :puff).beside([2, 3, 4, 5, 6], :ferns),
+  ]),
+  chart("Quarrel Field", "When two plants want the same gap, the order of your cards matters.", [
+    sprouts(:puff).beside([2], :puffs),
+    sprouts(:bell).beside([2, 3], :bells),
+    sprouts(:fern).beside([2], :ferns),
+    dies(:bell).beside([2, 3, 4, 5, 6], :ferns),
+  ]),
+  chart("Ripple Hollow", "Growth comes in waves, and a missing neighbor can be fatal.", [
+    sprouts(:bell).beside([1, 2], :bells),
+    spreads_over(:puff, :bell).beside([1, 2, 3, 4, 5, 6], :puffs),
+    spreads_over(:fern, :puff).beside([1, 2, 3, 4, 5, 6], :ferns),
+    dies(:fern).beside([0], :bells),
+  ]),
+  chart("Motley Bank", "Buried seed comes up far from any of its own kind.", [
+    sprouts(:puff).beside([2], :puffs),
+    sprouts(:bell).beside([3], :puffs),
+    dies(:puff).beside([3, 4, 5, 6], :puffs),
+    spreads_over(:fern, :bell).beside([0], :bells),
+    dies(:fern).beside([0], :puffs),
+  ]),
+  chart("The Old Scar", "One law here counts two kinds of neighbor at once.", [
+    sprouts(:fern).beside([2, 3], :ferns),
+    sprouts(:puff).beside([1], :bells).beside([0], :ferns),
+    spreads_over(:bell, :fern).beside([2, 3], :bells),
+    dies(:bell).beside([0, 1], :ferns),
+    dies(:puff).beside([3, 4, 5, 6], :puffs),
+    spreads_over(:fern, :puff).beside([2, 3, 4, 5, 6], :ferns),
+  ]),
+]
+
+fn chart(name: Str, story: Str, laws: [Card]) -> Burn {
+  Burn { name, story, laws: Theory { cards: laws } }
+}
