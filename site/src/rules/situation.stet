@@ -21,6 +21,8 @@ pub const plants: List<Cell> = [:fern, :bell, :puff]
 pub data Situation { center: Cell, ferns: Count = 0, bells: Count = 0, puffs: Count = 0 }
   where ferns + bells + puffs <= neighbor_count
 
+pub Situation is Json
+
 pub fn Situation.crowd(self) -> Count { @ferns + @bells + @puffs }
 
 pub fn Situation.count(self, kind: Cell) -> Count {
