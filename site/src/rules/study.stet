@@ -11,6 +11,19 @@ pub const plot_rows = 7
 pub type Plot = Ground
   where it.rows.size == plot_rows and it.rows.all(row => row.size == plot_columns)
 
+pub const bare_plot: Plot = Ground.bare(plot_columns, plot_rows)
+
+// A new player finds this planted, so that their first press of a button shows them something.
+pub const first_planting: Plot = ground.sketch([
+  ". . . . . .",
+  " . f f . . p",
+  ". . . . . .",
+  " . . . . b .",
+  ". f . . . b",
+  " . . . . p .",
+  ". . f . . .",
+])
+
 pub type Study {
   // Each plot as it was planted. What grew is worked out from the laws.
   pub readonly trials: List<Plot> = [],

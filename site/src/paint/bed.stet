@@ -1,0 +1,64 @@
+// Draws a few cells close up, as for a test plot.
+import browser
+import math { tau }
+import random
+import ../rules/ground { Ground, Spot }
+import ../rules/situation { Cell }
+import ./brush { Pen, dot }
+import ./hexes { Layout, Point }
+import ./plants
+
+pub data Bed { layout: Layout, ground: Ground }
+
+table soil_color(cell: Cell) -> Str {
+  :bare => "#332e2c"
+  :fern => "#233c2a"
+  :bell => "#4d2c1e"
+  :puff => "#322f52"
+}
+
+// As `progress` goes from 0 to 1, the plants of `before` give way to the bed's own.
+pub fn Bed.draw(self, pen: Pen, before: Ground, progress: F64) {
+  brush.start_picture(pen, @layout.width)
+  for spot in @ground.spots() { @draw_soil(pen, spot) }
+  for spot in @ground.spots() { @draw_plant(pen, spot, before.at(spot), progress) }
+}
+
+fn Bed.draw_soil(self, pen: Pen, spot: Spot) {
+  middle = @layout.middle(spot)
+  trace_hexagon(pen, middle, @layout.radius() - 1.8)
+  pen.fill_style = soil_color(@ground.at(spot))
+  pen.fill()
+
+  // A cell has its own seed, so that its flecks of ash stay put.
+  var rng = random.new(spot.row * 100 + spot.column)
+  for _ in 0..9 {
+    (angle, reach) = (rng.float() * tau, rng.float().sqrt() * @layout.spacing * 0.38)
+    color = if rng.chance(0.6) { "rgb(220 210 200 / 0.13)" } else { "rgb(0 0 0 / 0.28)" }
+    dot(
+      pen,
+      color,
+      middle.x + reach * angle.cos(),
+      middle.y + reach * angle.sin(),
+      0.5 + rng.float() * 1.2,
+    )
+  }
+}
+
+fn Bed.draw_plant(self, pen: Pen, spot: Spot, before: Cell, progress: F64) {
+  (cell, middle, size) = (@ground.at(spot), @layout.middle(spot), @layout.spacing * 0.86)
+  if cell == before { return plants.draw(pen, cell, middle, size) }
+  left = (1.0 - progress).pow(3.0)
+  plants.draw(pen, before, middle, size * left)
+  plants.draw(pen, cell, middle, size * (1.0 - left))
+}
+
+fn trace_hexagon(pen: Pen, middle: Point, radius: F64) {
+  pen.begin_path()
+  for corner in 0..6 {
+    angle = tau * F64(corner) / 6.0
+    pen.line_to(middle.x + radius * angle.sin(), middle.y + radius * angle.cos())
+  }
+
+  pen.close_path()
+}

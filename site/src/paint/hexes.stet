@@ -1,0 +1,32 @@
+// Where each cell is in a picture.
+import ../rules/ground { Ground, Spot }
+
+pub data Point { x: F64, y: F64 }
+
+// `origin` is the middle of the first cell, and `spacing` is the distance between neighbors.
+pub data Layout { width: F64, height: F64, origin: Point, spacing: F64 }
+
+pub const plot = Layout {
+  width: 420.0,
+  height: 410.0,
+  origin: Point { x: 45.0, y: 49.0 },
+  spacing: 60.0,
+}
+
+const row_pitch = 0.866
+
+pub fn Layout.middle(self, spot: Spot) -> Point {
+  across = F64(spot.column) + F64(spot.row.floor_mod(2)) / 2.0
+  Point { x: @origin.x + across * @spacing, y: @origin.y + F64(spot.row) * @spacing * row_pitch }
+}
+
+// From a cell's middle to its corners.
+pub fn Layout.radius(self) -> F64 { @spacing / 2.0 / row_pitch }
+
+// A hexagon holds just the points that are nearer to its middle than to any other.
+pub fn Layout.spot_under(self, point: Point, within: Ground) -> Spot? {
+  nearest = try within.spots().min_by(spot => distance(@middle(spot), point))
+  if distance(@middle(nearest), point) <= @radius() { nearest } else { none }
+}
+
+pub fn distance(a: Point, b: Point) -> F64 { (a.x - b.x).hypot(a.y - b.y) }

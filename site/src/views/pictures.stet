@@ -1,0 +1,40 @@
+import browser
+import ../paint/bed { Bed }
+import ../paint/brush { Pen }
+import ../rules/ground { Ground }
+
+pub fn prefers_stillness() -> Bool { Window.matches_media("(prefers-reduced-motion: reduce)") }
+
+// A bed that grows out of `start`, and grows again whenever its ground changes.
+pub view BedPicture(shown: Bed, start: Ground, growth_ms: F64 = 300.0, ...canvas) {
+  var pen: Pen? = none
+  var before = start
+  var after = start
+  var progress = 1.0
+
+  task paint {
+    restart on shown, @pen is none
+
+    surface = @pen else return
+    if shown.ground != @after {
+      (@before, @after) = (@after, shown.ground)
+      @progress = if prefers_stillness() { 1.0 } else { 0.0 }
+    }
+
+    shown.draw(surface, @before, @progress)
+    var last_frame = await Window.next_frame()
+    while @progress < 1.0 {
+      now = await Window.next_frame()
+      @progress = min(1.0, @progress + (now - last_frame) / growth_ms)
+      last_frame = now
+      shown.draw(surface, @before, @progress)
+    }
+  }
+
+  <canvas
+    width={shown.layout.width * 2.0}
+    height={shown.layout.height * 2.0}
+    on.mount={@pen = element.get_context("2d")}
+    ...
+  ></canvas>
+}
