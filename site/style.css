@@ -4,6 +4,17 @@
 
 :root {
   --font-heading: "Iowan Old Style", "Palatino Linotype", Palatino, Georgia, "Liberation Serif", serif;
+  --panel: #211c19;
+  --fresh: #ffd66b;
+  --wrong: #ff6f91;
+  --right: #9be37f;
 }
 
 body { background: #171311 }
+main { max-width: 88rem; margin-inline: auto; padding: 0.5rem 1.25rem 1rem }
+
+.bare { --plant: #b9aca0 }
+.fern { --plant: #7fd672 }
+.bell { --plant: #ff8c42 }
+.puff { --plant: #b9adff }
+.plant-icon { flex: none; width: 1.9rem; height: 1.9rem; vertical-align: middle }

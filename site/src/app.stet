@@ -1,18 +1,35 @@
-import ./paint/bed { Bed }
-import ./paint/hexes
-import ./rules/ground { Ground }
-import ./rules/study
-import ./views/pictures { BedPicture }
+import widgets/shortcuts { Command }
+import widgets/tooltips
+import ./notebook
+import ./rules/situation { Cell }
+import ./trowel
+import ./views/bench { Bench }
+
+type Shortcut = choose(Cell) | undo | redo
+
+const commands: List<Command<Shortcut>> = [
+  Command { id: :choose(:fern), label: "Plant ashfern", keys: "1" },
+  Command { id: :choose(:bell), label: "Plant emberbell", keys: "2" },
+  Command { id: :choose(:puff), label: "Plant smokepuff", keys: "3" },
+  Command { id: :choose(:bare), label: "Dig up", keys: "4" },
+  Command { id: :undo, label: "Undo planting", keys: "mod+z" },
+  Command { id: :redo, label: "Redo planting", keys: "mod+shift+z" },
+]
+
+fn run(shortcut: Shortcut) {
+  match shortcut {
+    :choose(cell) => trowel.choose(cell)
+    :undo => notebook.undo_planting()
+    :redo => notebook.redo_planting()
+  }
+}
 
 view Page() {
-  <main>
+  var listener = shortcuts.Listener()
+
+  <div on.keydown={if @listener.press(event, commands) is some(shortcut) { run(shortcut) }}>
     <h1>"What Grows After Fire"</h1>
-    <BedPicture
-      shown={Bed { layout: hexes.plot, ground: study.first_planting }}
-      start={Ground.bare(0, 0)}
-      id="planting"
-      role="img"
-      aria-label="Test plot"
-    />
-  </main>
+    <main><Bench/></main>
+    <tooltips.Tooltips/>
+  </div>
 }

@@ -8,7 +8,7 @@ import ./brush { Pen, dot }
 import ./hexes { Layout, Point }
 import ./plants
 
-pub data Bed { layout: Layout, ground: Ground }
+pub data Bed { layout: Layout, ground: Ground, cursor: Spot? = none }
 
 table soil_color(cell: Cell) -> Str {
   :bare => "#332e2c"
@@ -22,6 +22,7 @@ pub fn Bed.draw(self, pen: Pen, before: Ground, progress: F64) {
   brush.start_picture(pen, @layout.width)
   for spot in @ground.spots() { @draw_soil(pen, spot) }
   for spot in @ground.spots() { @draw_plant(pen, spot, before.at(spot), progress) }
+  if @cursor is some(spot) { @draw_cursor(pen, spot) }
 }
 
 fn Bed.draw_soil(self, pen: Pen, spot: Spot) {
@@ -51,6 +52,21 @@ fn Bed.draw_plant(self, pen: Pen, spot: Spot, before: Cell, progress: F64) {
   left = (1.0 - progress).pow(3.0)
   plants.draw(pen, before, middle, size * left)
   plants.draw(pen, cell, middle, size * (1.0 - left))
+}
+
+fn Bed.draw_cursor(self, pen: Pen, spot: Spot) {
+  for neighbor in spot.neighbors() {
+    if @ground.has(neighbor) { @outline(pen, neighbor, "rgb(255 244 224 / 0.45)", 1.5) }
+  }
+
+  @outline(pen, spot, "#fff4e0", 3.0)
+}
+
+fn Bed.outline(self, pen: Pen, spot: Spot, color: Str, width: F64) {
+  trace_hexagon(pen, @layout.middle(spot), @layout.radius() - 2.0)
+  pen.stroke_style = color
+  pen.line_width = width
+  pen.stroke()
 }
 
 fn trace_hexagon(pen: Pen, middle: Point, radius: F64) {

@@ -29,4 +29,15 @@ pub fn Layout.spot_under(self, point: Point, within: Ground) -> Spot? {
   if distance(@middle(nearest), point) <= @radius() { nearest } else { none }
 }
 
-pub fn distance(a: Point, b: Point) -> F64 { (a.x - b.x).hypot(a.y - b.y) }
+// A quick pointer is reported only now and then, so this finds the cells in between.
+pub fn Layout.spots_along(self, from: Point, to: Point, within: Ground) -> List<Spot> {
+  steps = (distance(from, to) / @spacing * 4.0).to_int_clamped(1, 100)
+  shares = List.filled_by(steps + 1, step => F64(step) / F64(steps))
+  shares.filter_map(share => @spot_under(between(from, to, share), within))
+}
+
+fn between(a: Point, b: Point, share: F64) -> Point {
+  Point { x: a.x + (b.x - a.x) * share, y: a.y + (b.y - a.y) * share }
+}
+
+fn distance(a: Point, b: Point) -> F64 { (a.x - b.x).hypot(a.y - b.y) }

@@ -1,7 +1,10 @@
 import browser
 import ../paint/bed { Bed }
 import ../paint/brush { Pen }
+import ../paint/hexes { Point }
+import ../paint/plants
 import ../rules/ground { Ground }
+import ../rules/situation { Cell }
 
 pub fn prefers_stillness() -> Bool { Window.matches_media("(prefers-reduced-motion: reduce)") }
 
@@ -37,4 +40,21 @@ pub view BedPicture(shown: Bed, start: Ground, growth_ms: F64 = 300.0, ...canvas
     on.mount={@pen = element.get_context("2d")}
     ...
   ></canvas>
+}
+
+pub view PlantIcon(plant: Cell) {
+  <canvas
+    class="plant-icon"
+    key={plant}
+    width="96"
+    height="96"
+    aria-hidden="true"
+    on.mount={paint_icon(element, plant)}
+  ></canvas>
+}
+
+fn paint_icon(canvas: HTMLCanvasElement, plant: Cell) {
+  pen = canvas.get_context("2d") else return
+  brush.start_picture(pen, 90.0)
+  plants.draw(pen, plant, Point { x: 45.0, y: 45.0 }, 100.0)
 }

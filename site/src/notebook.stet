@@ -1,0 +1,43 @@
+// The player's work, which is saved in the browser after every change.
+import json { Json }
+import storage
+import extra/undo
+import ./rules/study { Plot, Study, first_planting }
+
+data Work { planting: Plot = first_planting, study: Study = Study() }
+data Notebook { work_by_burn: Map<Int, Work> = Map() }
+
+Work is Json
+Notebook is Json
+
+live saved = storage.slot("notebook", Notebook {}, on.outside_change: @history.clear())
+var history = undo.History<Plot>.new()
+
+pub var burn_number = 1
+live work: Work = @saved.value.work_by_burn.get(@burn_number) else Work {}
+
+pub live planting: Plot = @work.planting
+pub live can_undo = @history.can_undo()
+pub live can_redo = @history.can_redo()
+
+fn change(make_change: pure fn(edit Work)) {
+  number = @burn_number
+  @saved.change(it => make_change(edit it.work_by_burn.get_or_insert(number, Work {})))
+}
+
+// A stroke of the trowel calls this for each cell, and is undone as one step.
+pub fn replant(plot: Plot, starts_step: Bool = true) {
+  if plot == @planting { return }
+  if starts_step { @history.record(@planting) }
+  change(it => it.planting = plot)
+}
+
+pub fn undo_planting() {
+  var plot: Plot = copy @planting
+  if @history.undo(edit plot) { replant(plot, starts_step: false) }
+}
+
+pub fn redo_planting() {
+  var plot: Plot = copy @planting
+  if @history.redo(edit plot) { replant(plot, starts_step: false) }
+}

@@ -1,0 +1,64 @@
+import test_tabs { BrowserTab, css, open_tab }
+import ./helpers { cell_point, click_cell, point_at_cell, read_plot }
+
+with test_tabs
+
+fn top_row(tab: BrowserTab) -> Text { read_plot(tab, "#planting", rows: 1)[0] }
+
+test "a click plants the chosen seedling, and a second pulls it up" {
+  tab = open_tab("/")
+  click_cell(tab, 0, 0)
+  tab.click("Emberbell")
+  for column in [1, 2, 2, 3] { click_cell(tab, column, 0) }
+  expect top_row(tab) == "fb.b.."
+  tab.click("Dig up")
+  click_cell(tab, 0, 0)
+  tab.reload()
+  expect top_row(tab) == ".b.b.."
+}
+
+test "a quick stroke misses no cell, and is undone as one step" {
+  tab = open_tab("/")
+  point_at_cell(tab, 0, 0)
+  tab.pointer_down()
+  point_at_cell(tab, 4, 0)
+  tab.pointer_up()
+  point_at_cell(tab, 5, 0)
+  expect top_row(tab) == "fffff."
+  tab.click("Undo planting")
+  expect top_row(tab) == "......" and tab.is_disabled("Undo planting")
+  tab.click("Redo planting")
+  expect top_row(tab) == "fffff."
+}
+
+test "an interrupted touch stops planting" {
+  tab = open_tab("/")
+  (x, y) = cell_point(tab, "#planting", 1, 0)
+  tab.finger_down(css("#planting"), x, y)
+  tab.cancel_touch()
+  point_at_cell(tab, 4, 0)
+  expect top_row(tab) == ".f...."
+}
+
+test "the keys plant too, and stop at the edge" {
+  tab = open_tab("/")
+  tab.focus(css("#planting"))
+  for key in ["3", "left", "left", "up", "right", "space"] { tab.press(key) }
+  expect top_row(tab) == ".p...."
+  tab.click("Clear plot")
+  expect read_plot(tab, "#planting").all(row => row == "......")
+  tab.press("ctrl+z")
+  expect top_row(tab) == ".p...."
+}
+
+test "two tabs share a plot, and neither undoes the other's work" {
+  (first, second) = (open_tab("/"), open_tab("/"))
+  point_at_cell(first, 0, 0)
+  first.pointer_down()
+  second.click("Smokepuff")
+  click_cell(second, 5, 0)
+  point_at_cell(first, 1, 0)
+  first.pointer_up()
+  expect top_row(first) == "ff...p" and top_row(second) == "ff...p"
+  expect first.is_disabled("Undo planting") and second.is_disabled("Undo planting")
+}

@@ -1,0 +1,24 @@
+.bench { display: grid; gap: 0.75rem }
+.tools { display: flex; flex-wrap: wrap; gap: 0.5rem; align-items: center; justify-content: space-between }
+.tools > div { display: flex; gap: 0.4rem; align-items: center }
+
+.seedling { height: 2.75rem; border-radius: 2rem; padding-inline: 0.7rem 1rem }
+.seedling[aria-pressed="true"] {
+  border-color: var(--plant);
+  background: color-mix(in srgb, var(--plant) 18%, var(--panel));
+  box-shadow: 0 0 0 1px var(--plant);
+  color: var(--foreground);
+}
+
+.plots { display: grid; grid-template-columns: 1fr 1fr; gap: 0.75rem }
+figure { margin: 0; min-width: 0; padding: 0.6rem 0.4rem 0.2rem; border-radius: 14px; background: var(--panel) }
+figcaption { display: flex; gap: 0.5rem; align-items: baseline; justify-content: space-between; margin: 0; padding-inline: 0.7rem }
+figcaption h2 { margin: 0; font-size: 1.1rem; color: var(--foreground); white-space: nowrap }
+.plot { display: block; width: 100%; border-radius: 10px }
+#planting { cursor: pointer; touch-action: none }
+
+@media (max-width: 600px) {
+  .plots { grid-template-columns: 1fr }
+  .seedlings { width: 100% }
+  .seedling { flex: 1; flex-direction: column; gap: 0; height: 3.75rem; padding: 0; border-radius: 12px; font-size: 0.8rem }
+}
