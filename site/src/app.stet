@@ -5,13 +5,14 @@ import ./rules/situation { Cell }
 import ./trowel
 import ./views/bench { Bench }
 
-type Shortcut = choose(Cell) | undo | redo
+type Shortcut = choose(Cell) | advance | undo | redo
 
 const commands: List<Command<Shortcut>> = [
   Command { id: :choose(:fern), label: "Plant ashfern", keys: "1" },
   Command { id: :choose(:bell), label: "Plant emberbell", keys: "2" },
   Command { id: :choose(:puff), label: "Plant smokepuff", keys: "3" },
   Command { id: :choose(:bare), label: "Dig up", keys: "4" },
+  Command { id: :advance, label: "Advance one season", keys: "a" },
   Command { id: :undo, label: "Undo planting", keys: "mod+z" },
   Command { id: :redo, label: "Redo planting", keys: "mod+shift+z" },
 ]
@@ -19,6 +20,7 @@ const commands: List<Command<Shortcut>> = [
 fn run(shortcut: Shortcut) {
   match shortcut {
     :choose(cell) => trowel.choose(cell)
+    :advance => notebook.advance_season()
     :undo => notebook.undo_planting()
     :redo => notebook.redo_planting()
   }

@@ -44,3 +44,18 @@ pub fn click_cell(tab: BrowserTab, column: Int, row: Int, plot: Str = "#planting
   tab.pointer_down()
   tab.pointer_up()
 }
+
+// The cells, as (column, row), that have a mark of this color in their corner.
+pub fn marked_cells(tab: BrowserTab, plot: Str, mark: (Int, Int, Int)) -> List<(Int, Int)> {
+  width = tab.bounding_box(css(plot)).width
+  var marked = List<(Int, Int)>()
+  for row in 0..7 {
+    for column in 0..6 {
+      (x, y) = point_in_cell(width, column, row, -13)
+      color = tab.color_at(css(plot), x + width * 22.0 / 420.0, y)
+      if (color.r, color.g, color.b) == mark { marked.push((column, row)) }
+    }
+  }
+
+  marked
+}

@@ -2,6 +2,7 @@
 import json { Json }
 import storage
 import extra/undo
+import ./rules/burns { Burn }
 import ./rules/study { Plot, Study, first_planting }
 
 data Work { planting: Plot = first_planting, study: Study = Study() }
@@ -17,6 +18,17 @@ pub var burn_number = 1
 live work: Work = @saved.value.work_by_burn.get(@burn_number) else Work {}
 
 pub live planting: Plot = @work.planting
+pub live burn: Burn = burns.charted[@burn_number - 1]
+pub live progress: Study = @work.study
+pub live seen = @progress.seen()
+
+// The truth about a planting is shown only once it has been paid for with a trial.
+pub live grown: Plot? = if @progress.trials.has(@planting) {
+  @planting.next_season(@burn.laws)
+} else {
+  none
+}
+
 pub live can_undo = @history.can_undo()
 pub live can_redo = @history.can_redo()
 
@@ -40,4 +52,9 @@ pub fn undo_planting() {
 pub fn redo_planting() {
   var plot: Plot = copy @planting
   if @history.redo(edit plot) { replant(plot, starts_step: false) }
+}
+
+pub fn advance_season() {
+  plot = @planting
+  change(it => it.study.run_trial(plot))
 }

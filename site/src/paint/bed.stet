@@ -8,7 +8,15 @@ import ./brush { Pen, dot }
 import ./hexes { Layout, Point }
 import ./plants
 
-pub data Bed { layout: Layout, ground: Ground, cursor: Spot? = none }
+pub data Bed {
+  layout: Layout,
+  ground: Ground,
+  cursor: Spot? = none,
+  // Situations that haven't been tested yet.
+  fresh: List<Spot> = [],
+  // Cells that are different from a season ago.
+  changed: List<Spot> = [],
+}
 
 table soil_color(cell: Cell) -> Str {
   :bare => "#332e2c"
@@ -22,6 +30,8 @@ pub fn Bed.draw(self, pen: Pen, before: Ground, progress: F64) {
   brush.start_picture(pen, @layout.width)
   for spot in @ground.spots() { @draw_soil(pen, spot) }
   for spot in @ground.spots() { @draw_plant(pen, spot, before.at(spot), progress) }
+  for spot in @changed { @mark_changed(pen, spot, progress) }
+  for spot in @fresh { @mark_fresh(pen, spot) }
   if @cursor is some(spot) { @draw_cursor(pen, spot) }
 }
 
@@ -52,6 +62,27 @@ fn Bed.draw_plant(self, pen: Pen, spot: Spot, before: Cell, progress: F64) {
   left = (1.0 - progress).pow(3.0)
   plants.draw(pen, before, middle, size * left)
   plants.draw(pen, cell, middle, size * (1.0 - left))
+}
+
+fn Bed.mark_changed(self, pen: Pen, spot: Spot, progress: F64) {
+  cell = @ground.at(spot)
+  pen.global_alpha = progress
+  if cell == :bare {
+    plants.draw_husk(pen, @layout.middle(spot), @layout.spacing * 0.8)
+  }
+
+  @outline(pen, spot, plants.color_of(cell), 2.0)
+  pen.global_alpha = 1
+}
+
+fn Bed.mark_fresh(self, pen: Pen, spot: Spot) {
+  sparkle = "M0-7Q1-1 7 0Q1 1 0 7Q-1 1-7 0Q-1-1 0-7"
+  brush.draw_at(pen, @corner_of(spot), 1.0, () => brush.fill(pen, "#ffd66b", sparkle))
+}
+
+fn Bed.corner_of(self, spot: Spot) -> Point {
+  middle = @layout.middle(spot)
+  Point { x: middle.x + @layout.spacing * 0.32, y: middle.y - @layout.spacing * 0.22 }
 }
 
 fn Bed.draw_cursor(self, pen: Pen, spot: Spot) {

@@ -5,6 +5,13 @@ import ../rules/situation { Cell }
 import ./brush { Pen, dot, draw_at, fill, stroke }
 import ./hexes { Point }
 
+pub table color_of(cell: Cell) -> Str {
+  :bare => "#a58c6d"
+  :fern => "#7fd672"
+  :bell => "#ff8c42"
+  :puff => "#b9adff"
+}
+
 // Each plant is drawn in a box 100 units wide, around its middle, and scaled to `size`.
 pub fn draw(pen: Pen, cell: Cell, middle: Point, size: F64) {
   draw_at(pen, middle, size / 100.0, () => match cell {

@@ -64,6 +64,14 @@ pub fn Ground.spots(self) -> List<Spot> {
   spots
 }
 
+pub fn Ground.differences(self, other: Ground) -> List<Spot> {
+  claim every spot: Spot {
+    result.has(spot) == (@has(spot) and @at(spot) != other.at(spot))
+  }
+
+  @spots().filter(spot => @at(spot) != other.at(spot))
+}
+
 pub fn Ground.situation_at(self, spot: Spot) -> Situation {
   claim result.center == @at(spot)
   claim every kind: Cell {

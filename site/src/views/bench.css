@@ -17,6 +17,16 @@ figcaption h2 { margin: 0; font-size: 1.1rem; color: var(--foreground); white-sp
 .plot { display: block; width: 100%; border-radius: 10px }
 #planting { cursor: pointer; touch-action: none }
 
+#outcome { cursor: help; transition: opacity 0.6s }
+.forecast #outcome { opacity: 0.38 }
+.fresh { color: var(--fresh) }
+
+#reading { min-height: 3em; margin: 0; padding-inline: 0.25rem; color: var(--muted-foreground) }
+#reading b:not([class]) { color: var(--foreground) }
+.actions, .trials { display: flex; flex-wrap: wrap; gap: 0.4rem; align-items: center }
+.actions { justify-content: space-between }
+.trials button { min-width: 2rem; border-radius: 1rem }
+
 @media (max-width: 600px) {
   .plots { grid-template-columns: 1fr }
   .seedlings { width: 100% }

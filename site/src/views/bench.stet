@@ -5,13 +5,18 @@ import ../paint/bed { Bed }
 import ../paint/hexes
 import ../rules/situation { Cell, plants }
 import ../rules/study { bare_plot }
+import ../rules/wording { amount }
 import ../trowel
 import ./pictures { BedPicture, PlantIcon }
+
+live fresh = study.fresh_spots(notebook.planting, notebook.seen)
 
 pub view Bench() {
   <div class="bench">
     <Tools/>
-    <div class="plots"><Planting/></div>
+    <div class="plots"><Planting/><Outcome/></div>
+    <Reading/>
+    <div class="actions"><Trials/><Advance/></div>
   </div>
 }
 
@@ -65,10 +70,22 @@ view Seedling(cell: Cell, shortcut: Int, children: view()) {
 }
 
 view Planting() {
+  live situation_count = study.situations_in(notebook.planting).size
+
   <figure>
-    <figcaption><h2>"Your planting"</h2></figcaption>
+    <figcaption>
+      <h2>"Your planting"</h2>
+      <span id="packing">
+        "{amount(@situation_count, "situation")} · "<b class="fresh">"✦ {@fresh.size} new"</b>
+      </span>
+    </figcaption>
     <BedPicture
-      shown={Bed { layout: hexes.plot, ground: notebook.planting, cursor: trowel.cursor }}
+      shown={Bed {
+        layout: hexes.plot,
+        ground: notebook.planting,
+        cursor: trowel.cursor,
+        fresh: @fresh,
+      }}
       start={bare_plot}
       id="planting"
       class="plot"
@@ -84,4 +101,85 @@ view Planting() {
       on.keydown.space.prevent={trowel.plant_at_cursor()}
     />
   </figure>
+}
+
+view Outcome() {
+  live is_known = notebook.grown is not none
+  live later = notebook.grown else notebook.planting
+  live changed = @later.differences(notebook.planting)
+
+  <figure class.forecast={not @is_known}>
+    <figcaption>
+      <h2>"One season later"</h2>
+      <span id="summary">
+        if @is_known { {amount(@changed.size, "change")} } else { "Not grown yet" }
+      </span>
+    </figcaption>
+    <BedPicture
+      shown={Bed { layout: hexes.plot, ground: @later, cursor: trowel.cursor, changed: @changed }}
+      start={notebook.planting}
+      growth_ms={if @is_known { 1400.0 } else { 300.0 }}
+      id="outcome"
+      class="plot"
+      role="img"
+      aria-label="The plot one season later"
+      on.pointerdown={trowel.inspect(event)}
+      on.pointermove={trowel.inspect(event)}
+      on.pointerleave={trowel.leave(event)}
+    />
+  </figure>
+}
+
+// The cell under the cursor, in words.
+view Reading() {
+  <p id="reading" role="status">
+    if trowel.cursor is some(spot) {
+      here = notebook.planting.situation_at(spot)
+      "{wording.setting(here)} → "
+      if notebook.seen.has(here) {
+        <b>"{wording.fate(here.center, notebook.burn.laws.outcome(here))}."</b>
+      } else {
+        <b class="fresh">"Not tested yet."</b>
+      }
+    } else if notebook.grown is none {
+      "A cell's fate depends on how many of each plant touch it. Each ✦ is a situation that you haven't tested, so pack in as many as you can."
+    } else {
+      "Point at a cell to read what happened there. Then write a rule card, or change the planting for another trial."
+    }
+  </p>
+}
+
+view Trials() {
+  <div class="trials" role="group" aria-label="Earlier trials">
+    <span class="muted">
+      if notebook.progress.trials.is_empty() { "No trials yet" } else { "Trials" }
+    </span>
+    for i, trial in notebook.progress.trials key i {
+      <button
+        class="small"
+        aria-label="Trial {i + 1}"
+        aria-pressed={trial == notebook.planting}
+        on.click={notebook.replant(trial)}
+      >
+        "{i + 1}"
+      </button>
+    }
+  </div>
+}
+
+view Advance() {
+  <div class="row">
+    if notebook.grown is some(grown) and grown != notebook.planting {
+      <button on.click={notebook.replant(grown)}>
+        <Icon name={icons.arrow_left}/>"Plant what grew"
+      </button>
+    }
+    <button
+      class="primary"
+      disabled={notebook.grown is not none}
+      on.click={notebook.advance_season()}
+    >
+      <Icon name={icons.cloud_sun_rain}/>"Advance one season"
+    </button>
+  </div>
 }
