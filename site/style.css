@@ -18,3 +18,12 @@ main { max-width: 88rem; margin-inline: auto; padding: 0.5rem 1.25rem 1rem }
 .bell { --plant: #ff8c42 }
 .puff { --plant: #b9adff }
 .plant-icon { flex: none; width: 1.9rem; height: 1.9rem; vertical-align: middle }
+
+h1, h2, h3 { font-family: var(--font-heading) }
+.toasts { --toasts-inset: auto auto 1rem 1rem }
+
+.desk { display: grid; grid-template-columns: minmax(0, 1fr) 24rem; gap: 1rem }
+
+@media (max-width: 980px) {
+  .desk { grid-template-columns: minmax(0, 1fr) }
+}

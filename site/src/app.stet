@@ -1,9 +1,11 @@
 import widgets/shortcuts { Command }
+import widgets/toasts
 import widgets/tooltips
 import ./notebook
 import ./rules/situation { Cell }
 import ./trowel
 import ./views/bench { Bench }
+import ./views/theory { TheoryPanel }
 
 type Shortcut = choose(Cell) | advance | undo | redo
 
@@ -31,7 +33,8 @@ view Page() {
 
   <div on.keydown={if @listener.press(event, commands) is some(shortcut) { run(shortcut) }}>
     <h1>"What Grows After Fire"</h1>
-    <main><Bench/></main>
+    <main><div class="desk"><Bench/><TheoryPanel/></div></main>
+    <toasts.ToastList/>
     <tooltips.Tooltips/>
   </div>
 }

@@ -59,3 +59,11 @@ pub fn marked_cells(tab: BrowserTab, plot: Str, mark: (Int, Int, Int)) -> List<(
 
   marked
 }
+
+// `counts` are the labels of the buttons to press, such as "2 ferns".
+pub fn add_card(tab: BrowserTab, change: Str, counted: Str, counts: [Str]) {
+  tab.click("New card")
+  tab.type("What happens", change)
+  tab.type("What condition 1 counts", counted)
+  for count in counts { tab.click(count) }
+}

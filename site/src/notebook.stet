@@ -1,11 +1,14 @@
 // The player's work, which is saved in the browser after every change.
 import json { Json }
 import storage
+import extra/sortable
 import extra/undo
 import ./rules/burns { Burn }
+import ./rules/cards { Card, Theory }
+import ./rules/deck { Deck, Entry }
 import ./rules/study { Plot, Study, first_planting }
 
-data Work { planting: Plot = first_planting, study: Study = Study() }
+data Work { planting: Plot = first_planting, study: Study = Study(), deck: Deck = Deck {} }
 data Notebook { work_by_burn: Map<Int, Work> = Map() }
 
 Work is Json
@@ -20,6 +23,8 @@ live work: Work = @saved.value.work_by_burn.get(@burn_number) else Work {}
 pub live planting: Plot = @work.planting
 pub live burn: Burn = burns.charted[@burn_number - 1]
 pub live progress: Study = @work.study
+pub live entries: List<Entry> = @work.deck.entries
+pub live theory: Theory = @work.deck.theory()
 pub live seen = @progress.seen()
 
 // The truth about a planting is shown only once it has been paid for with a trial.
@@ -32,8 +37,9 @@ pub live grown: Plot? = if @progress.trials.has(@planting) {
 pub live can_undo = @history.can_undo()
 pub live can_redo = @history.can_redo()
 
-fn change(make_change: pure fn(edit Work)) {
-  number = @burn_number
+fn change(make_change: pure fn(edit Work)) { change_at(@burn_number, make_change) }
+
+fn change_at(number: Int, make_change: pure fn(edit Work)) {
   @saved.change(it => make_change(edit it.work_by_burn.get_or_insert(number, Work {})))
 }
 
@@ -57,4 +63,19 @@ pub fn redo_planting() {
 pub fn advance_season() {
   plot = @planting
   change(it => it.study.run_trial(plot))
+}
+
+pub fn add_card(card: Card) { change(it => it.deck.add(card)) }
+
+pub fn rewrite_card(id: Int, card: Card) { change(it => it.deck.rewrite(id, card)) }
+
+pub fn discard_card(id: Int) { change(it => it.deck.discard(id)) }
+
+// The player may have gone on to another burn before they ask for the card back.
+pub fn restore_card(number: Int, entry: Entry, position: Size) {
+  change_at(number, it => it.deck.restore(entry, position))
+}
+
+pub fn move_card(move: sortable.Move<Int>) {
+  change(it => move.apply(edit it.deck.entries, entry => entry.id))
 }

@@ -30,6 +30,18 @@ pub fn Condition.holds(self, situation: Situation) -> Bool {
 // A plant sprouts on bare ground, dies back to it, or spreads over another plant.
 pub data Change { from: Cell, to: Cell } where from != to
 
+// The plant that a card is about.
+pub fn Change.subject(self) -> Cell {
+  if @to == :bare { @from } else { @to }
+}
+
+pub const all_changes: List<Change> = situation.plants.flat_map(changes_of)
+
+fn changes_of(plant: Cell) -> List<Change> {
+  gains = Cell.all.filter(from => from != plant).map(from => Change { from, to: plant })
+  gains + [Change { from: plant, to: :bare }]
+}
+
 pub data Card { change: Change, conditions: List<Condition> }
 
 pub fn Card.fits(self, situation: Situation) -> Bool {

@@ -105,14 +105,14 @@ view Planting() {
 
 view Outcome() {
   live is_known = notebook.grown is not none
-  live later = notebook.grown else notebook.planting
+  live later = notebook.grown else notebook.planting.next_season(notebook.theory)
   live changed = @later.differences(notebook.planting)
 
   <figure class.forecast={not @is_known}>
     <figcaption>
       <h2>"One season later"</h2>
       <span id="summary">
-        if @is_known { {amount(@changed.size, "change")} } else { "Not grown yet" }
+        if @is_known { {amount(@changed.size, "change")} } else { "Your theory's forecast" }
       </span>
     </figcaption>
     <BedPicture

@@ -1,0 +1,29 @@
+// The player's cards. Each has an id, so that an edit finds its card even after a reordering.
+import json { Json }
+import ./cards { Card, Theory }
+
+pub data Entry { key id: Int, card: Card }
+pub data Deck { entries: List<Entry> = [], next_id: Int = 1 }
+
+pub Entry is Json
+pub Deck is Json
+
+pub fn Deck.theory(self) -> Theory { Theory { cards: @entries.map(entry => entry.card) } }
+
+pub fn Deck.add(edit self, card: Card) {
+  @entries.push(Entry { id: @next_id, card })
+  @next_id += 1
+}
+
+pub fn Deck.position_of(self, id: Int) -> Size? { @entries.find_where(entry => entry.id == id) }
+
+pub fn Deck.rewrite(edit self, id: Int, card: Card) {
+  if @position_of(id) is some(position) { @entries[position].card = card }
+}
+
+pub fn Deck.discard(edit self, id: Int) { @entries.retain(entry => entry.id != id) }
+
+// Puts a discarded card back. The deck may have shrunk since.
+pub fn Deck.restore(edit self, entry: Entry, position: Size) {
+  if @position_of(entry.id) is none { @entries.insert(min(position, @entries.size), entry) }
+}

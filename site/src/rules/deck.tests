@@ -1,0 +1,13 @@
+import ./cards { dies, sprouts }
+
+test "a discarded card comes back once, and never takes a newer card's place" {
+  var deck = Deck {}
+  deck.add(sprouts(:fern))
+  deck.add(dies(:bell))
+  kept = deck.entries[1]
+  for id in [2, 1] { deck.discard(id) }
+  deck.rewrite(kept.id, dies(:fern))
+  deck.add(dies(:puff))
+  for _ in 0..2 { deck.restore(kept, 5) }
+  expect deck.theory().cards == [dies(:puff), dies(:bell)]
+}

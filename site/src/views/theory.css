@@ -1,0 +1,19 @@
+aside { display: flex; flex-direction: column; gap: 0.6rem; padding: 0.8rem; border-radius: 14px; background: var(--panel); outline: none }
+header { display: flex; align-items: center; justify-content: space-between }
+h2 { margin: 0; font-size: 1.3rem }
+.deck { display: flex; flex: 1; flex-direction: column; gap: 0.6rem; min-height: 0; overflow-y: auto }
+
+.no-cards { padding: 1.5rem 1rem; border: 1px dashed #5c4f45; border-radius: 10px; text-align: center; color: var(--muted-foreground) }
+.no-cards p { margin: 0 0 0.4rem }
+.no-cards q { font: italic 1.15rem var(--font-heading); color: var(--foreground) }
+
+.rule { flex: 1; min-width: 0; padding: 0.45rem 0.5rem; border-radius: 8px; background: #f1e6d0; color: #2b221c }
+.face { display: flex; gap: 0.2rem; align-items: center }
+.sentence { display: flex; flex: 1; gap: 0.5rem; align-items: center; color: inherit; text-align: start; white-space: normal }
+.words { flex: 1; font: 600 1.02rem/1.15 var(--font-heading) }
+.emblem { display: flex; padding: 0.25rem; border-radius: 50%; background: #2b221c }
+
+/* Beside the plots, the panel takes their height, and a long theory scrolls inside it. */
+@media (min-width: 981px) {
+  aside { contain: size; min-height: 34rem; max-height: calc(100dvh - 1rem); position: sticky; top: 0.5rem }
+}

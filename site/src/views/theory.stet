@@ -1,0 +1,89 @@
+// The player's theory, as a stack of cards.
+import icons { Icon }
+import extra/sortable { Sortable }
+import widgets/toasts
+import ../notebook
+import ../rules/cards { Card, sprouts }
+import ../rules/deck { Entry }
+import ../rules/wording
+import ./card_editor { CardEditor }
+import ./pictures { PlantIcon }
+
+var open_id: Int? = none
+
+pub fn write_card(card: Card) {
+  notebook.add_card(card)
+  @open_id = notebook.entries.last()?.id
+  if @open_id is some(id) { Window.focus("card-{id}") }
+}
+
+action discard(entry: Entry) {
+  overlap if running
+
+  burn_number = notebook.burn_number
+  position = notebook.entries.find_where(it => it.id == entry.id) else return
+  notebook.discard_card(entry.id)
+  if await toasts.show_with_button("Card discarded", "Undo") {
+    notebook.restore_card(burn_number, entry, position)
+  }
+}
+
+pub view TheoryPanel() {
+  <aside aria-label="Your theory" tabindex="-1">
+    <header>
+      <h2>"Your theory"</h2>
+      <button on.click={write_card(sprouts(:fern).beside([], :ferns))}>
+        <Icon name={icons.plus}/>"New card"
+      </button>
+    </header>
+    <div class="deck">
+      if notebook.entries.is_empty() {
+        <div class="no-cards">
+          <p>"Write what you find on rule cards, such as"</p>
+          <q>"Emberbell dies beside exactly 2 ferns."</q>
+        </div>
+      } else {
+        <Sortable
+          items={notebook.entries}
+          id={entry => entry.id}
+          name={entry => wording.card(entry.card)}
+          label="Rule cards"
+          by_handle_only={true}
+          on.move={notebook.move_card(value)}
+        >
+          view row(entry) { <RuleCard entry={entry}/> }
+        </Sortable>
+      }
+      <small class="muted">
+        "The highest card that fits a cell decides. If none fits, it waits."
+      </small>
+    </div>
+  </aside>
+}
+
+view RuleCard(entry: Entry) {
+  live is_open = @open_id == entry.id
+  live subject = entry.card.change.subject()
+  live sentence = wording.card(entry.card)
+
+  <div class="rule light {@subject.name}">
+    <div class="face">
+      <button
+        id="card-{entry.id}"
+        class="plain sentence"
+        aria-expanded={@is_open}
+        on.click={@open_id = if @is_open { none } else { entry.id }}
+      >
+        <span class="emblem"><PlantIcon plant={@subject}/></span>
+        <span class="words">{@sentence}</span>
+        <Icon name={if @is_open { icons.chevron_up } else { icons.pencil }}/>
+      </button>
+      <button class="ghost icon small" aria-label="Discard: {@sentence}" on.click={discard(entry)}>
+        <Icon name={icons.trash_2}/>
+      </button>
+    </div>
+    if @is_open {
+      <CardEditor card={entry.card} on.rewrite={notebook.rewrite_card(entry.id, value)}/>
+    }
+  </div>
+}
