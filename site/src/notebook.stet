@@ -1,11 +1,12 @@
 // The player's work, which is saved in the browser after every change.
-import json { Json }
-import storage
 import extra/sortable
 import extra/undo
+import json { Json }
+import storage
 import ./rules/burns { Burn }
 import ./rules/cards { Card, Theory }
 import ./rules/deck { Deck, Entry }
+import ./rules/evidence { Finding }
 import ./rules/study { Plot, Study, first_planting }
 
 data Work { planting: Plot = first_planting, study: Study = Study(), deck: Deck = Deck {} }
@@ -26,6 +27,8 @@ pub live progress: Study = @work.study
 pub live entries: List<Entry> = @work.deck.entries
 pub live theory: Theory = @work.deck.theory()
 pub live seen = @progress.seen()
+pub live findings = @seen.map(it => Finding { situation: it, outcome: @burn.laws.outcome(it) })
+pub live unexplained = evidence.unexplained(@theory, @findings)
 
 // The truth about a planting is shown only once it has been paid for with a trial.
 pub live grown: Plot? = if @progress.trials.has(@planting) {

@@ -16,6 +16,8 @@ pub data Bed {
   fresh: List<Spot> = [],
   // Cells that are different from a season ago.
   changed: List<Spot> = [],
+  // Cells whose fate the player's theory gets wrong.
+  puzzling: List<Spot> = [],
 }
 
 table soil_color(cell: Cell) -> Str {
@@ -31,8 +33,9 @@ pub fn Bed.draw(self, pen: Pen, before: Ground, progress: F64) {
   for spot in @ground.spots() { @draw_soil(pen, spot) }
   for spot in @ground.spots() { @draw_plant(pen, spot, before.at(spot), progress) }
   for spot in @changed { @mark_changed(pen, spot, progress) }
-  for spot in @fresh { @mark_fresh(pen, spot) }
   if @cursor is some(spot) { @draw_cursor(pen, spot) }
+  for spot in @fresh { @mark_fresh(pen, spot) }
+  for spot in @puzzling { @mark_puzzling(pen, spot, progress) }
 }
 
 fn Bed.draw_soil(self, pen: Pen, spot: Spot) {
@@ -78,6 +81,13 @@ fn Bed.mark_changed(self, pen: Pen, spot: Spot, progress: F64) {
 fn Bed.mark_fresh(self, pen: Pen, spot: Spot) {
   sparkle = "M0-7Q1-1 7 0Q1 1 0 7Q-1 1-7 0Q-1-1 0-7"
   brush.draw_at(pen, @corner_of(spot), 1.0, () => brush.fill(pen, "#ffd66b", sparkle))
+}
+
+fn Bed.mark_puzzling(self, pen: Pen, spot: Spot, progress: F64) {
+  brush.draw_at(pen, @corner_of(spot), progress.pow(4.0), () => {
+    dot(pen, "#ff6f91", 0.0, -4.0, 9.0)
+    brush.stroke(pen, "#2a0f16", 1.9, "M-2.8-6.5C-2.8-10 2.8-10 2.8-6.8C2.8-4.8 0-5 0-2.6M0 1v0.1")
+  })
 }
 
 fn Bed.corner_of(self, spot: Spot) -> Point {

@@ -18,10 +18,11 @@ figcaption h2 { margin: 0; font-size: 1.1rem; color: var(--foreground); white-sp
 #planting { cursor: pointer; touch-action: none }
 
 #outcome { cursor: help; transition: opacity 0.6s }
-.forecast #outcome { opacity: 0.38 }
+.forecast #outcome { opacity: 0.45 }
 .fresh { color: var(--fresh) }
 
-#reading { min-height: 3em; margin: 0; padding-inline: 0.25rem; color: var(--muted-foreground) }
+#reading { max-width: none; min-height: 3em; margin: 0; padding-inline: 0.25rem; color: var(--muted-foreground) }
+#reading span { display: block }
 #reading b:not([class]) { color: var(--foreground) }
 .actions, .trials { display: flex; flex-wrap: wrap; gap: 0.4rem; align-items: center }
 .actions { justify-content: space-between }

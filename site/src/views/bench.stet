@@ -105,18 +105,35 @@ view Planting() {
 
 view Outcome() {
   live is_known = notebook.grown is not none
-  live later = notebook.grown else notebook.planting.next_season(notebook.theory)
+  live forecast = notebook.planting.next_season(notebook.theory)
+  live later = notebook.grown else @forecast
   live changed = @later.differences(notebook.planting)
+  live puzzling = @later.differences(@forecast)
 
   <figure class.forecast={not @is_known}>
     <figcaption>
       <h2>"One season later"</h2>
       <span id="summary">
-        if @is_known { {amount(@changed.size, "change")} } else { "Your theory's forecast" }
+        if @is_known {
+          "{amount(@changed.size, "change")} · "
+          if @puzzling.is_empty() {
+            <b class="right">"all as your theory says"</b>
+          } else {
+            <b class="wrong">"{amount(@puzzling.size, "cell")} unexplained"</b>
+          }
+        } else {
+          "Your theory's forecast"
+        }
       </span>
     </figcaption>
     <BedPicture
-      shown={Bed { layout: hexes.plot, ground: @later, cursor: trowel.cursor, changed: @changed }}
+      shown={Bed {
+        layout: hexes.plot,
+        ground: @later,
+        cursor: trowel.cursor,
+        changed: @changed,
+        puzzling: @puzzling,
+      }}
       start={notebook.planting}
       growth_ms={if @is_known { 1400.0 } else { 300.0 }}
       id="outcome"
@@ -136,10 +153,17 @@ view Reading() {
     if trowel.cursor is some(spot) {
       here = notebook.planting.situation_at(spot)
       "{wording.setting(here)} → "
-      if notebook.seen.has(here) {
-        <b>"{wording.fate(here.center, notebook.burn.laws.outcome(here))}."</b>
+      found = notebook.findings.first_where(it => it.situation == here)?.outcome
+      expected = notebook.theory.outcome(here)
+      if found is some(outcome) {
+        <b>"{wording.fate(here.center, outcome)}."</b>
       } else {
         <b class="fresh">"Not tested yet."</b>
+      }
+      if found != expected {
+        <span class.wrong={found is not none}>
+          " Your theory: {wording.fate(here.center, expected)}."
+        </span>
       }
     } else if notebook.grown is none {
       "A cell's fate depends on how many of each plant touch it. Each ✦ is a situation that you haven't tested, so pack in as many as you can."

@@ -13,17 +13,19 @@ test "a season grows the plot by the secret laws, and leaves the planting as it 
   // Three gaps touch exactly two ferns, and the puff at the top has no neighbor.
   expect read_plot(tab, "#outcome")
     == ["..f...", ".ff...", "..f...", "....b.", ".f...b", ".f..p.", "..f..."]
-  expect tab.texts(css("#summary")) == ["4 changes"]
+  expect tab.texts(css("#summary")) == ["4 changes · 4 cells unexplained"]
   expect read_plot(tab, "#planting", rows: 2) == ["......", ".ff..p"]
 }
 
 test "nothing is given away before the season has passed" {
   tab = open_tab("/")
   point_at_cell(tab, 2, 0, plot: "#outcome")
-  expect tab.texts(css("#reading")) == ["Bare ground beside 2 ferns → Not tested yet."]
+  expect tab.texts(css("#reading"))
+    == ["Bare ground beside 2 ferns → Not tested yet. Your theory: Stays bare."]
   expect read_plot(tab, "#outcome", rows: 2) == ["......", ".ff..p"]
   tab.press("a")
-  expect tab.texts(css("#reading")) == ["Bare ground beside 2 ferns → Ashfern sprouts."]
+  expect tab.texts(css("#reading"))
+    == ["Bare ground beside 2 ferns → Ashfern sprouts. Your theory: Stays bare."]
   tab.click("Plant what grew")
   expect read_plot(tab, "#outcome", rows: 2) == ["..f...", ".ff..."]
   expect tab.is_enabled("Advance one season")

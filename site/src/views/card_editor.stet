@@ -1,6 +1,8 @@
 // The controls on an open card. Every change takes effect at once.
 import icons { Icon }
+import ../notebook
 import ../rules/cards { Card, Condition, Counted, all_changes }
+import ../rules/evidence
 import ../rules/situation { Count, neighbor_count }
 import ../rules/wording
 
@@ -32,25 +34,28 @@ pub view CardEditor(card: Card, on.rewrite: Card) {
     >
       for i, change in all_changes key i { <option value="{i}">{wording.change(change)}</option> }
     </select>
-    for position, condition in card.conditions key position {
+    for position in 0..card.conditions.size {
       <ConditionEditor
-        condition={condition}
+        card={card}
         position={position}
         on.rewrite={set_condition(position, value)}
         on.remove={set_condition(position, none)}
       />
     }
+    <p class="key">"Choose one or more counts. 2/3 under a count means that this happened in 2 of your 3 findings there."</p>
     if card.conditions.size < most_conditions {
       <button class="link" on.click={add_condition()}>"Add a condition"</button>
     }
   </div>
 }
 
-view ConditionEditor(condition: Condition, position: Size, on.rewrite: Condition, on.remove) {
+view ConditionEditor(card: Card, position: Size, on.rewrite: Condition, on.remove) {
+  live condition = card.conditions[position]
+
   fn toggle(count: Count) {
-    others = condition.counts.filter(it => it != count)
-    counts = if condition.counts.has(count) { others } else { others + [count] }
-    on.rewrite(Condition { ..condition, counts })
+    others = @condition.counts.filter(it => it != count)
+    counts = if @condition.counts.has(count) { others } else { others + [count] }
+    on.rewrite(Condition { ..@condition, counts })
   }
 
   <div class="condition" role="group" aria-label="Condition {position + 1}">
@@ -60,8 +65,8 @@ view ConditionEditor(condition: Condition, position: Size, on.rewrite: Condition
       </span>
       <select
         aria-label="What condition {position + 1} counts"
-        value={condition.counted}
-        on.change={on.rewrite(Condition { ..condition, counted: value })}
+        value={@condition.counted}
+        on.change={on.rewrite(Condition { ..@condition, counted: value })}
       >
         for kind in Counted.all {
           <option value={kind.name}>
@@ -82,13 +87,20 @@ view ConditionEditor(condition: Condition, position: Size, on.rewrite: Condition
     <div class="counts">
       for count in 0..=neighbor_count {
         <button
-          aria-label={wording.amount(count, condition.counted.singular)}
-          aria-pressed={condition.counts.has(count)}
+          aria-label={wording.amount(count, @condition.counted.singular)}
+          aria-pressed={@condition.counts.has(count)}
           on.click={toggle(count)}
         >
           "{count}"
         </button>
       }
+      for count in 0..=neighbor_count { <Record tally={evidence.tally_at(card, position, count, notebook.findings)}/> }
     </div>
   </div>
+}
+
+view Record(tally: evidence.Tally) {
+  <span class="tally" class.always={tally.happened > 0 and tally.happened == tally.chances} class.sometimes={0 < tally.happened < tally.chances}>
+    if tally.chances == 0 { "–" } else { "{tally.happened}/{tally.chances}" }
+  </span>
 }

@@ -3,6 +3,8 @@ header { display: flex; align-items: center; justify-content: space-between }
 h2 { margin: 0; font-size: 1.3rem }
 .deck { display: flex; flex: 1; flex-direction: column; gap: 0.6rem; min-height: 0; overflow-y: auto }
 
+.deck :global(li) { gap: 0; padding: 0; border: 0; background: none }
+
 .no-cards { padding: 1.5rem 1rem; border: 1px dashed #5c4f45; border-radius: 10px; text-align: center; color: var(--muted-foreground) }
 .no-cards p { margin: 0 0 0.4rem }
 .no-cards q { font: italic 1.15rem var(--font-heading); color: var(--foreground) }
@@ -12,6 +14,11 @@ h2 { margin: 0; font-size: 1.3rem }
 .sentence { display: flex; flex: 1; gap: 0.5rem; align-items: center; color: inherit; text-align: start; white-space: normal }
 .words { flex: 1; font: 600 1.02rem/1.15 var(--font-heading) }
 .emblem { display: flex; padding: 0.25rem; border-radius: 50%; background: #2b221c }
+
+.standing { margin: 0 0 0 2.9rem; color: #655647; font-size: 0.8rem }
+.standing.supported { color: #2c6a1c }
+.standing.contradicted { color: #b01743; font-weight: 600 }
+#fit { margin: 0; color: var(--muted-foreground) }
 
 /* Beside the plots, the panel takes their height, and a long theory scrolls inside it. */
 @media (min-width: 981px) {

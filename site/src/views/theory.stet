@@ -5,7 +5,9 @@ import widgets/toasts
 import ../notebook
 import ../rules/cards { Card, sprouts }
 import ../rules/deck { Entry }
-import ../rules/wording
+import ../rules/evidence { Standing }
+import ../rules/situation
+import ../rules/wording { amount }
 import ./card_editor { CardEditor }
 import ./pictures { PlantIcon }
 
@@ -58,6 +60,7 @@ pub view TheoryPanel() {
         "The highest card that fits a cell decides. If none fits, it waits."
       </small>
     </div>
+    <Fit/>
   </aside>
 }
 
@@ -65,6 +68,8 @@ view RuleCard(entry: Entry) {
   live is_open = @open_id == entry.id
   live subject = entry.card.change.subject()
   live sentence = wording.card(entry.card)
+  live position = notebook.entries.find_where(it => it.id == entry.id)
+  live standing = @position.map(at => evidence.standing(notebook.theory, at, notebook.findings))
 
   <div class="rule light {@subject.name}">
     <div class="face">
@@ -82,8 +87,44 @@ view RuleCard(entry: Entry) {
         <Icon name={icons.trash_2}/>
       </button>
     </div>
+    if @standing is some(standing) {
+      <p
+        class="standing"
+        class.supported={standing is :supported(_)}
+        class.contradicted={standing is :contradicted(_)}
+      >
+        {describe(standing)}
+      </p>
+    }
     if @is_open {
       <CardEditor card={entry.card} on.rewrite={notebook.rewrite_card(entry.id, value)}/>
     }
   </div>
+}
+
+fn describe(standing: Standing) -> Text {
+  match standing {
+    :unfinished => "Choose a count to finish this card"
+    :impossible => "No cell can have these neighbors"
+    :overruled => "A higher card always decides first"
+    :untested => "No finding tests this yet"
+    :supported(count) => "Explains {amount(count, "finding")}"
+    :contradicted(count) => "Contradicted by {amount(count, "finding")}"
+  }
+}
+
+view Fit() {
+  live total = notebook.findings.size
+  live explained = @total - notebook.unexplained.size
+
+  <p id="fit">
+    if @total == 0 {
+      "Advance a season to get your first findings."
+    } else {
+      <b class={if @explained == @total { "right" } else { "wrong" }}>
+        "Fits {@explained} of your {amount(@total, "finding")}."
+      </b>
+      " {amount(situation.all_situations().size - @total, "situation")} untested."
+    }
+  </p>
 }

@@ -1,5 +1,5 @@
-import test_tabs { BrowserTab, css, open_tab }
-import ../helpers { add_card, read_plot }
+import test_tabs { BrowserTab, css, open_tab, wait }
+import ../helpers { add_card, marked_cells, read_plot }
 
 with test_tabs
 
@@ -38,4 +38,26 @@ test "a discarded card can be put back where it was" {
   tab.click("Undo")
   expect sentences(tab)
     == ["Ashfern dies beside no puffs.", "Smokepuff dies beside exactly 6 ferns."]
+}
+
+test "cards are weighed against the findings, and only against those" {
+  tab = open_tab("/")
+  add_card(tab, "Ashfern sprouts", "ferns", ["2 ferns"])
+  expect tab.texts(css(".standing")) == ["No finding tests this yet"]
+  expect tab.texts(css(".tally")) == List.filled(7, "–")
+  tab.click("Advance one season")
+  expect tab.texts(css(".tally")) == ["0/6", "0/1", "1/1", "–", "–", "–", "–"]
+  expect tab.texts(css(".standing")) == ["Explains 1 finding"]
+  expect tab.texts(css("#fit")) == ["Fits 13 of your 14 findings. 322 situations untested."]
+  tab.click("1 fern")
+  expect tab.texts(css(".standing")) == ["Contradicted by 1 finding"]
+}
+
+test "the cells that the theory gets wrong are marked" {
+  tab = open_tab("/")
+  tab.click("Advance one season")
+  add_card(tab, "Ashfern sprouts", "ferns", ["2 ferns"])
+  wait(2s)
+  expect marked_cells(tab, "#outcome", (255, 111, 145)) == [(5, 1)]
+  expect tab.texts(css("#summary")) == ["4 changes · 1 cell unexplained"]
 }

@@ -1,0 +1,45 @@
+// Weighs cards against what the player has seen. This is given findings and never the laws, so it
+// can't give away an answer.
+import ./cards { Card, Change, Theory }
+import ./situation { Cell, Count, Situation, all_situations }
+
+pub data Finding { situation: Situation, outcome: Cell }
+
+// How often something happened, out of the chances that it had.
+pub data Tally { happened: Int, chances: Int }
+
+pub fn unexplained(theory: Theory, findings: [Finding]) -> List<Finding> {
+  findings.filter(it => theory.outcome(it.situation) != it.outcome)
+}
+
+// How often the card's change came about beside `count` of what one condition counts, among the
+// findings that meet its other conditions.
+pub fn tally_at(card: Card, condition: Size, count: Count, findings: [Finding]) -> Tally {
+  var narrowed = copy card
+  narrowed.conditions[condition].counts = [count]
+  tally(card.change, findings.filter(it => narrowed.fits(it.situation)))
+}
+
+fn tally(change: Change, findings: [Finding]) -> Tally {
+  Tally { happened: findings.count(it => it.outcome == change.to), chances: findings.size }
+}
+
+pub type Standing =
+  | unfinished
+  | impossible
+  | overruled
+  | untested
+  | supported(Int)
+  | contradicted(Int)
+
+pub fn standing(theory: Theory, position: Size, findings: [Finding]) -> Standing {
+  card = theory.cards[position]
+  if card.conditions.any(it => it.counts.is_empty()) { return :unfinished }
+  fitting = all_situations().filter(it => card.fits(it))
+  if fitting.is_empty() { return :impossible }
+  if fitting.all(it => theory.deciding_card(it) != position) { return :overruled }
+
+  record = tally(card.change, findings.filter(it => theory.deciding_card(it.situation) == position))
+  if record.happened < record.chances { return :contradicted(record.chances - record.happened) }
+  if record.chances == 0 { :untested } else { :supported(record.happened) }
+}
