@@ -10,18 +10,21 @@
   --right: #9be37f;
 }
 
-body { background: #171311 }
+
 main { max-width: 88rem; margin-inline: auto; padding: 0.5rem 1.25rem 1rem }
 
 .bare { --plant: #b9aca0 }
 .fern { --plant: #7fd672 }
 .bell { --plant: #ff8c42 }
 .puff { --plant: #b9adff }
+.right { color: var(--right) }
+.wrong { color: var(--wrong) }
 .plant-icon { flex: none; width: 1.9rem; height: 1.9rem; vertical-align: middle }
 
 h1, h2, h3 { font-family: var(--font-heading) }
 .toasts { --toasts-inset: auto auto 1rem 1rem }
 
+[role="tabpanel"] { padding-top: 0.75rem }
 .desk { display: grid; grid-template-columns: minmax(0, 1fr) 24rem; gap: 1rem }
 
 @media (max-width: 980px) {

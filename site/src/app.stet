@@ -1,10 +1,13 @@
 import widgets/shortcuts { Command }
+import widgets/tabs
 import widgets/toasts
 import widgets/tooltips
 import ./notebook
 import ./rules/situation { Cell }
+import ./screens { Screen }
 import ./trowel
 import ./views/bench { Bench }
+import ./views/notes { FieldNotes }
 import ./views/theory { TheoryPanel }
 
 type Shortcut = choose(Cell) | advance | undo | redo
@@ -20,6 +23,8 @@ const commands: List<Command<Shortcut>> = [
 ]
 
 fn run(shortcut: Shortcut) {
+  // These all work on the plot, which mustn't change while it's out of sight.
+  if screens.current != :plot { return }
   match shortcut {
     :choose(cell) => trowel.choose(cell)
     :advance => notebook.advance_season()
@@ -33,7 +38,17 @@ view Page() {
 
   <div on.keydown={if @listener.press(event, commands) is some(shortcut) { run(shortcut) }}>
     <h1>"What Grows After Fire"</h1>
-    <main><div class="desk"><Bench/><TheoryPanel/></div></main>
+    <main>
+      <tabs.Tabs id="screens" aria-label="Fieldwork" items={Screen.all} selected={screens.current} on.select={screens.show(value)}>
+        view label(screen) { {screen.label} }
+      </tabs.Tabs>
+      <tabs.Panel id="screens">
+        match screens.current {
+          :plot => <div class="desk"><Bench/><TheoryPanel/></div>
+          :notes => <div class="desk"><FieldNotes/><TheoryPanel/></div>
+        }
+      </tabs.Panel>
+    </main>
     <toasts.ToastList/>
     <tooltips.Tooltips/>
   </div>

@@ -1,0 +1,9 @@
+// Which part of the page is showing.
+pub table Screen | label: Str {
+  plot | "Test plot"
+  notes | "Field notes"
+}
+
+pub var current = Screen.plot
+
+pub fn show(screen: Screen) { @current = screen }
