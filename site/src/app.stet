@@ -9,6 +9,7 @@ import ./trowel
 import ./views/bench { Bench }
 import ./views/notes { FieldNotes }
 import ./views/theory { TheoryPanel }
+import ./views/verdict { Verdict }
 
 type Shortcut = choose(Cell) | advance | undo | redo
 
@@ -46,6 +47,7 @@ view Page() {
         match screens.current {
           :plot => <div class="desk"><Bench/><TheoryPanel/></div>
           :notes => <div class="desk"><FieldNotes/><TheoryPanel/></div>
+          :hillside => if notebook.progress.last_judged is some(judged) { <Verdict judged={judged}/> }
         }
       </tabs.Panel>
     </main>

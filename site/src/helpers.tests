@@ -67,3 +67,12 @@ pub fn add_card(tab: BrowserTab, change: Str, counted: Str, counts: [Str]) {
   tab.type("What condition 1 counts", counted)
   for count in counts { tab.click(count) }
 }
+
+pub fn submit_cards(tab: BrowserTab) { tab.click("Submit and grow the hillside") }
+
+// These are the first burn's laws, in another order, and with a card that's partly overruled.
+pub fn add_right_cards(tab: BrowserTab) {
+  add_card(tab, "Smokepuff dies", "plants of any kind", ["0 plants"])
+  add_card(tab, "Ashfern sprouts", "ferns", ["2 ferns"])
+  add_card(tab, "Emberbell sprouts", "ferns", ["2 ferns", "3 ferns", "4 ferns", "5 ferns", "6 ferns"])
+}

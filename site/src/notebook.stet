@@ -68,6 +68,11 @@ pub fn advance_season() {
   change(it => it.study.run_trial(plot))
 }
 
+pub fn submit_theory() {
+  (proposed, truth) = (@theory, @burn.laws)
+  change(it => it.study.submit(proposed, truth))
+}
+
 pub fn add_card(card: Card) { change(it => it.deck.add(card)) }
 
 pub fn rewrite_card(id: Int, card: Card) { change(it => it.deck.rewrite(id, card)) }

@@ -2,6 +2,7 @@
 pub table Screen | label: Str {
   plot | "Test plot"
   notes | "Field notes"
+  hillside | "Hillside"
 }
 
 pub var current = Screen.plot

@@ -30,8 +30,11 @@ table soil_color(cell: Cell) -> Str {
 // As `progress` goes from 0 to 1, the plants of `before` give way to the bed's own.
 pub fn Bed.draw(self, pen: Pen, before: Ground, progress: F64) {
   brush.start_picture(pen, @layout.width)
-  for spot in @ground.spots() { @draw_soil(pen, spot) }
-  for spot in @ground.spots() { @draw_plant(pen, spot, before.at(spot), progress) }
+  
+  // This leaves out the corners of a patch, which don't touch its center.
+  spots = @ground.spots().filter(spot => @layout.middle(spot).x >= @layout.spacing / 2.0)
+  for spot in spots { @draw_soil(pen, spot) }
+  for spot in spots { @draw_plant(pen, spot, before.at(spot), progress) }
   for spot in @changed { @mark_changed(pen, spot, progress) }
   if @cursor is some(spot) { @draw_cursor(pen, spot) }
   for spot in @fresh { @mark_fresh(pen, spot) }

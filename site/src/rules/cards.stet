@@ -48,6 +48,8 @@ pub fn Card.fits(self, situation: Situation) -> Bool {
   @change.from == situation.center and @conditions.all(condition => condition.holds(situation))
 }
 
+pub fn Card.is_finished(self) -> Bool { @conditions.all(it => not it.counts.is_empty()) }
+
 pub data Theory { cards: List<Card> = [] }
 
 // The position of the highest card that fits.

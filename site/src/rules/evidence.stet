@@ -34,7 +34,7 @@ pub type Standing =
 
 pub fn standing(theory: Theory, position: Size, findings: [Finding]) -> Standing {
   card = theory.cards[position]
-  if card.conditions.any(it => it.counts.is_empty()) { return :unfinished }
+  if not card.is_finished() { return :unfinished }
   fitting = all_situations().filter(it => card.fits(it))
   if fitting.is_empty() { return :impossible }
   if fitting.all(it => theory.deciding_card(it) != position) { return :overruled }

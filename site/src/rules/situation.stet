@@ -50,3 +50,5 @@ pub fn all_situations() -> List<Situation> {
 
   found
 }
+
+pub const situation_count = all_situations().size

@@ -1,19 +1,20 @@
 // The player's theory, as a stack of cards.
-import icons { Icon }
 import extra/sortable { Sortable }
+import icons { Icon }
 import widgets/toasts
 import ../notebook
 import ../rules/cards { Card, sprouts }
 import ../rules/deck { Entry }
 import ../rules/evidence { Standing }
-import ../rules/situation
+import ../rules/situation { situation_count }
 import ../rules/wording { amount }
+import ../screens
 import ./card_editor { CardEditor }
 import ./pictures { PlantIcon }
 
 var open_id: Int? = none
 
-pub fn write_card(card: Card) {
+fn write_card(card: Card) {
   notebook.add_card(card)
   @open_id = notebook.entries.last()?.id
   if @open_id is some(id) { Window.focus("card-{id}") }
@@ -30,7 +31,16 @@ action discard(entry: Entry) {
   }
 }
 
+fn submit() {
+  notebook.submit_theory()
+  screens.show(:hillside)
+  Window.focus("verdict")
+}
+
 pub view TheoryPanel() {
+  // A half-written theory would only waste a move.
+  live can_submit = not notebook.entries.is_empty() and notebook.theory.cards.all(card => card.is_finished())
+
   <aside aria-label="Your theory" tabindex="-1">
     <header>
       <h2>"Your theory"</h2>
@@ -61,6 +71,9 @@ pub view TheoryPanel() {
       </small>
     </div>
     <Fit/>
+    <button class.primary={@can_submit and notebook.unexplained.is_empty()} disabled={not @can_submit} on.click={submit()}>
+      <Icon name={icons.mountain}/>"Submit and grow the hillside"
+    </button>
   </aside>
 }
 
@@ -124,7 +137,7 @@ view Fit() {
       <b class={if @explained == @total { "right" } else { "wrong" }}>
         "Fits {@explained} of your {amount(@total, "finding")}."
       </b>
-      " {amount(situation.all_situations().size - @total, "situation")} untested."
+      " {amount(situation_count - @total, "situation")} untested."
     }
   </p>
 }
