@@ -40,14 +40,22 @@ view Page() {
   <div on.keydown={if @listener.press(event, commands) is some(shortcut) { run(shortcut) }}>
     <h1>"What Grows After Fire"</h1>
     <main>
-      <tabs.Tabs id="screens" aria-label="Fieldwork" items={Screen.all} selected={screens.current} on.select={screens.show(value)}>
+      <tabs.Tabs
+        id="screens"
+        aria-label="Fieldwork"
+        items={Screen.all}
+        selected={screens.current}
+        on.select={screens.show(value)}
+      >
         view label(screen) { {screen.label} }
       </tabs.Tabs>
       <tabs.Panel id="screens">
         match screens.current {
           :plot => <div class="desk"><Bench/><TheoryPanel/></div>
           :notes => <div class="desk"><FieldNotes/><TheoryPanel/></div>
-          :hillside => if notebook.progress.last_judged is some(judged) { <Verdict judged={judged}/> }
+          :hillside => if notebook.progress.last_judged is some(judged) {
+            <Verdict judged={judged}/>
+          }
         }
       </tabs.Panel>
     </main>

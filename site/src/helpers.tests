@@ -74,5 +74,7 @@ pub fn submit_cards(tab: BrowserTab) { tab.click("Submit and grow the hillside")
 pub fn add_right_cards(tab: BrowserTab) {
   add_card(tab, "Smokepuff dies", "plants of any kind", ["0 plants"])
   add_card(tab, "Ashfern sprouts", "ferns", ["2 ferns"])
-  add_card(tab, "Emberbell sprouts", "ferns", ["2 ferns", "3 ferns", "4 ferns", "5 ferns", "6 ferns"])
+  add_card(tab, "Emberbell sprouts", "ferns", [
+    "2 ferns", "3 ferns", "4 ferns", "5 ferns", "6 ferns",
+  ])
 }

@@ -1,8 +1,8 @@
 // The player's work, which is saved in the browser after every change.
-import extra/sortable
-import extra/undo
 import json { Json }
 import storage
+import extra/sortable
+import extra/undo
 import ./rules/burns { Burn }
 import ./rules/cards { Card, Theory }
 import ./rules/deck { Deck, Entry }

@@ -1,8 +1,8 @@
 // Which part of the page is showing.
 pub table Screen | label: Str {
-  plot | "Test plot"
-  notes | "Field notes"
-  hillside | "Hillside"
+  plot           | "Test plot"
+  notes          | "Field notes"
+  hillside       | "Hillside"
 }
 
 pub var current = Screen.plot

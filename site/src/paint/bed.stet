@@ -30,7 +30,7 @@ table soil_color(cell: Cell) -> Str {
 // As `progress` goes from 0 to 1, the plants of `before` give way to the bed's own.
 pub fn Bed.draw(self, pen: Pen, before: Ground, progress: F64) {
   brush.start_picture(pen, @layout.width)
-  
+
   // This leaves out the corners of a patch, which don't touch its center.
   spots = @ground.spots().filter(spot => @layout.middle(spot).x >= @layout.spacing / 2.0)
   for spot in spots { @draw_soil(pen, spot) }

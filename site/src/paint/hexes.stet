@@ -13,9 +13,19 @@ pub const plot = Layout {
   spacing: 60.0,
 }
 
-pub const patch = Layout { width: 184.0, height: 176.0, origin: Point { x: 2.0, y: 36.0 }, spacing: 60.0 }
+pub const patch = Layout {
+  width: 184.0,
+  height: 176.0,
+  origin: Point { x: 2.0, y: 36.0 },
+  spacing: 60.0,
+}
 
-pub const single_cell = Layout { width: 64.0, height: 72.0, origin: Point { x: 32.0, y: 36.0 }, spacing: 60.0 }
+pub const single_cell = Layout {
+  width: 64.0,
+  height: 72.0,
+  origin: Point { x: 32.0, y: 36.0 },
+  spacing: 60.0,
+}
 
 const row_pitch = 0.866
 

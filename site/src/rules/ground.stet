@@ -56,9 +56,19 @@ pub fn Ground.plant(edit self, spot: Spot, cell: Cell) {
 
 // Every spot, in reading order.
 pub fn Ground.spots(self) -> List<Spot> {
+  claim every spot: Spot { result.has(spot) == @has(spot) }
+
   var spots = List<Spot>()
   for row, cells in @rows {
-    for column in 0..cells.size { spots.push(Spot { column, row }) }
+    invariant every it: Spot { spots.has(it) == (@has(it) and it.row < row) }
+
+    for column in 0..cells.size {
+      invariant every it: Spot {
+        spots.has(it) == (@has(it) and (it.row, it.column) < (row, column))
+      }
+
+      spots.push(Spot { column, row })
+    }
   }
 
   spots

@@ -42,7 +42,9 @@ pub view CardEditor(card: Card, on.rewrite: Card) {
         on.remove={set_condition(position, none)}
       />
     }
-    <p class="key">"Choose one or more counts. 2/3 under a count means that this happened in 2 of your 3 findings there."</p>
+    <p class="key">
+      "Choose one or more counts. 2/3 under a count means that this happened in 2 of your 3 findings there."
+    </p>
     if card.conditions.size < most_conditions {
       <button class="link" on.click={add_condition()}>"Add a condition"</button>
     }
@@ -88,19 +90,25 @@ view ConditionEditor(card: Card, position: Size, on.rewrite: Condition, on.remov
       for count in 0..=neighbor_count {
         <button
           aria-label={wording.amount(count, @condition.counted.singular)}
-          aria-pressed={@condition.counts.has(count)}
+          aria-pressed={@condition.counts.has(Count(count))}
           on.click={toggle(count)}
         >
           "{count}"
         </button>
       }
-      for count in 0..=neighbor_count { <Record tally={evidence.tally_at(card, position, count, notebook.findings)}/> }
+      for count in 0..=neighbor_count {
+        <Record tally={evidence.tally_at(card, position, count, notebook.findings)}/>
+      }
     </div>
   </div>
 }
 
 view Record(tally: evidence.Tally) {
-  <span class="tally" class.always={tally.happened > 0 and tally.happened == tally.chances} class.sometimes={0 < tally.happened < tally.chances}>
+  <span
+    class="tally"
+    class.always={tally.happened > 0 and tally.happened == tally.chances}
+    class.sometimes={0 < tally.happened < tally.chances}
+  >
     if tally.chances == 0 { "–" } else { "{tally.happened}/{tally.chances}" }
   </span>
 }

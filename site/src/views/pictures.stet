@@ -56,6 +56,9 @@ pub view PlantIcon(plant: Cell) {
 fn paint_icon(canvas: HTMLCanvasElement, plant: Cell) {
   pen = canvas.get_context("2d") else return
   brush.start_picture(pen, 90.0)
-  if plant == :bare { brush.fill(pen, "#554c47", "M45 13L73 29V61L45 77L17 61V29Z") }
+  if plant == :bare {
+    brush.fill(pen, "#554c47", "M45 13L73 29V61L45 77L17 61V29Z")
+  }
+
   plants.draw(pen, plant, Point { x: 45.0, y: 45.0 }, 100.0)
 }

@@ -1,6 +1,6 @@
 // The player's theory, as a stack of cards.
-import extra/sortable { Sortable }
 import icons { Icon }
+import extra/sortable { Sortable }
 import widgets/toasts
 import ../notebook
 import ../rules/cards { Card, sprouts }
@@ -39,7 +39,8 @@ fn submit() {
 
 pub view TheoryPanel() {
   // A half-written theory would only waste a move.
-  live can_submit = not notebook.entries.is_empty() and notebook.theory.cards.all(card => card.is_finished())
+  live can_submit =
+    not notebook.entries.is_empty() and notebook.theory.cards.all(card => card.is_finished())
 
   <aside aria-label="Your theory" tabindex="-1">
     <header>
@@ -71,7 +72,11 @@ pub view TheoryPanel() {
       </small>
     </div>
     <Fit/>
-    <button class.primary={@can_submit and notebook.unexplained.is_empty()} disabled={not @can_submit} on.click={submit()}>
+    <button
+      class.primary={@can_submit and notebook.unexplained.is_empty()}
+      disabled={not @can_submit}
+      on.click={submit()}
+    >
       <Icon name={icons.mountain}/>"Submit and grow the hillside"
     </button>
   </aside>

@@ -1,0 +1,64 @@
+// Two hillsides that are sown alike. One grows by the player's theory, and the other by the truth.
+import random
+import ./cards { Theory }
+import ./ground { Ground, Spot }
+import ./judge
+import ./situation { Situation, plants }
+
+pub const hill_columns = 44
+pub const hill_rows = 30
+
+const island_count = 8
+const seeds_per_island = 36
+const island_reach = 3
+
+pub const patch_spot = Spot { column: 21, row: 15 }
+
+pub type Hillsides {
+  theory: Theory,
+  truth: Theory,
+  pub readonly season: Int,
+  pub readonly by_theory: Ground,
+  pub readonly by_truth: Ground,
+}
+
+// A wrong theory's patch is sown too, or a rare mistake might never show.
+pub fn Hillsides.new(theory: Theory, truth: Theory, seed: Int) -> Hillsides {
+  claim result.season == 0 and result.by_theory == result.by_truth
+
+  var sown = sow(seed)
+  if judge.simplest_mistake(theory, truth) is some(mistake) { sow_patch(edit sown, mistake) }
+  Hillsides { theory, truth, season: 0, by_theory: sown, by_truth: sown }
+}
+
+pub fn Hillsides.advance(edit self) {
+  @by_theory = @by_theory.next_season(@theory)
+  @by_truth = @by_truth.next_season(@truth)
+  @season += 1
+}
+
+// Seed outlives a fire in a few islands.
+pub fn sow(seed: Int) -> Ground {
+  var rng = random.new(seed), hill = Ground.bare(hill_columns, hill_rows)
+  for _ in 0..island_count {
+    (column, row) = (rng.below(hill_columns), rng.below(hill_rows))
+    for _ in 0..seeds_per_island {
+      spot = Spot {
+        column: column + rng.between(-island_reach, island_reach),
+        row: row + rng.between(-island_reach, island_reach),
+      }
+
+      if hill.has(spot) { hill.plant(spot, plants[rng.below(plants.size)]) }
+    }
+  }
+
+  hill
+}
+
+fn sow_patch(edit hill: Ground, mistake: Situation) {
+  patch = judge.patch_for(mistake)
+  hill.plant(patch_spot, mistake.center)
+  for i, spot in judge.patch_center.neighbors() {
+    hill.plant(patch_spot.neighbors()[i], patch.at(spot))
+  }
+}
