@@ -7,9 +7,9 @@ import ./rules/situation { Cell }
 import ./screens { Screen }
 import ./trowel
 import ./views/bench { Bench }
+import ./views/hills { HillsideScreen }
 import ./views/notes { FieldNotes }
 import ./views/theory { TheoryPanel }
-import ./views/verdict { Verdict }
 
 type Shortcut = choose(Cell) | advance | undo | redo
 
@@ -53,9 +53,7 @@ view Page() {
         match screens.current {
           :plot => <div class="desk"><Bench/><TheoryPanel/></div>
           :notes => <div class="desk"><FieldNotes/><TheoryPanel/></div>
-          :hillside => if notebook.progress.last_judged is some(judged) {
-            <Verdict judged={judged}/>
-          }
+          :hillside => <HillsideScreen/>
         }
       </tabs.Panel>
     </main>

@@ -8,7 +8,8 @@ import ./situation { Situation, plants }
 pub const hill_columns = 44
 pub const hill_rows = 30
 
-const island_count = 8
+const islands_across = 4
+const islands_down = 2
 const seeds_per_island = 36
 const island_reach = 3
 
@@ -37,11 +38,13 @@ pub fn Hillsides.advance(edit self) {
   @season += 1
 }
 
-// Seed outlives a fire in a few islands.
+// Seed outlives a fire in a few islands, which are spread so that no part of the hill is far from
+// one.
 pub fn sow(seed: Int) -> Ground {
   var rng = random.new(seed), hill = Ground.bare(hill_columns, hill_rows)
-  for _ in 0..island_count {
-    (column, row) = (rng.below(hill_columns), rng.below(hill_rows))
+  for island in 0..islands_across * islands_down {
+    column = (island % islands_across * hill_columns + rng.below(hill_columns)) / islands_across
+    row = (island / islands_across * hill_rows + rng.below(hill_rows)) / islands_down
     for _ in 0..seeds_per_island {
       spot = Spot {
         column: column + rng.between(-island_reach, island_reach),

@@ -2,14 +2,39 @@ import browser
 import ../paint/bed { Bed }
 import ../paint/brush { Pen }
 import ../paint/hexes { Point }
+import ../paint/hill { Hill }
 import ../paint/plants
 import ../rules/ground { Ground }
 import ../rules/situation { Cell }
 
 pub fn prefers_stillness() -> Bool { Window.matches_media("(prefers-reduced-motion: reduce)") }
 
-// A bed that grows out of `start`, and grows again whenever its ground changes.
 pub view BedPicture(shown: Bed, start: Ground, growth_ms: F64 = 300.0, ...canvas) {
+  <Growing shown={:bed(shown)} start={start} growth_ms={growth_ms} width={shown.layout.width * 2.0} height={shown.layout.height * 2.0} .../>
+}
+
+pub view HillPicture(shown: Hill, growth_ms: F64, ...canvas) {
+  <Growing shown={:hill(shown)} start={shown.ground} growth_ms={growth_ms} width={hill.width * 2.0} height={hill.height * 2.0} .../>
+}
+
+type Scene = bed(Bed) | hill(Hill)
+
+fn Scene.ground(self) -> Ground {
+  match self {
+    :bed(it) => it.ground
+    :hill(it) => it.ground
+  }
+}
+
+fn Scene.draw(self, pen: Pen, before: Ground, progress: F64) {
+  match self {
+    :bed(it) => it.draw(pen, before, progress)
+    :hill(it) => it.draw(pen, before, progress)
+  }
+}
+
+// A canvas whose plants grow out of `start`, and grow again whenever the ground changes.
+view Growing(shown: Scene, start: Ground, growth_ms: F64, ...canvas) {
   var pen: Pen? = none
   var before = start
   var after = start
@@ -19,8 +44,8 @@ pub view BedPicture(shown: Bed, start: Ground, growth_ms: F64 = 300.0, ...canvas
     restart on shown, @pen is none
 
     surface = @pen else return
-    if shown.ground != @after {
-      (@before, @after) = (@after, shown.ground)
+    if shown.ground() != @after {
+      (@before, @after) = (@after, shown.ground())
       @progress = if prefers_stillness() { 1.0 } else { 0.0 }
     }
 
@@ -35,8 +60,6 @@ pub view BedPicture(shown: Bed, start: Ground, growth_ms: F64 = 300.0, ...canvas
   }
 
   <canvas
-    width={shown.layout.width * 2.0}
-    height={shown.layout.height * 2.0}
     on.mount={@pen = element.get_context("2d")}
     ...
   ></canvas>

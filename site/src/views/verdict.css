@@ -7,7 +7,7 @@ p { margin: 0 }
 figure { display: flex; flex: auto; gap: 0.75rem; align-items: center; margin: 0 }
 figcaption { max-width: 10rem; margin: 0; color: var(--foreground); font: 600 1.05rem/1.2 var(--font-heading) }
 small { display: block; color: var(--tone, var(--muted-foreground)); font: 0.8rem/1.6 var(--font-sans) }
-#patch { width: 8rem }
+.patch { width: 8rem }
 .single { width: 3rem }
 .fate { padding: 0.7rem 0.9rem; border: 1px solid color-mix(in srgb, var(--tone) 50%, transparent); border-radius: 12px }
 #expected { --tone: var(--wrong) }

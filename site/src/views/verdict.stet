@@ -43,6 +43,7 @@ view Refuted(judged: Theory, mistake: Situation) {
         shown={Bed { layout: hexes.patch, ground: @patch, cursor: judge.patch_center }}
         start={@patch}
         id="patch"
+        class="patch"
         aria-hidden="true"
       />
       <figcaption><small>"The middle cell"</small>{wording.setting(mistake)}</figcaption>
