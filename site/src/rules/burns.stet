@@ -1,5 +1,6 @@
 // The burns that there are to study. This file has the answers in it.
 import ./cards { Card, Theory, dies, spreads_over, sprouts }
+import ./wild
 
 pub data Burn { name: Text, story: Text, laws: Theory }
 
@@ -8,6 +9,22 @@ pub fn Burn.par(self) -> Int { @laws.cards.sum(law => law.conditions.size) + 2 }
 
 pub fn Burn.stars_for(self, moves: Int) -> Int {
   if moves <= @par() { 3 } else if moves <= 2 * @par() { 2 } else { 1 }
+}
+
+pub type BurnNumber = Int where it >= 1
+
+pub fn numbered(number: BurnNumber) -> Burn {
+  if number <= charted.size { return charted[number - 1] }
+  Burn {
+    name: name_of(number),
+    story: "Nobody has charted this ground.",
+    laws: wild.invent_laws(number),
+  }
+}
+
+// This is much quicker than inventing a wild burn's laws.
+pub fn name_of(number: BurnNumber) -> Text {
+  if number <= charted.size { charted[number - 1].name } else { "Wild Burn {number}" }
 }
 
 // Each of these brings in one new idea.
