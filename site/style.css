@@ -4,6 +4,7 @@
 
 :root {
   --font-heading: "Iowan Old Style", "Palatino Linotype", Palatino, Georgia, "Liberation Serif", serif;
+  --page-width: 88rem;
   --panel: #211c19;
   --fresh: #ffd66b;
   --wrong: #ff6f91;
@@ -11,7 +12,7 @@
 }
 
 
-main { max-width: 88rem; margin-inline: auto; padding: 0.5rem 1.25rem 1rem }
+main { max-width: var(--page-width); margin-inline: auto; padding: 0 1.25rem 1rem }
 
 .bare { --plant: #b9aca0 }
 .fern { --plant: #7fd672 }
@@ -24,6 +25,7 @@ main { max-width: 88rem; margin-inline: auto; padding: 0.5rem 1.25rem 1rem }
 h1, h2, h3 { font-family: var(--font-heading) }
 .toasts { --toasts-inset: auto auto 1rem 1rem }
 
+.tab-bar { display: flex; flex-wrap: wrap-reverse; gap: 0 1rem; align-items: center; justify-content: space-between }
 [role="tabpanel"] { padding-top: 0.75rem }
 .desk { display: grid; grid-template-columns: minmax(0, 1fr) 24rem; gap: 1rem }
 

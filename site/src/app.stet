@@ -1,3 +1,4 @@
+import widgets/dialog
 import widgets/shortcuts { Command }
 import widgets/tabs
 import widgets/toasts
@@ -8,6 +9,7 @@ import ./screens { Screen }
 import ./trowel
 import ./views/bench { Bench }
 import ./views/hills { HillsideScreen }
+import ./views/masthead { Masthead, Scoreline }
 import ./views/notes { FieldNotes }
 import ./views/theory { TheoryPanel }
 
@@ -38,17 +40,20 @@ view Page() {
   var listener = shortcuts.Listener()
 
   <div on.keydown={if @listener.press(event, commands) is some(shortcut) { run(shortcut) }}>
-    <h1>"What Grows After Fire"</h1>
+    <Masthead/>
     <main>
-      <tabs.Tabs
-        id="screens"
-        aria-label="Fieldwork"
-        items={Screen.all}
-        selected={screens.current}
-        on.select={screens.show(value)}
-      >
-        view label(screen) { {screen.label} }
-      </tabs.Tabs>
+      <div class="tab-bar">
+        <tabs.Tabs
+          id="screens"
+          aria-label="Fieldwork"
+          items={Screen.all}
+          selected={screens.current}
+          on.select={screens.show(value)}
+        >
+          view label(screen) { {screen.label} }
+        </tabs.Tabs>
+        <Scoreline/>
+      </div>
       <tabs.Panel id="screens">
         match screens.current {
           :plot => <div class="desk"><Bench/><TheoryPanel/></div>
@@ -57,6 +62,7 @@ view Page() {
         }
       </tabs.Panel>
     </main>
+    <dialog.ConfirmDialog/>
     <toasts.ToastList/>
     <tooltips.Tooltips/>
   </div>

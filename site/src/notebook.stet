@@ -3,14 +3,14 @@ import json { Json }
 import storage
 import extra/sortable
 import extra/undo
-import ./rules/burns { Burn }
+import ./rules/burns { Burn, BurnNumber }
 import ./rules/cards { Card, Theory }
 import ./rules/deck { Deck, Entry }
 import ./rules/evidence { Finding }
 import ./rules/study { Plot, Study, first_planting }
 
 data Work { planting: Plot = first_planting, study: Study = Study(), deck: Deck = Deck {} }
-data Notebook { work_by_burn: Map<Int, Work> = Map() }
+data Notebook { burn_number: BurnNumber = 1, work_by_burn: Map<Int, Work> = Map() }
 
 Work is Json
 Notebook is Json
@@ -18,11 +18,12 @@ Notebook is Json
 live saved = storage.slot("notebook", Notebook {}, on.outside_change: @history.clear())
 var history = undo.History<Plot>.new()
 
-pub var burn_number = 1
+pub live burn_number: BurnNumber = @saved.value.burn_number
+pub live furthest_burn = max(@burn_number, @saved.value.work_by_burn.keys().max() else 1)
 live work: Work = @saved.value.work_by_burn.get(@burn_number) else Work {}
 
 pub live planting: Plot = @work.planting
-pub live burn: Burn = burns.charted[@burn_number - 1]
+pub live burn: Burn = burns.numbered(@burn_number)
 pub live progress: Study = @work.study
 pub live entries: List<Entry> = @work.deck.entries
 pub live theory: Theory = @work.deck.theory()
@@ -44,6 +45,21 @@ fn change(make_change: pure fn(edit Work)) { change_at(@burn_number, make_change
 
 fn change_at(number: Int, make_change: pure fn(edit Work)) {
   @saved.change(it => make_change(edit it.work_by_burn.get_or_insert(number, Work {})))
+}
+
+pub fn progress_at(number: BurnNumber) -> Study {
+  @saved.value.work_by_burn.get(number)?.study else Study()
+}
+
+pub fn go_to_burn(number: BurnNumber) {
+  if number == @burn_number { return }
+  @history.clear()
+  @saved.change(it => it.burn_number = number)
+}
+
+pub fn start_over(number: BurnNumber) {
+  @history.clear()
+  change_at(number, it => it = Work {})
 }
 
 // A stroke of the trowel calls this for each cell, and is undone as one step.
@@ -71,6 +87,11 @@ pub fn advance_season() {
 pub fn submit_theory() {
   (proposed, truth) = (@theory, @burn.laws)
   change(it => it.study.submit(proposed, truth))
+}
+
+pub fn take_clue() {
+  truth = @burn.laws
+  change(it => it.study.take_clue(truth))
 }
 
 pub fn add_card(card: Card) { change(it => it.deck.add(card)) }

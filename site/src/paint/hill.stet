@@ -26,13 +26,13 @@ pub fn Hill.draw(self, pen: Pen, before: Ground, progress: F64) {
   art = load_stamps()
   brush.start_picture(pen, width)
   pen.draw_image(art.backdrop, 0, 0, width, height)
-  for spot in self.ground.spots() {
-    (was, now) = (before.at(spot), self.ground.at(spot))
+  for spot in @ground.spots() {
+    (was, now) = (before.at(spot), @ground.at(spot))
     if was != now { stamp(pen, art, was, spot, 1.0 - progress) }
     stamp(pen, art, now, spot, if was == now { 1.0 } else { progress })
   }
 
-  draw_crosses(pen, self.marked)
+  draw_crosses(pen, @marked)
 }
 
 fn draw_crosses(pen: Pen, spots: [Spot]) {
@@ -50,7 +50,9 @@ fn stamp(pen: Pen, art: Stamps, cell: Cell, spot: Spot, growth: F64) {
 // From 0 at the crest to 1 at the foot.
 fn nearness(spot: Spot) -> F64 { F64(spot.row) / F64(hill_rows - 1) }
 
-fn crest(x: F64) -> F64 { 112.0 - 62.0 * (-((x - 215.0) / 210.0).pow(2.0)).exp() + 4.0 * (x / 48.0).sin() }
+fn crest(x: F64) -> F64 {
+  112.0 - 62.0 * (-((x - 215.0) / 210.0).pow(2.0)).exp() + 4.0 * (x / 48.0).sin()
+}
 
 // Rows follow the crest at the top, and flatten and spread out as they come nearer.
 pub fn place_of(spot: Spot) -> Point {

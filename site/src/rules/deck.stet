@@ -23,7 +23,8 @@ pub fn Deck.rewrite(edit self, id: Int, card: Card) {
 
 pub fn Deck.discard(edit self, id: Int) { @entries.retain(entry => entry.id != id) }
 
-// Puts a discarded card back. The deck may have shrunk since.
+// Puts a discarded card back. The deck may have shrunk since, or been started over.
 pub fn Deck.restore(edit self, entry: Entry, position: Size) {
   if @position_of(entry.id) is none { @entries.insert(min(position, @entries.size), entry) }
+  @next_id = max(@next_id, entry.id + 1)
 }

@@ -11,3 +11,10 @@ test "a discarded card comes back once, and never takes a newer card's place" {
   for _ in 0..2 { deck.restore(kept, 5) }
   expect deck.theory().cards == [dies(:puff), dies(:bell)]
 }
+
+test "a card that's put back in a fresh deck doesn't share its id with a later one" {
+  var deck = Deck {}
+  deck.restore(Entry { id: 1, card: dies(:fern) }, 0)
+  deck.add(dies(:puff))
+  expect deck.entries.map(entry => entry.id) == [1, 2]
+}

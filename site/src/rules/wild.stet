@@ -1,5 +1,5 @@
-// Invents laws for the burns beyond the charted ones. Saved studies rely on a seed always giving the
-// same laws, so a change to anything here, or to how a hillside is sown, would spoil them.
+// Invents laws for the burns beyond the charted ones. Saved studies rely on a seed always giving
+// the same laws, so a change to anything here, or to how a hillside is sown, would spoil them.
 import random { Rng }
 import ./cards { Card, Counted, Theory, all_changes, spreads_over }
 import ./hillside
@@ -10,8 +10,18 @@ const most_drafts = 12
 const seasons_to_settle = 24
 
 const pioneer_counts: List<List<Count>> = [[1], [2], [1, 2], [2, 3]]
+
 const count_choices: List<List<Count>> = [
-  [0], [1], [2], [3], [0, 1], [1, 2], [2, 3], [1, 2, 3, 4, 5, 6], [2, 3, 4, 5, 6], [3, 4, 5, 6],
+  [0],
+  [1],
+  [2],
+  [3],
+  [0, 1],
+  [1, 2],
+  [2, 3],
+  [1, 2, 3, 4, 5, 6],
+  [2, 3, 4, 5, 6],
+  [3, 4, 5, 6],
 ]
 
 // Most random laws end in ash or in a single plant, so this looks for some that are worth watching.
@@ -61,5 +71,6 @@ fn is_lively(laws: Theory) -> Bool {
   for _ in 0..seasons_to_settle { hill = hill.next_season(laws) }
   cells = hill.spots().map(spot => hill.at(spot))
   enough = cells.size / 16
-  plants.all(plant => cells.count(cell => cell == plant) >= enough) and hill.differences(hill.next_season(laws)).size >= enough
+  plants.all(plant => cells.count(cell => cell == plant) >= enough)
+    and hill.differences(hill.next_season(laws)).size >= enough
 }

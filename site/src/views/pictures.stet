@@ -10,11 +10,25 @@ import ../rules/situation { Cell }
 pub fn prefers_stillness() -> Bool { Window.matches_media("(prefers-reduced-motion: reduce)") }
 
 pub view BedPicture(shown: Bed, start: Ground, growth_ms: F64 = 300.0, ...canvas) {
-  <Growing shown={:bed(shown)} start={start} growth_ms={growth_ms} width={shown.layout.width * 2.0} height={shown.layout.height * 2.0} .../>
+  <Growing
+    shown={:bed(shown)}
+    start={start}
+    growth_ms={growth_ms}
+    width={shown.layout.width * 2.0}
+    height={shown.layout.height * 2.0}
+    ...
+  />
 }
 
 pub view HillPicture(shown: Hill, growth_ms: F64, ...canvas) {
-  <Growing shown={:hill(shown)} start={shown.ground} growth_ms={growth_ms} width={hill.width * 2.0} height={hill.height * 2.0} .../>
+  <Growing
+    shown={:hill(shown)}
+    start={shown.ground}
+    growth_ms={growth_ms}
+    width={hill.width * 2.0}
+    height={hill.height * 2.0}
+    ...
+  />
 }
 
 type Scene = bed(Bed) | hill(Hill)
@@ -59,10 +73,7 @@ view Growing(shown: Scene, start: Ground, growth_ms: F64, ...canvas) {
     }
   }
 
-  <canvas
-    on.mount={@pen = element.get_context("2d")}
-    ...
-  ></canvas>
+  <canvas on.mount={@pen = element.get_context("2d")} ...></canvas>
 }
 
 pub view PlantIcon(plant: Cell) {

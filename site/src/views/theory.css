@@ -1,6 +1,7 @@
 aside { display: flex; flex-direction: column; gap: 0.6rem; padding: 0.8rem; border-radius: 14px; background: var(--panel); outline: none }
-header { display: flex; align-items: center; justify-content: space-between }
-h2 { margin: 0; font-size: 1.3rem }
+header { display: flex; gap: 0.3rem; align-items: center }
+.clues p { margin: 0; color: var(--fresh); font-size: 0.8rem }
+h2 { flex: 1; margin: 0; font-size: 1.3rem }
 .deck { display: flex; flex: 1; flex-direction: column; gap: 0.6rem; min-height: 0; overflow-y: auto }
 
 .deck :global(li) { gap: 0; padding: 0; border: 0; background: none }

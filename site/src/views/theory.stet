@@ -45,10 +45,19 @@ pub view TheoryPanel() {
   <aside aria-label="Your theory" tabindex="-1">
     <header>
       <h2>"Your theory"</h2>
+      <button
+        class="ghost"
+        data-tip="Costs a move"
+        disabled={notebook.progress.clues >= notebook.burn.laws.cards.size}
+        on.click={notebook.take_clue()}
+      >
+        <Icon name={icons.lightbulb}/>"Clue"
+      </button>
       <button on.click={write_card(sprouts(:fern).beside([], :ferns))}>
         <Icon name={icons.plus}/>"New card"
       </button>
     </header>
+    <Clues/>
     <div class="deck">
       if notebook.entries.is_empty() {
         <div class="no-cards">
@@ -145,4 +154,14 @@ view Fit() {
       " {amount(situation_count - @total, "situation")} untested."
     }
   </p>
+}
+
+view Clues() {
+  <div class="clues" role="log" aria-label="Clues">
+    for i, law in notebook.burn.laws.cards key i {
+      if i < notebook.progress.clues {
+        <p><Icon name={icons.lightbulb}/>" {wording.clue(law)}"</p>
+      }
+    }
+  </div>
 }

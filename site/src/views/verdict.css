@@ -17,4 +17,3 @@ small { display: block; color: var(--tone, var(--muted-foreground)); font: 0.8re
 h3 { margin: 0 0 0.2rem; font-size: 1.05rem }
 ol { margin: 0; padding-left: 1.3rem }
 li { margin: 0; color: var(--plant); line-height: 1.35 }
-.stars { color: var(--fresh); font-size: 1.2em; letter-spacing: 0.08em; white-space: nowrap }

@@ -10,6 +10,7 @@ import ../rules/situation { Cell, Situation, situation_count }
 import ../rules/wording { amount }
 import ../screens
 import ./pictures { BedPicture }
+import ./stars { Stars }
 
 pub view Verdict(judged: Theory) {
   live mistake = judge.simplest_mistake(judged, notebook.burn.laws)
@@ -87,6 +88,9 @@ view Confirmed() {
         " Solved in {amount(moves, "move")}. Par is {notebook.burn.par()}."
       </p>
     }
+    <button class="primary" on.click={screens.visit_burn(notebook.burn_number + 1)}>
+      "Next burn"<Icon name={icons.arrow_right}/>
+    </button>
   </div>
   <div class="laws">
     <h3>"The laws of {notebook.burn.name}"</h3>
@@ -96,10 +100,4 @@ view Confirmed() {
       }
     </ol>
   </div>
-}
-
-pub view Stars(count: Int) {
-  <span class="stars" role="img" aria-label="{count} of 3 stars">
-    "{"★".repeat(count)}{"☆".repeat(3 - count)}"
-  </span>
 }

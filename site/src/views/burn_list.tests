@@ -1,0 +1,81 @@
+import test_tabs { BrowserTab, css, open_blank_tab, open_tab }
+import ../helpers { add_card, add_right_cards, submit_cards }
+
+with test_tabs
+
+fn go_to(tab: BrowserTab, name: Str) {
+  tab.click(css("button", text: "Burns"))
+  tab.click(css(".burn", showing: name))
+}
+
+test "a trial, a clue and a wrong theory each cost a move" {
+  tab = open_tab("/")
+  tab.click("Advance one season")
+  tab.click("Clue")
+  expect tab.texts(css(".clues p")) == ["Ashfern sprouts. Count the ferns."]
+  add_card(tab, "Ashfern sprouts", "ferns", ["2 ferns"])
+  for _ in 0..2 {
+    submit_cards(tab)
+    tab.click("Back to the plot")
+  }
+
+  expect tab.texts(css("#scoreline")) == ["Find 3 secret laws · 3 moves · par 5"]
+  for _ in 0..2 { tab.click("Clue") }
+  expect tab.is_disabled("Clue")
+}
+
+test "each burn keeps its own work" {
+  tab = open_tab("/")
+  tab.click("Clear plot")
+  tab.click("Advance one season")
+  add_right_cards(tab)
+  submit_cards(tab)
+  tab.click("Next burn")
+  expect tab.is_disabled("Undo planting") and tab.count(css(".sentence")) == 0
+  for _ in 0..2 { tab.click("Clue") }
+  tab.reload()
+  expect tab.texts(css("#scoreline")) == ["Find 4 secret laws · 2 moves · par 6"]
+  tab.click("Burns")
+  expect tab.texts(css(".burn"))[..3]
+    == ["1 Cinder Flat Solved in 1 move ★★★", "2 Whorl Ridge 2 moves so far", "3 Quarrel Field"]
+}
+
+test "a discarded card goes back to its own burn" {
+  tab = open_tab("/")
+  add_card(tab, "Ashfern dies", "puffs", ["0 puffs"])
+  tab.click("Discard: Ashfern dies beside no puffs.")
+  go_to(tab, "Whorl Ridge")
+  tab.click("Undo")
+  expect tab.count(css(".sentence")) == 0
+  go_to(tab, "Cinder Flat")
+  expect tab.texts(css(".sentence")) == ["Ashfern dies beside no puffs."]
+}
+
+test "there's always another wild burn" {
+  tab = open_tab("/")
+  for name in ["Wild Burn 7", "Wild Burn 8"] { go_to(tab, name) }
+  expect tab.texts(css("#story")) == ["Wild Burn 8. Nobody has charted this ground."]
+}
+
+test "starting over asks first" {
+  tab = open_tab("/")
+  tab.click("Advance one season")
+  tab.click("Burns")
+  tab.click("Start this burn over")
+  tab.click("Cancel")
+  expect tab.has_text(css("#scoreline"), "· 1 move ·")
+  tab.click("Start this burn over")
+  tab.click("Erase")
+  expect tab.has_text(css("#scoreline"), "· 0 moves ·")
+}
+
+test "a damaged notebook gives a fresh start" {
+  tab = open_blank_tab()
+  tab.store(
+    :local,
+    "notebook",
+    each(`{"burn_number":0}`, `{"work_by_burn":{"1":{"planting":{"rows":[]}}}}`),
+  )
+  tab.visit("/")
+  expect tab.texts(css("#packing")) == ["14 situations · ✦ 14 new"]
+}

@@ -1,0 +1,6 @@
+.bar { position: relative; display: flex; flex-wrap: wrap; gap: 0.5rem; align-items: start; max-width: var(--page-width); margin-inline: auto; padding: 0.9rem 1.25rem 2.6rem }
+.titles { flex: 1 1 20rem }
+h1 { margin: 0; font-size: clamp(1.8rem, 4vw, 2.4rem); line-height: 1.1 }
+p { max-width: none; margin: 0 }
+#scoreline { color: var(--muted-foreground) }
+#scoreline b { color: var(--foreground) }
