@@ -12,6 +12,7 @@
 }
 
 
+html, body { background: #171311 }
 main { max-width: var(--page-width); margin-inline: auto; padding: 0 1.25rem 1rem }
 
 .bare { --plant: #b9aca0 }

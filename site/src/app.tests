@@ -1,5 +1,5 @@
-import test_tabs { open_tab, wait }
-import ./helpers { read_plot }
+import test_tabs { css, open_tab, wait }
+import ./helpers { add_card, read_plot, submit_cards }
 
 with test_tabs
 
@@ -8,4 +8,31 @@ test "the first plot is already planted" {
   wait(1s)
   expect read_plot(tab, "#planting")
     == ["......", ".ff..p", "......", "....b.", ".f...b", "....p.", "..f..."]
+}
+
+test "the guide opens and closes, and the plot's keys do nothing behind it" {
+  tab = open_tab("/")
+  tab.click("How to play")
+  expect tab.has_text(css("dialog"), "judged in all 336 situations")
+  for key in ["a", "escape"] { tab.press(key) }
+  expect tab.count(css("dialog")) == 0 and tab.is_visible("No trials yet")
+}
+
+test "every screen fits a phone" {
+  tab = open_tab("/")
+  tab.resize(360, 740)
+  tab.click("Advance one season")
+  add_card(tab, "Smokepuff spreads over a fern", "plants of any kind", ["2 plants"])
+  expect not tab.overflows_horizontally(css("html"))
+  tab.click("Field notes")
+  expect not tab.overflows_horizontally(css("html"))
+  submit_cards(tab)
+  expect not tab.overflows_horizontally(css("html"))
+}
+
+test "random use breaks nothing" {
+  set_time_limit(5m)
+  tab = open_tab("/")
+  tab.set_frame_rate(4)
+  tab.run_random_steps(60)
 }

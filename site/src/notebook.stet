@@ -20,6 +20,7 @@ var history = undo.History<Plot>.new()
 
 pub live burn_number: BurnNumber = @saved.value.burn_number
 pub live furthest_burn = max(@burn_number, @saved.value.work_by_burn.keys().max() else 1)
+pub live burns_solved = @saved.value.work_by_burn.count((_, it) => it.study.solved_in is not none)
 live work: Work = @saved.value.work_by_burn.get(@burn_number) else Work {}
 
 pub live planting: Plot = @work.planting
