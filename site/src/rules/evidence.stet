@@ -12,6 +12,13 @@ pub fn unexplained(theory: Theory, findings: [Finding]) -> List<Finding> {
   findings.filter(it => theory.outcome(it.situation) != it.outcome)
 }
 
+// A new card starts on a change that the theory has missed, and leaves the counting to the player.
+pub fn blank_card(theory: Theory, findings: [Finding]) -> Card {
+  missed = unexplained(theory, findings).first_where(it => it.outcome != it.situation.center)
+  card = missed.map(it => cards.spreads_over(it.outcome, it.situation.center)) else cards.sprouts(:fern)
+  card.beside([], :ferns)
+}
+
 // How often the card's change came about beside `count` of what one condition counts, among the
 // findings that meet its other conditions.
 pub fn tally_at(card: Card, condition: Size, count: Count, findings: [Finding]) -> Tally {

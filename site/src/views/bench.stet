@@ -167,6 +167,8 @@ view Reading() {
       }
     } else if notebook.grown is none {
       "A cell's fate depends on how many of each plant touch it. Each ✦ is a situation that you haven't tested, so pack in as many as you can."
+    } else if notebook.unexplained.is_empty() {
+      "Your theory fits all that you've seen. Change the planting to test it somewhere new, or submit it."
     } else {
       "Point at a cell to read what happened there. Then write a rule card, or change the planting for another trial."
     }

@@ -6,9 +6,10 @@ h2 { flex: 1; margin: 0; font-size: 1.3rem }
 
 .deck :global(li) { gap: 0; padding: 0; border: 0; background: none }
 
-.no-cards { padding: 1.5rem 1rem; border: 1px dashed #5c4f45; border-radius: 10px; text-align: center; color: var(--muted-foreground) }
-.no-cards p { margin: 0 0 0.4rem }
-.no-cards q { font: italic 1.15rem var(--font-heading); color: var(--foreground) }
+.steps { display: grid; flex: 1; gap: 1.4rem; align-content: center; margin: 0; padding: 1rem 1.25rem 1rem 2.9rem; border: 1px dashed #5c4f45; border-radius: 10px; color: var(--muted-foreground) }
+.steps li::marker { color: var(--primary-text); font: italic 1.3rem var(--font-heading) }
+.steps b { display: block; color: var(--foreground); font: 600 1.2rem var(--font-heading) }
+.steps q { color: var(--right) }
 
 .rule { flex: 1; min-width: 0; padding: 0.45rem 0.5rem; border-radius: 8px; background: #f1e6d0; color: #2b221c }
 .face { display: flex; gap: 0.2rem; align-items: center }

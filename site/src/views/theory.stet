@@ -3,7 +3,6 @@ import icons { Icon }
 import extra/sortable { Sortable }
 import widgets/toasts
 import ../notebook
-import ../rules/cards { Card, sprouts }
 import ../rules/deck { Entry }
 import ../rules/evidence { Standing }
 import ../rules/situation { situation_count }
@@ -14,8 +13,8 @@ import ./pictures { PlantIcon }
 
 var open_id: Int? = none
 
-fn write_card(card: Card) {
-  notebook.add_card(card)
+fn write_card() {
+  notebook.add_card(evidence.blank_card(notebook.theory, notebook.findings))
   @open_id = notebook.entries.last()?.id
   if @open_id is some(id) { Window.focus("card-{id}") }
 }
@@ -53,17 +52,14 @@ pub view TheoryPanel() {
       >
         <Icon name={icons.lightbulb}/>"Clue"
       </button>
-      <button on.click={write_card(sprouts(:fern).beside([], :ferns))}>
+      <button on.click={write_card()}>
         <Icon name={icons.plus}/>"New card"
       </button>
     </header>
     <Clues/>
     <div class="deck">
       if notebook.entries.is_empty() {
-        <div class="no-cards">
-          <p>"Write what you find on rule cards, such as"</p>
-          <q>"Emberbell dies beside exactly 2 ferns."</q>
-        </div>
+        <FirstSteps/>
       } else {
         <Sortable
           items={notebook.entries}
@@ -75,10 +71,10 @@ pub view TheoryPanel() {
         >
           view row(entry) { <RuleCard entry={entry}/> }
         </Sortable>
+        <small class="muted">
+          "The highest card that fits a cell decides. If none fits, it waits."
+        </small>
       }
-      <small class="muted">
-        "The highest card that fits a cell decides. If none fits, it waits."
-      </small>
     </div>
     <Fit/>
     <button
@@ -89,6 +85,23 @@ pub view TheoryPanel() {
       <Icon name={icons.mountain}/>"Submit and grow the hillside"
     </button>
   </aside>
+}
+
+view FirstSteps() {
+  <ol class="steps">
+    <li>
+      <b>"Plant a trial"</b>
+      "Click or drag on the plot, and advance one season to see what spreads, waits or dies."
+    </li>
+    <li>
+      <b>"Write rule cards"</b>
+      "Each says one thing, such as "
+      <q>"Ashfern sprouts beside exactly 2 ferns."</q>
+    </li>
+    <li>
+      <b>"Grow the hillside"</b>"Submit your theory, and watch it grow side by side with the truth."
+    </li>
+  </ol>
 }
 
 view RuleCard(entry: Entry) {

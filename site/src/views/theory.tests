@@ -61,3 +61,11 @@ test "the cells that the theory gets wrong are marked" {
   expect marked_cells(tab, "#outcome", (255, 111, 145)) == [(5, 1)]
   expect tab.texts(css("#summary")) == ["4 changes · 1 cell unexplained"]
 }
+
+test "a new card starts on a change that hasn't been explained" {
+  tab = open_tab("/")
+  tab.click("Advance one season")
+  for label in ["New card", "2 ferns", "New card"] { tab.click(label) }
+  expect sentences(tab)
+    == ["Ashfern sprouts beside exactly 2 ferns.", "Smokepuff dies beside … ferns."]
+}
