@@ -4,12 +4,21 @@ import ./paint/hexes { Point }
 import ./rules/ground { Spot }
 import ./rules/situation { Cell }
 import ./rules/study { Plot, plot_columns, plot_rows }
+import ./screens
 
 data Stroke { pointer: Int, seedling: Cell, last_point: Point, has_planted: Bool = false }
 
 pub var seedling = Cell.fern
 pub var cursor: Spot? = none
 var stroke: Stroke? = none
+
+// A plot that goes away in the middle of a stroke never hears the pointer lift.
+task put_down {
+  restart on screens.current, notebook.burn_number
+
+  @stroke = none
+  @cursor = none
+}
 
 pub fn choose(cell: Cell) { @seedling = cell }
 

@@ -62,3 +62,14 @@ test "two tabs share a plot, and neither undoes the other's work" {
   expect top_row(first) == "ff...p" and top_row(second) == "ff...p"
   expect first.is_disabled("Undo planting") and second.is_disabled("Undo planting")
 }
+
+test "a stroke ends when the plot goes out of sight" {
+  tab = open_tab("/")
+  point_at_cell(tab, 0, 0)
+  tab.pointer_down()
+  tab.press_in("Test plot", "right")
+  tab.pointer_up()
+  tab.press_in("Field notes", "left")
+  point_at_cell(tab, 4, 0)
+  expect top_row(tab) == "f....."
+}
