@@ -5,6 +5,7 @@
 :root {
   --font-heading: "Iowan Old Style", "Palatino Linotype", Palatino, Georgia, "Liberation Serif", serif;
   --page-width: 88rem;
+  --soil: #171311;
   --panel: #211c19;
   --fresh: #ffd66b;
   --wrong: #ff6f91;
@@ -12,7 +13,7 @@
 }
 
 
-html, body { background: #171311 }
+html, body { background: var(--soil) }
 main { max-width: var(--page-width); margin-inline: auto; padding: 0 1.25rem 1rem }
 
 .bare { --plant: #b9aca0 }

@@ -18,7 +18,9 @@ pub fn draw(pen: Pen, burns_solved: Int) {
   scenery.draw_sky(pen, width, height, Point { x: 1010.0, y: 66.0 })
   scenery.draw_land(pen, width, "#5e3639", x => scenery.ridge(x / 1.6, 90.0))
   scenery.draw_land(pen, width, "#38252a", x => scenery.ridge(x / 1.3, 111.0))
-  for (x, tall) in [(790.0, 78.0), (858.0, 118.0), (1130.0, 104.0), (1196.0, 64.0), (1520.0, 70.0)] {
+  for (x, tall) in [
+    (790.0, 78.0), (858.0, 118.0), (1130.0, 104.0), (1196.0, 64.0), (1520.0, 70.0),
+  ] {
     scenery.draw_burned_tree(pen, Point { x, y: foreground(x) + 2.0 }, tall, soil)
   }
 

@@ -35,10 +35,23 @@ pub fn Hill.draw(self, pen: Pen, before: Ground, progress: F64) {
   draw_crosses(pen, @marked)
 }
 
+// A few crosses have to stand out, but a thousand mustn't hide the plants.
 fn draw_crosses(pen: Pen, spots: [Spot]) {
-  crosses = spots.map(place_of).map(place => "M{place.x} {place.y}m-2.5-2.5l5 5m0-5l-5 5").join("")
-  brush.stroke(pen, "#2a0f16", 3.6, crosses)
-  brush.stroke(pen, "#ff6f91", 1.8, crosses)
+  arm = (2.8 - F64(spots.size) / 400.0).clamp(1.0, 2.5)
+  pen.begin_path()
+  for spot in spots {
+    Point { x, y } = place_of(spot)
+    for across in [-arm, arm] {
+      pen.move_to(x - across, y - arm)
+      pen.line_to(x + across, y + arm)
+    }
+  }
+
+  for (color, thickness) in [("#2a0f16", 1.4), ("#ff6f91", 0.72)] {
+    pen.stroke_style = color
+    pen.line_width = arm * thickness
+    pen.stroke()
+  }
 }
 
 fn stamp(pen: Pen, art: Stamps, cell: Cell, spot: Spot, growth: F64) {

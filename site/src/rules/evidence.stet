@@ -15,7 +15,8 @@ pub fn unexplained(theory: Theory, findings: [Finding]) -> List<Finding> {
 // A new card starts on a change that the theory has missed, and leaves the counting to the player.
 pub fn blank_card(theory: Theory, findings: [Finding]) -> Card {
   missed = unexplained(theory, findings).first_where(it => it.outcome != it.situation.center)
-  card = missed.map(it => cards.spreads_over(it.outcome, it.situation.center)) else cards.sprouts(:fern)
+  card =
+    missed.map(it => cards.spreads_over(it.outcome, it.situation.center)) else cards.sprouts(:fern)
   card.beside([], :ferns)
 }
 

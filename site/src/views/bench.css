@@ -11,8 +11,8 @@
 }
 
 .plots { display: grid; grid-template-columns: 1fr 1fr; gap: 0.75rem }
-figure { margin: 0; min-width: 0; padding: 0.6rem 0.4rem 0.2rem; border-radius: 14px; background: var(--panel) }
-figcaption { display: flex; gap: 0.5rem; align-items: baseline; justify-content: space-between; margin: 0; padding-inline: 0.7rem }
+figure { display: flex; flex-direction: column; justify-content: space-between; margin: 0; min-width: 0; padding: 0.6rem 0.4rem 0.2rem; border-radius: 14px; background: var(--panel) }
+figcaption { display: flex; flex-wrap: wrap; gap: 0 0.5rem; align-items: baseline; justify-content: space-between; margin: 0; padding-inline: 0.7rem }
 figcaption h2 { margin: 0; font-size: 1.1rem; color: var(--foreground); white-space: nowrap }
 .plot { display: block; width: 100%; border-radius: 10px }
 #planting { cursor: pointer; touch-action: none }
@@ -24,12 +24,16 @@ figcaption h2 { margin: 0; font-size: 1.1rem; color: var(--foreground); white-sp
 #reading { max-width: none; min-height: 3em; margin: 0; padding-inline: 0.25rem; color: var(--muted-foreground) }
 #reading span { display: block }
 #reading b:not([class]) { color: var(--foreground) }
-.actions, .trials { display: flex; flex-wrap: wrap; gap: 0.4rem; align-items: center }
-.actions { justify-content: space-between }
-.trials button { min-width: 2rem; border-radius: 1rem }
+
+/* The main button stays in reach in a short window. */
+.actions { position: sticky; bottom: 0; display: flex; flex-wrap: wrap; gap: 0.4rem; margin-block: -0.4rem; padding-block: 0.4rem; background: var(--soil) }
+.trials { display: flex; flex: 1 1 8rem; gap: 0.3rem; align-items: center; padding: 3px; overflow-x: auto; white-space: nowrap }
+.trials button[aria-pressed="true"] { background: var(--foreground); color: var(--soil) }
+.trials button { flex: none; min-width: 2rem; border-radius: 1rem }
 
 @media (max-width: 600px) {
   .plots { grid-template-columns: 1fr }
+  figcaption { font-size: 0.8rem }
   .seedlings { width: 100% }
   .seedling { flex: 1; flex-direction: column; gap: 0; height: 3.75rem; padding: 0; border-radius: 12px; font-size: 0.8rem }
 }

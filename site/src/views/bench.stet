@@ -117,9 +117,9 @@ view Outcome() {
         if @is_known {
           "{amount(@changed.size, "change")} · "
           if @puzzling.is_empty() {
-            <b class="right">"all as your theory says"</b>
+            <b class="right">"all explained"</b>
           } else {
-            <b class="wrong">"{amount(@puzzling.size, "cell")} unexplained"</b>
+            <b class="wrong">"{@puzzling.size} unexplained"</b>
           }
         } else {
           "Your theory's forecast"

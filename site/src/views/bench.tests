@@ -13,7 +13,7 @@ test "a season grows the plot by the secret laws, and leaves the planting as it 
   // Three gaps touch exactly two ferns, and the puff at the top has no neighbor.
   expect read_plot(tab, "#outcome")
     == ["..f...", ".ff...", "..f...", "....b.", ".f...b", ".f..p.", "..f..."]
-  expect tab.texts(css("#summary")) == ["4 changes · 4 cells unexplained"]
+  expect tab.texts(css("#summary")) == ["4 changes · 4 unexplained"]
   expect read_plot(tab, "#planting", rows: 2) == ["......", ".ff..p"]
 }
 

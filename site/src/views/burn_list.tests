@@ -74,7 +74,7 @@ test "a damaged notebook gives a fresh start" {
   tab.store(
     :local,
     "notebook",
-    each(`{"burn_number":0}`, `{"work_by_burn":{"1":{"planting":{"rows":[]}}}}`),
+    each(`{"burn_number":0}`, `{"work_by_burn":[[1,{"planting":{"rows":[]}}]]}`),
   )
   tab.visit("/")
   expect tab.texts(css("#packing")) == ["14 situations · ✦ 14 new"]

@@ -9,18 +9,31 @@ pub view Guide(on.close) {
   <dialog.Dialog aria-label="Guide" class="guide" on.close={on.close()}>
     <h2 tabindex="-1" autofocus>"Three plants come back after the fire"</h2>
     <div class="species">
-      for i, plant in plants key i { <b class="{plant.name}"><PlantIcon plant={plant}/>" {plant.title}"</b> }
+      for i, plant in plants key i {
+        <b class="{plant.name}"><PlantIcon plant={plant}/>" {plant.title}"</b>
+      }
     </div>
     <p>
       "Each season, all cells change together. What a cell does depends only on what it holds, and on "
       "how many of each plant are among its six neighbors. The ground beyond the edge is bare."
     </p>
     <ol>
-      <li><b>"Plant a trial, and advance one season. "</b>"A cell and its neighbor counts make a situation. Pack in as many new ones (✦) as you can."</li>
-      <li><b>"Write rule cards "</b>"until no cell has a question mark. The field notes list all that you've seen."</li>
-      <li><b>"Submit your theory. "</b>"It's judged in all {situation_count} situations, however you've worded it, and grown beside the truth."</li>
+      <li>
+        <b>"Plant a trial, and advance one season. "</b>
+        "A cell and its neighbor counts make a situation. Pack in as many new ones (✦) as you can."
+      </li>
+      <li>
+        <b>"Write rule cards "</b>
+        "until no cell has a question mark. The field notes list all that you've seen."
+      </li>
+      <li>
+        <b>"Submit your theory. "</b>
+        "It's judged in all {situation_count} situations, however you've worded it, and grown beside the truth."
+      </li>
     </ol>
-    <p>"A trial or a clue costs a move, and so does a wrong theory if it's shown a new patch. Finish within par for three stars."</p>
+    <p>
+      "A trial or a clue costs a move, and so does a wrong theory if it's shown a new patch. Finish within par for three stars."
+    </p>
     <details>
       <summary>"Keys"</summary>
       <p>"On the plot, the arrow keys choose a cell and Space plants it."</p>

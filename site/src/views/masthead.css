@@ -8,3 +8,7 @@ h1 { margin: 0; font-size: clamp(1.8rem, 4vw, 2.4rem); line-height: 1.1 }
 p { max-width: none; margin: 0 }
 #scoreline { color: var(--muted-foreground) }
 #scoreline b { color: var(--foreground) }
+
+@media (max-width: 600px) {
+  canvas { object-position: 38% 100% }
+}

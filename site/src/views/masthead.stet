@@ -27,8 +27,13 @@ pub view Masthead() {
 }
 
 view Banner() {
-  <canvas key={notebook.burns_solved} width={banner.width * 2.0} height={banner.height * 2.0} aria-hidden="true"
-    on.mount={if element.get_context("2d") is some(pen) { banner.draw(pen, notebook.burns_solved) }}></canvas>
+  <canvas
+    key={notebook.burns_solved}
+    width={banner.width * 2.0}
+    height={banner.height * 2.0}
+    aria-hidden="true"
+    on.mount={if element.get_context("2d") is some(pen) { banner.draw(pen, notebook.burns_solved) }}
+  ></canvas>
 }
 
 pub view Scoreline() {

@@ -4,3 +4,4 @@ p { flex: 1 1 18rem; margin: 0 }
 .cell { display: inline-flex; gap: 0.4rem; align-items: center; margin-block: -0.4rem; vertical-align: middle }
 .neighbors { color: var(--muted-foreground) }
 .neighbors.present { color: var(--plant); font-weight: 700 }
+.narrow-only { white-space: normal }

@@ -10,6 +10,7 @@ import ./pictures { PlantIcon }
 data Note {
   center: Cell,
   cell: Text,
+  setting: Text,
   ferns: Int,
   bells: Int,
   puffs: Int,
@@ -26,6 +27,7 @@ fn note_of(finding: Finding, is_explained: Bool) -> Note {
   Note {
     center: here.center,
     cell: here.center.title,
+    setting: wording.setting(here),
     ferns: here.ferns,
     bells: here.bells,
     puffs: here.puffs,
@@ -42,10 +44,10 @@ pub view FieldNotes() {
   live notes = notebook.findings.map(it => note_of(it, not notebook.unexplained.has(it)))
   live columns = [
     column("cell", "Cell", filter: true, width: 150),
-    column("ferns", "Ferns", width: 84),
-    column("bells", "Bells", width: 84),
-    column("puffs", "Puffs", width: 84),
-    column("plants", "All", width: 84),
+    column("ferns", "Ferns", width: 84, cell_class: "wide-only"),
+    column("bells", "Bells", width: 84, cell_class: "wide-only"),
+    column("puffs", "Puffs", width: 84, cell_class: "wide-only"),
+    column("plants", "All", width: 84, cell_class: "wide-only"),
     column("fate", "Outcome", filter: true, width: 210),
     column("fit", "Theory", filter: true, width: 120),
   ]
@@ -62,13 +64,12 @@ pub view FieldNotes() {
     <data_table.Table
       table={@table}
       label="Findings"
-      cards={false}
       class="findings"
       empty="Nothing here yet. Each trial adds what it shows."
     >
       view cell(note, field) {
         match field {
-          "cell" => <span class="cell"><PlantIcon plant={note.center}/>{note.cell}</span>
+          "cell" => <Subject note={note}/>
           "fit" => <span class={if note.is_explained { "muted" } else { "wrong" }}>
             {note.fit}
           </span>
@@ -80,6 +81,15 @@ pub view FieldNotes() {
       }
     </data_table.Table>
   </div>
+}
+
+// A phone has no room for the counts' columns, so there they're put into words.
+view Subject(note: Note) {
+  <span class="cell">
+    <PlantIcon plant={note.center}/>
+    <span class="wide-only">{note.cell}</span>
+    <span class="narrow-only">{note.setting}</span>
+  </span>
 }
 
 view Neighbors(plant: Cell, count: Int) {

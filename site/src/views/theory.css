@@ -1,9 +1,11 @@
 aside { display: flex; flex-direction: column; gap: 0.6rem; padding: 0.8rem; border-radius: 14px; background: var(--panel); outline: none }
 header { display: flex; gap: 0.3rem; align-items: center }
+.clues:empty { position: absolute }
 .clues p { margin: 0; color: var(--fresh); font-size: 0.8rem }
 h2 { flex: 1; margin: 0; font-size: 1.3rem }
 .deck { display: flex; flex: 1; flex-direction: column; gap: 0.6rem; min-height: 0; overflow-y: auto }
 
+.deck :global(ul) { flex: none }
 .deck :global(li) { gap: 0; padding: 0; border: 0; background: none }
 
 .steps { display: grid; flex: 1; gap: 1.4rem; align-content: center; margin: 0; padding: 1rem 1.25rem 1rem 2.9rem; border: 1px dashed #5c4f45; border-radius: 10px; color: var(--muted-foreground) }
@@ -20,7 +22,7 @@ h2 { flex: 1; margin: 0; font-size: 1.3rem }
 .standing { margin: 0 0 0 2.9rem; color: #655647; font-size: 0.8rem }
 .standing.supported { color: #2c6a1c }
 .standing.contradicted { color: #b01743; font-weight: 600 }
-#fit { margin: 0; color: var(--muted-foreground) }
+#fit { max-width: none; margin: 0; color: var(--muted-foreground) }
 
 /* Beside the plots, the panel takes their height, and a long theory scrolls inside it. */
 @media (min-width: 981px) {

@@ -3,6 +3,7 @@ import icons { Icon }
 import extra/sortable { Sortable }
 import widgets/toasts
 import ../notebook
+import ../rules/cards { Card }
 import ../rules/deck { Entry }
 import ../rules/evidence { Standing }
 import ../rules/situation { situation_count }
@@ -15,8 +16,18 @@ var open_id: Int? = none
 
 fn write_card() {
   notebook.add_card(evidence.blank_card(notebook.theory, notebook.findings))
-  @open_id = notebook.entries.last()?.id
-  if @open_id is some(id) { Window.focus("card-{id}") }
+  if notebook.entries.last() is some(entry) { open_card(entry.id) }
+}
+
+fn open_card(id: Int) {
+  @open_id = id
+  Window.focus("card-{id}")
+  Window.scroll_into_view("rule-{id}")
+}
+
+fn take_clue() {
+  notebook.take_clue()
+  Window.scroll_into_view("clues")
 }
 
 action discard(entry: Entry) {
@@ -48,7 +59,7 @@ pub view TheoryPanel() {
         class="ghost"
         data-tip="Costs a move"
         disabled={notebook.progress.clues >= notebook.burn.laws.cards.size}
-        on.click={notebook.take_clue()}
+        on.click={take_clue()}
       >
         <Icon name={icons.lightbulb}/>"Clue"
       </button>
@@ -56,8 +67,8 @@ pub view TheoryPanel() {
         <Icon name={icons.plus}/>"New card"
       </button>
     </header>
-    <Clues/>
     <div class="deck">
+      <Clues/>
       if notebook.entries.is_empty() {
         <FirstSteps/>
       } else {
@@ -111,13 +122,20 @@ view RuleCard(entry: Entry) {
   live position = notebook.entries.find_where(it => it.id == entry.id)
   live standing = @position.map(at => evidence.standing(notebook.theory, at, notebook.findings))
 
-  <div class="rule light {@subject.name}">
+  fn rewrite(card: Card) {
+    notebook.rewrite_card(entry.id, card)
+    if card.conditions.size > entry.card.conditions.size {
+      Window.scroll_into_view("rule-{entry.id}")
+    }
+  }
+
+  <div id="rule-{entry.id}" class="rule light {@subject.name}">
     <div class="face">
       <button
         id="card-{entry.id}"
         class="plain sentence"
         aria-expanded={@is_open}
-        on.click={@open_id = if @is_open { none } else { entry.id }}
+        on.click={if @is_open { @open_id = none } else { open_card(entry.id) }}
       >
         <span class="emblem"><PlantIcon plant={@subject}/></span>
         <span class="words">{@sentence}</span>
@@ -137,7 +155,7 @@ view RuleCard(entry: Entry) {
       </p>
     }
     if @is_open {
-      <CardEditor card={entry.card} on.rewrite={notebook.rewrite_card(entry.id, value)}/>
+      <CardEditor card={entry.card} on.rewrite={rewrite(value)}/>
     }
   </div>
 }
@@ -170,7 +188,7 @@ view Fit() {
 }
 
 view Clues() {
-  <div class="clues" role="log" aria-label="Clues">
+  <div id="clues" class="clues" role="log" aria-label="Clues">
     for i, law in notebook.burn.laws.cards key i {
       if i < notebook.progress.clues {
         <p><Icon name={icons.lightbulb}/>" {wording.clue(law)}"</p>

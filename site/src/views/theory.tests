@@ -59,7 +59,7 @@ test "the cells that the theory gets wrong are marked" {
   add_card(tab, "Ashfern sprouts", "ferns", ["2 ferns"])
   wait(2s)
   expect marked_cells(tab, "#outcome", (255, 111, 145)) == [(5, 1)]
-  expect tab.texts(css("#summary")) == ["4 changes · 1 cell unexplained"]
+  expect tab.texts(css("#summary")) == ["4 changes · 1 unexplained"]
 }
 
 test "a new card starts on a change that hasn't been explained" {
@@ -68,4 +68,12 @@ test "a new card starts on a change that hasn't been explained" {
   for label in ["New card", "2 ferns", "New card"] { tab.click(label) }
   expect sentences(tab)
     == ["Ashfern sprouts beside exactly 2 ferns.", "Smokepuff dies beside … ferns."]
+}
+
+test "a new card at the end of a long theory is scrolled into sight" {
+  tab = open_tab("/")
+  for _ in 0..7 { tab.click("New card") }
+  wait(1s)
+  (editor, pane) = (tab.bounding_box(css(".editor")), tab.bounding_box(css(".deck")))
+  expect pane.y <= editor.y and editor.y + editor.height <= pane.y + pane.height
 }

@@ -17,3 +17,9 @@ small { display: block; color: var(--tone, var(--muted-foreground)); font: 0.8re
 h3 { margin: 0 0 0.2rem; font-size: 1.05rem }
 ol { margin: 0; padding-left: 1.3rem }
 li { margin: 0; color: var(--plant); line-height: 1.35 }
+
+@media (max-width: 600px) {
+  figure { flex-basis: 100% }
+  .fate { flex: 1; gap: 0.5rem; padding: 0.5rem }
+  .single { width: 2.25rem }
+}
