@@ -22,6 +22,10 @@ pub type Hillsides {
   pub readonly by_theory: Ground,
   pub readonly by_truth: Ground,
 }
+  // A theory that's right everywhere keeps step with the truth, however many seasons pass.
+  claim if (every it: Situation { @theory.outcome(it) == @truth.outcome(it) }) {
+    @by_theory == @by_truth
+  }
 
 // A wrong theory's patch is sown too, or a rare mistake might never show.
 pub fn Hillsides.new(theory: Theory, truth: Theory, seed: Int) -> Hillsides {
@@ -33,6 +37,9 @@ pub fn Hillsides.new(theory: Theory, truth: Theory, seed: Int) -> Hillsides {
 }
 
 pub fn Hillsides.advance(edit self) {
+  claim @by_theory == old @by_theory.next_season(@theory)
+  claim @by_truth == old @by_truth.next_season(@truth)
+
   @by_theory = @by_theory.next_season(@theory)
   @by_truth = @by_truth.next_season(@truth)
   @season += 1
