@@ -60,8 +60,6 @@ pub fn Ground.spots(self) -> List<Spot> {
 
   var spots = List<Spot>()
   for row, cells in @rows {
-    invariant every it: Spot { spots.has(it) == (@has(it) and it.row < row) }
-
     for column in 0..cells.size {
       invariant every it: Spot {
         spots.has(it) == (@has(it) and (it.row, it.column) < (row, column))

@@ -6,11 +6,11 @@ pub const neighbor_count = 6
 
 pub type Count = Int where 0 <= it <= neighbor_count
 
-pub table Cell | title: Str    | singular: Str | plural: Str {
-  bare         | "Bare ground" | "gap"         | "gaps"
-  fern         | "Ashfern"     | "fern"        | "ferns"
-  bell         | "Emberbell"   | "bell"        | "bells"
-  puff         | "Smokepuff"   | "puff"        | "puffs"
+pub table Cell | title: Str    | singular: Str {
+  bare         | "Bare ground" | "gap"
+  fern         | "Ashfern"     | "fern"
+  bell         | "Emberbell"   | "bell"
+  puff         | "Smokepuff"   | "puff"
 }
 
 pub Cell is Json
