@@ -24,6 +24,19 @@ fn color_at_patch(tab: BrowserTab, canvas: Str) -> test_tabs.TestColor {
   tab.color_at(css(canvas), place.x * scale, place.y * scale)
 }
 
+// The theory below fills every lonely gap. The truth kills lonely puffs, and fills gaps among
+// ferns.
+fn first_differences(seed: Int) -> Int {
+  var sown = hillside.sow(seed)
+
+  // That theory's patch is seven bare cells.
+  sown.plant(hillside.patch_spot, :bare)
+  for spot in hillside.patch_spot.neighbors() { sown.plant(spot, :bare) }
+  situations = sown.spots().map(spot => sown.situation_at(spot))
+  lonely = situations.count(it => it.crowd() == 0 and it.center is :bare | :puff)
+  lonely + situations.count(it => it.center == :bare and it.ferns >= 2)
+}
+
 test "a wrong theory grows its own hillside, and its differences are marked and counted" {
   tab = open_tab("/")
   add_card(tab, "Smokepuff sprouts", "plants of any kind", ["0 plants"])
@@ -31,19 +44,17 @@ test "a wrong theory grows its own hillside, and its differences are marked and 
   tab.click("Step")
   wait(400ms)
 
-  // The theory fills every lonely gap. The truth kills lonely puffs, and fills gaps among ferns.
-  sown = hillside.sow(first_seed)
-  expected = sown.spots()
-    .map(spot => sown.situation_at(spot))
-    .count(
-      it => (it.center is :bare | :puff and it.crowd() == 0)
-        or (it.center == :bare and it.ferns >= 2)
-    )
-  expect tab.texts(css("#race")) == ["Season 1 · different in {expected} of 1,320 cells"]
+  expect tab.texts(css("#race"))
+    == ["Season 1 · different in {first_differences(1)} of 1,320 cells"]
   expect color_at_patch(tab, "#by-theory") == test_tabs.TestColor { r: 255, g: 111, b: 145, a: 255 }
   tab.click("Mark differences")
   expect helpers.soil_letter(color_at_patch(tab, "#by-theory")) == "p"
   expect helpers.soil_letter(color_at_patch(tab, "#by-truth")) == "."
+
+  for label in ["Sow afresh", "Step"] { tab.click(label) }
+  expect first_differences(2) != first_differences(1)
+  expect tab.texts(css("#race"))
+    == ["Season 1 · different in {first_differences(2)} of 1,320 cells"]
 }
 
 test "the hillsides wait while the tab is hidden, or if the player prefers no motion" {

@@ -28,3 +28,10 @@ test "the notes start empty, and the plot's keys do nothing there" {
   tab.press("a")
   expect tab.is_visible("Nothing here yet. Each trial adds what it shows.")
 }
+
+test "each plant is counted in its own column" {
+  tab = open_tab("/")
+  for label in ["Advance one season", "Field notes"] { tab.click(label) }
+  rows = tab.texts(css("tbody tr:has(.cell)"))
+  expect rows.has("Bare ground 0 2 1 3 Stays bare Fits")
+}

@@ -51,6 +51,8 @@ test "cards are weighed against the findings, and only against those" {
   expect tab.texts(css("#fit")) == ["Fits 13 of your 14 findings. 322 situations untested."]
   tab.click("1 fern")
   expect tab.texts(css(".standing")) == ["Contradicted by 1 finding"]
+  tab.click("Add a condition")
+  expect tab.texts(css(".tally"))[7..] == ["1/2", "–", "–", "–", "–", "–", "–"]
 }
 
 test "the cells that the theory gets wrong are marked" {

@@ -1,5 +1,5 @@
 import test_tabs { BrowserTab, css, open_tab }
-import ../helpers { add_card, add_right_cards, soil_letter, submit_cards }
+import ../helpers { add_card, add_right_cards, click_cell, soil_letter, submit_cards }
 
 with test_tabs
 
@@ -68,4 +68,16 @@ test "a theory with no cards, or with an unfinished one, can't be submitted" {
   tab.click("New card")
   expect tab.is_disabled("Submit and grow the hillside")
   expect tab.is_visible("Choose a count to finish this card")
+}
+
+test "going over par loses a star" {
+  tab = open_tab("/")
+  for column in 0..3 {
+    click_cell(tab, column, 0)
+    for label in ["Advance one season", "Clue"] { tab.click(label) }
+  }
+
+  add_right_cards(tab)
+  submit_cards(tab)
+  expect tab.texts(css("#score")) == ["★★☆ Solved in 6 moves. Par is 5."]
 }
