@@ -78,3 +78,11 @@ pub fn add_right_cards(tab: BrowserTab) {
     "2 ferns", "3 ferns", "4 ferns", "5 ferns", "6 ferns",
   ])
 }
+
+// Opens the list of burns, reads it, and closes it again.
+pub fn burn_rows(tab: BrowserTab) -> List<Text> {
+  tab.click(css("button", text: "Burns"))
+  rows = tab.texts(css(".burn"))
+  tab.press("escape")
+  rows
+}
