@@ -39,7 +39,12 @@ pub Study is Json
 
 pub fn Study.new() -> Study { Study {} }
 
-pub fn Study.moves(self) -> Int { @trials.size + @patches.size + @clues }
+pub fn Study.moves(self) -> Int {
+  // Whoever asks about a solved burn is told the moves that it was solved in.
+  claim if @solved_in is some(score) { result == score }
+
+  @trials.size + @patches.size + @clues
+}
 
 pub fn Study.run_trial(edit self, planting: Plot) {
   claim @trials.has(planting)
