@@ -23,7 +23,8 @@ A *situation* is what a cell holds, and how many of each plant are among its six
 - A card makes a plant sprout, die or spread over another. The highest card that fits a cell decides, and if none fits, the cell waits. The secret laws are cards too.
 - A theory is judged by its effect in every situation, whatever its wording.
 - A failed theory is shown one patch of seven cells, whose middle it gets wrong. That joins your findings, and is sown on both hillsides, so that they part in the first season.
-- A trial, a clue and a patch each cost a move, but never the same one twice. Par earns three stars, and twice par earns two. The score stands until you start the burn over.
+- A trial, a clue and a patch each cost a move, but never the same one twice. Par earns three stars, and twice par earns two.
+- Wherever a solved burn's moves or stars are shown, they're those that you earned when you first solved it, until you start it over. You can play on for free, and trials and patches still add findings.
 - A theory with no cards, or with an unfinished one, can't be submitted.
 
 ## What's proved
@@ -36,7 +37,7 @@ These are proved of the code in site/src/rules, for every call that returns.
 - The judge passes a theory if, and only if, it agrees with the truth in every possible situation.
 - A theory that passes grows any ground just as the truth does, and the two hillsides then stay the same for any number of seasons.
 - A theory that fails is given a patch that it really does grow wrongly, and none of its mistakes has fewer plants around it.
-- Submitting solves a burn just when the theory is right. No later trial, clue or submission changes the score, and repeating a trial is free.
+- Submitting solves a burn just when the theory is right. From then on its count of moves is the one that it was solved in, which no later trial, clue or submission changes. Before that, a new trial costs one move, and repeating one is free.
 
 ## What's only tested
 

@@ -43,12 +43,13 @@ pub fn Study.moves(self) -> Int {
   // Whoever asks about a solved burn is told the moves that it was solved in.
   claim if @solved_in is some(score) { result == score }
 
-  @trials.size + @patches.size + @clues
+  @solved_in else (@trials.size + @patches.size + @clues)
 }
 
 pub fn Study.run_trial(edit self, planting: Plot) {
-  claim @trials.has(planting)
-  claim @moves() == old @moves() + (if old @trials.has(planting) { 0 } else { 1 })
+  spec added = if old @trials.has(planting) { 0 } else { 1 }
+  claim @trials.has(planting) and @trials.size == old @trials.size + added
+  claim @moves() == old @moves() + (if @solved_in is none { added } else { 0 })
   claim @solved_in == old @solved_in
 
   if not @trials.has(planting) { @trials.push(planting) }
