@@ -86,3 +86,8 @@ pub fn burn_rows(tab: BrowserTab) -> List<Text> {
   tab.press("escape")
   rows
 }
+
+pub fn go_to(tab: BrowserTab, name: Str) {
+  tab.click(css("button", text: "Burns"))
+  tab.click(css(".burn", showing: name))
+}

@@ -1,12 +1,7 @@
-import test_tabs { BrowserTab, css, open_blank_tab, open_tab }
-import ../helpers { add_card, add_right_cards, submit_cards }
+import test_tabs { css, open_blank_tab, open_tab }
+import ../helpers { add_card, add_right_cards, go_to, submit_cards }
 
 with test_tabs
-
-fn go_to(tab: BrowserTab, name: Str) {
-  tab.click(css("button", text: "Burns"))
-  tab.click(css(".burn", showing: name))
-}
 
 test "a trial, a clue and a wrong theory each cost a move" {
   tab = open_tab("/")
