@@ -25,6 +25,7 @@ A *situation* is what a cell holds, and how many of each plant are among its six
 - A failed theory is shown one patch of seven cells, whose middle it gets wrong. That joins your findings, and is sown on both hillsides, so that they part in the first season.
 - A trial, a clue and a patch each cost a move, but never the same one twice. Par earns three stars, and twice par earns two.
 - Wherever a solved burn's moves or stars are shown, they're those that you earned when you first solved it, until you start it over. You can play on for free, and trials and patches still add findings.
+- The list of burns gives each solved burn's stars. A wild burn's par is saved as you leave it, so that the list needn't invent its laws. In an older save that has no par, a solved wild burn's stars join the list at your next visit.
 - A theory with no cards, or with an unfinished one, can't be submitted.
 
 ## What's proved
@@ -42,6 +43,7 @@ These are proved of the code in site/src/rules, for every call that returns.
 ## What's only tested
 
 - All that the page shows and does. Page tests read the plots, the patch and one cell of each hillside back from their pixels, and read the figures, cards and notes as text. They also try interrupted strokes, two tabs at once, damaged saves and a phone's width.
+- That the score line, the verdict and the list agree. They're compared with a model over random play, on charted and wild burns, and read back from older saves.
 - That a card's sentence says what the card does.
 - The counts of new situations, the evidence on each card, the cost of clues and patches, and the stars.
 - That the plot gives nothing away before a trial, and that a wrong theory's hillside parts from the truth at once.

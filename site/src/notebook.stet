@@ -9,7 +9,14 @@ import ./rules/deck { Deck, Entry }
 import ./rules/evidence { Finding }
 import ./rules/study { Plot, Study, first_planting }
 
-data Work { planting: Plot = first_planting, study: Study = Study(), deck: Deck = Deck {} }
+data Work {
+  planting: Plot = first_planting,
+  study: Study = Study(),
+  deck: Deck = Deck {},
+  // This is noted as the player leaves the burn, since a wild burn's laws are slow to invent.
+  par: Size? = none,
+}
+
 data Notebook { burn_number: BurnNumber = 1, work_by_burn: Map<Int, Work> = Map() }
 
 Work is Json
@@ -52,10 +59,21 @@ pub fn progress_at(number: BurnNumber) -> Study {
   @saved.value.work_by_burn.get(number)?.study else Study()
 }
 
+// This invents no laws, so it's none for another wild burn whose par hasn't been noted.
+pub fn par_at(number: BurnNumber) -> Int? {
+  if number == @burn_number { return @burn.par() }
+  if burns.charted.get(number - 1) is some(charted) { return charted.par() }
+  try @saved.value.work_by_burn.get(number)?.par
+}
+
 pub fn go_to_burn(number: BurnNumber) {
   if number == @burn_number { return }
   @history.clear()
-  @saved.change(it => it.burn_number = number)
+  (leaving, par) = (@burn_number, @burn.par())
+  @saved.change(it => {
+    if edit it.work_by_burn.get(leaving) is some(left) { left.par = par }
+    it.burn_number = number
+  })
 }
 
 pub fn start_over(number: BurnNumber) {

@@ -1,5 +1,5 @@
 import random
-import test_tabs { BrowserTab, css, open_blank_tab }
+import test_tabs { BrowserTab, css, open_blank_tab, open_tab }
 import ./helpers { burn_rows, click_cell, go_to, submit_cards }
 import ./rules/ground { Ground }
 import ./rules/study { bare_plot }
@@ -56,6 +56,35 @@ test "a solved wild burn has the verdict's stars in the list" with test_tabs {
   go_to(tab, "Cinder Flat")
   tab.reload()
   expect burn_rows(tab)[6] == row
+}
+
+test "an old notebook keeps its scores, and a visit gives a wild burn its stars" with test_tabs {
+  set_time_limit(2m)
+  scores = [(1, 6), (7, 7), (8, 15), (16, 7)]
+  tab = open_old_notebook(
+    7,
+    scores.map(((number, moves)) => old_work(number, moves, is_solved: true)),
+  )
+  other = open_tab("/")
+  expect tab.texts(css("#scoreline")) == ["Solved · 7 moves · par 7"]
+  go_to(other, "Wild Burn 16")
+  go_to(tab, "Whorl Ridge")
+  tab.reload()
+  for reader in [tab, other] {
+    expect burn_rows(reader).filter(row => row.contains("Solved")) == [
+      "1 Cinder Flat Solved in 6 moves ★★☆",
+      "7 Wild Burn 7 Solved in 7 moves ★★★",
+      // This one hasn't been visited. Stars here would mean that the list invents laws.
+      "8 Wild Burn 8 Solved in 15 moves",
+      "16 Wild Burn 16 Solved in 7 moves ★★☆",
+    ]
+  }
+}
+
+test "a wild burn that was only looked at doesn't lengthen the list" with test_tabs {
+  tab = open_tab("/")
+  for name in ["Wild Burn 7", "Cinder Flat"] { go_to(tab, name) }
+  expect burn_rows(tab).size == 7
 }
 
 // A charted burn, and wild ones of both pars.

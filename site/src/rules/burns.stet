@@ -7,8 +7,8 @@ pub data Burn { name: Text, story: Text, laws: Theory }
 // The moves that a careful player needs.
 pub fn Burn.par(self) -> Int { @laws.cards.sum(law => law.conditions.size) + 2 }
 
-pub fn Burn.stars_for(self, moves: Int) -> Int {
-  if moves <= @par() { 3 } else if moves <= 2 * @par() { 2 } else { 1 }
+pub fn stars_for(moves: Int, par: Int) -> Int {
+  if moves <= par { 3 } else if moves <= 2 * par { 2 } else { 1 }
 }
 
 pub type BurnNumber = Int where it >= 1

@@ -9,7 +9,7 @@ test "every law of every charted burn makes a difference" {
 
 test "par earns three stars, and twice par earns two" {
   expect charted.map(burn => burn.par()) == [5, 6, 6, 6, 7, 9]
-  expect [0, 5, 6, 10, 11].map(moves => charted[0].stars_for(moves)) == [3, 3, 2, 2, 1]
+  expect [0, 5, 6, 10, 11].map(moves => stars_for(moves, charted[0].par())) == [3, 3, 2, 2, 1]
 }
 
 test "every law of a wild burn makes a difference" {

@@ -54,7 +54,7 @@ view Choice(number: BurnNumber, on.choose) {
     <span class="muted">
       if @progress.solved_in is some(moves) {
         "Solved in {amount(moves, "move")} "
-        if charted.get(number - 1) is some(burn) { <Stars count={burn.stars_for(moves)}/> }
+        if notebook.par_at(number) is some(par) { <Stars count={burns.stars_for(moves, par)}/> }
       } else if @progress.moves() > 0 {
         "{amount(@progress.moves(), "move")} so far"
       }

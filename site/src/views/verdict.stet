@@ -3,6 +3,7 @@ import icons { Icon }
 import ../notebook
 import ../paint/bed { Bed }
 import ../paint/hexes
+import ../rules/burns
 import ../rules/cards { Theory }
 import ../rules/ground { Ground }
 import ../rules/judge
@@ -84,7 +85,7 @@ view Confirmed() {
     <p>"Your theory matches the truth in all {situation_count} situations."</p>
     if notebook.progress.solved_in is some(moves) {
       <p id="score">
-        <Stars count={notebook.burn.stars_for(moves)}/>
+        <Stars count={burns.stars_for(moves, notebook.burn.par())}/>
         " Solved in {amount(moves, "move")}. Par is {notebook.burn.par()}."
       </p>
     }
