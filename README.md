@@ -27,6 +27,7 @@ A *situation* is what a cell holds, and how many of each plant are among its six
 - Wherever a solved burn's moves or stars are shown, they're those that you earned when you first solved it, until you start it over. You can play on for free, and trials and patches still add findings.
 - The list of burns gives each solved burn's stars. A wild burn's par is saved as you leave it, so that the list needn't invent its laws. In an older save that has no par, a solved wild burn's stars join the list at your next visit.
 - A theory with no cards, or with an unfinished one, can't be submitted.
+- Damage to a save costs only the part that it's in, such as one planting, trial or card. A save that isn't JSON at all gives a fresh start. Either way, the browser keeps the damaged text under `notebook.unread`.
 
 ## What's proved
 

@@ -7,6 +7,7 @@ import ./rules/burns { Burn, BurnNumber }
 import ./rules/cards { Card, Theory }
 import ./rules/deck { Deck, Entry }
 import ./rules/evidence { Finding }
+import ./rules/remains { Remains }
 import ./rules/study { Plot, Study, first_planting }
 
 data Work {
@@ -17,12 +18,49 @@ data Work {
   par: Size? = none,
 }
 
-data Notebook { burn_number: BurnNumber = 1, work_by_burn: Map<Int, Work> = Map() }
+data Notebook {
+  burn_number: BurnNumber = 1,
+  work_by_burn: Map<Int, Work> = Map(),
+  // The damaged text that this was read from, until a save replaces it.
+  salvaged_from: Text? = none,
+}
 
 Work is Json
-Notebook is Json
+Notebook is Json { skip salvaged_from }
 
-live saved = storage.slot("notebook", Notebook {}, on.outside_change: @history.clear())
+fn read_notebook(text: Str) -> Notebook? {
+  json.try_decode<Notebook>(text) else Notebook.salvage(Remains { text })
+}
+
+// This is none if no burn's work can be found.
+fn Notebook.salvage(saved: Remains) -> Notebook? {
+  var work_by_burn = Map<Int, Work>()
+  for pair in saved.field("work_by_burn").items() {
+    [key, value] = pair.items() else continue
+    if key.if_sound<BurnNumber>() is some(number) { work_by_burn[number] = Work.salvage(value) }
+  }
+
+  if work_by_burn.is_empty() { return none }
+  current = saved.field("burn_number").if_sound<BurnNumber>() else 1
+  Notebook { burn_number: current, work_by_burn, salvaged_from: saved.text }
+}
+
+fn Work.salvage(saved: Remains) -> Work {
+  Work {
+    planting: saved.field("planting").if_sound<Plot>() else first_planting,
+    study: Study.salvage(saved.field("study")),
+    deck: Deck.salvage(saved.field("deck")),
+    par: saved.field("par").if_sound<Size>(),
+  }
+}
+
+live saved = storage.slot(
+  "notebook",
+  Notebook {},
+  from_text: read_notebook,
+  on.outside_change: @history.clear(),
+)
+
 var history = undo.History<Plot>.new()
 
 pub live burn_number: BurnNumber = @saved.value.burn_number
@@ -49,10 +87,20 @@ pub live grown: Plot? = if @progress.trials.has(@planting) {
 pub live can_undo = @history.can_undo()
 pub live can_redo = @history.can_redo()
 
+// The slot keeps a copy of a text that it can't read at all. This does the same for a salvaged one.
+fn save(make_change: pure fn(edit Notebook)) {
+  replaced = @saved.change(it => {
+    make_change(edit it)
+    it.salvaged_from.take()
+  })
+
+  if replaced is some(text) { _ = Storage.set(:local, "notebook.unread", text) }
+}
+
 fn change(make_change: pure fn(edit Work)) { change_at(@burn_number, make_change) }
 
 fn change_at(number: Int, make_change: pure fn(edit Work)) {
-  @saved.change(it => make_change(edit it.work_by_burn.get_or_insert(number, Work {})))
+  save(it => make_change(edit it.work_by_burn.get_or_insert(number, Work {})))
 }
 
 pub fn progress_at(number: BurnNumber) -> Study {
@@ -70,7 +118,7 @@ pub fn go_to_burn(number: BurnNumber) {
   if number == @burn_number { return }
   @history.clear()
   (leaving, par) = (@burn_number, @burn.par())
-  @saved.change(it => {
+  save(it => {
     if edit it.work_by_burn.get(leaving) is some(left) { left.par = par }
     it.burn_number = number
   })

@@ -38,11 +38,15 @@ fn deck_of(written: [Card]) -> Deck {
   made
 }
 
-fn open_old_notebook(on_burn: Int, work_by_burn: List<(Int, OldWork)>) -> BrowserTab {
+fn open_saved(text: Str) -> BrowserTab {
   tab = open_blank_tab()
-  tab.store(:local, "notebook", json.encode(OldNotebook { burn_number: on_burn, work_by_burn }))
+  tab.store(:local, "notebook", text)
   tab.visit("/")
   tab
+}
+
+fn open_old_notebook(on_burn: Int, work_by_burn: List<(Int, OldWork)>) -> BrowserTab {
+  open_saved(json.encode(OldNotebook { burn_number: on_burn, work_by_burn }))
 }
 
 test "a solved wild burn has the verdict's stars in the list" with test_tabs {
@@ -186,4 +190,89 @@ test "every burn shows the score that it earned, wherever it's shown" with test_
     rows = burn_rows(tab)
     for it in Site.all { expect rows[it.number - 1] == row_for(it, tallies[Int(it)]) }
   }
+}
+
+test "a damaged burn costs no other burn its score, even after the next save" with test_tabs {
+  sound = json.encode(old_work(1, 6, is_solved: true))
+  damaged = each(`[2,{"planting":{"rows":[]}}]`, `[2,"ash"]`, `["two",{}]`)
+  text = `{"burn_number":2,"work_by_burn":[` + "{sound},{damaged}" + `]}`
+  tab = open_saved(text)
+  expect burn_rows(tab)[..2] == ["1 Cinder Flat Solved in 6 moves ★★☆", "2 Whorl Ridge"]
+  expect tab.texts(css("#packing")) == ["14 situations · ✦ 14 new"]
+  tab.click("Clue")
+  tab.reload()
+  expect burn_rows(tab)[..2]
+    == ["1 Cinder Flat Solved in 6 moves ★★☆", "2 Whorl Ridge 1 move so far"]
+  expect tab.stored(:local, "notebook.unread") == text
+}
+
+// No field of this has its default, so the loss of any would show.
+fn full_work() -> Work {
+  laws = burns.charted[0].laws
+  var played = Study()
+  for plot in [bare_plot, first_planting] { played.run_trial(plot) }
+  played.take_clue(laws)
+  for written in [0, 2, 3] {
+    played.submit(Theory { cards: laws.cards[3 - written..] }, laws)
+  }
+
+  Work { planting: bare_plot, study: played, deck: deck_of(laws.cards), par: 5 }
+}
+
+fn full_notebook() -> Notebook {
+  Notebook { burn_number: 7, work_by_burn: Map.of([1, 2, 7], number => (number, full_work())) }
+}
+
+test "salvaging sound work loses none of it" (written: List<Card>, discarded: u8, par: Size?) {
+  var whole = Work { ..full_work(), deck: deck_of(written), par }
+  whole.deck.discard(discarded)
+  expect Work.salvage(Remains { text: json.encode(whole) }) == whole
+}
+
+// A path such as "work_by_burn/1/1/par" leads to the second burn's par.
+fn steps_of(path: Str) -> List<Str> { path.split('/').list() }
+
+fn saved_tree() -> json.Tree { json.parse(json.encode(full_notebook())).tree() }
+
+test "damage costs only the part that it's in" {
+  (part, inside) = each(
+    ("burn_number", ""),
+    ("work_by_burn/1", ""),
+    ("work_by_burn/1", "/0"),
+    ("work_by_burn/1/1/par", ""),
+    ("work_by_burn/1/1/planting", "/rows"),
+    ("work_by_burn/1/1/planting", "/rows/6/5"),
+    ("work_by_burn/1/1/study", ""),
+    ("work_by_burn/1/1/study/trials/0", "/rows/2"),
+    ("work_by_burn/1/1/study/patches/0", "/ferns"),
+    ("work_by_burn/1/1/study/clues", ""),
+    ("work_by_burn/1/1/study/last_judged", "/cards/1/change"),
+    ("work_by_burn/1/1/study/solved_in", ""),
+    ("work_by_burn/1/1/deck", ""),
+    ("work_by_burn/1/1/deck/entries/1", "/card/conditions/0/counts/0"),
+  )
+  var damaged = saved_tree(), without_part = saved_tree()
+  expect damaged.put_at(steps_of(part + inside), json.parse(each(`"ash"`, "[[]]", "0.5")).tree())
+  expect without_part.remove_at(steps_of(part)) is not none
+  rest = json.decode<Notebook>(without_part.json())
+  expect read_notebook(damaged.json()) == Notebook { ..rest, salvaged_from: damaged.json() }
+}
+
+test "a tab that hasn't heard of the damage saves over none of the sound work" with test_tabs {
+  tab = open_saved(json.encode(Notebook {}))
+  text = `{"work_by_burn":[[2,{"study":{"solved_in":4},"planting":{"rows":[]}}]]}`
+  tab.store(:local, "notebook", text, is_heard: false)
+  tab.click("Clue")
+  tab.reload()
+  expect burn_rows(tab)[..2]
+    == ["1 Cinder Flat 1 move so far", "2 Whorl Ridge Solved in 4 moves ★★★"]
+  expect tab.stored(:local, "notebook.unread") == text
+}
+
+test "a save that isn't JSON gives a fresh start, and a copy of it is kept" with test_tabs {
+  text = json.encode(full_notebook()).first_bytes(500)
+  tab = open_saved(text)
+  tab.click("Clue")
+  expect tab.texts(css("#scoreline")) == ["Find 3 secret laws · 1 move · par 5"]
+  expect tab.stored(:local, "notebook.unread") == text
 }

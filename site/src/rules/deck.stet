@@ -1,12 +1,22 @@
 // The player's cards. Each has an id, so that an edit finds its card even after a reordering.
 import json { Json }
 import ./cards { Card, Theory }
+import ./remains { Remains }
 
 pub data Entry { key id: Int, card: Card }
 pub data Deck { entries: List<Entry> = [], next_id: Int = 1 }
 
 pub Entry is Json
 pub Deck is Json
+
+pub fn Deck.salvage(saved: Remains) -> Deck {
+  var deck = Deck { next_id: saved.field("next_id").if_sound<Int>() else 1 }
+  for entry in saved.field("entries").sound_items<Entry>() {
+    deck.restore(entry, deck.entries.size)
+  }
+
+  deck
+}
 
 pub fn Deck.theory(self) -> Theory { Theory { cards: @entries.map(entry => entry.card) } }
 

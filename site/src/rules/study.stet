@@ -3,6 +3,7 @@ import json { Json }
 import ./cards { Theory }
 import ./ground { Ground }
 import ./judge
+import ./remains { Remains }
 import ./situation { Situation }
 
 pub const plot_columns = 6
@@ -38,6 +39,16 @@ pub type Study {
 pub Study is Json
 
 pub fn Study.new() -> Study { Study {} }
+
+pub fn Study.salvage(saved: Remains) -> Study {
+  Study {
+    trials: saved.field("trials").sound_items<Plot>(),
+    patches: saved.field("patches").sound_items<Situation>(),
+    clues: saved.field("clues").if_sound<Size>() else 0,
+    last_judged: saved.field("last_judged").if_sound<Theory>(),
+    solved_in: saved.field("solved_in").if_sound<Int>(),
+  }
+}
 
 pub fn Study.moves(self) -> Int {
   // Whoever asks about a solved burn is told the moves that it was solved in.
