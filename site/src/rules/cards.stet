@@ -11,7 +11,19 @@ pub table Counted | singular: Str {
   plants          | "plant"
 }
 
+// Whether a neighbor of this kind adds to the count.
+pub spec fn includes(counted: Counted, kind: Cell) -> Bool {
+  match counted {
+    :ferns => kind == :fern
+    :bells => kind == :bell
+    :puffs => kind == :puff
+    :plants => kind != :bare
+  }
+}
+
 pub fn Counted.around(self, situation: Situation) -> Count {
+  claim result == Cell.all.sum(kind => if includes(self, kind) { situation.count(kind) } else { 0 })
+
   match self {
     :ferns => situation.ferns
     :bells => situation.bells
@@ -24,6 +36,8 @@ pub fn Counted.around(self, situation: Situation) -> Count {
 pub data Condition { counted: Counted, counts: List<Count> }
 
 pub fn Condition.holds(self, situation: Situation) -> Bool {
+  claim result == any count in @counts { count == @counted.around(situation) }
+
   @counts.has(@counted.around(situation))
 }
 
@@ -45,6 +59,9 @@ fn changes_of(plant: Cell) -> List<Change> {
 pub data Card { change: Change, conditions: List<Condition> }
 
 pub fn Card.fits(self, situation: Situation) -> Bool {
+  spec meets_all = every condition in @conditions { condition.holds(situation) }
+  claim result == (situation.center == @change.from and meets_all)
+
   @change.from == situation.center and @conditions.all(condition => condition.holds(situation))
 }
 
@@ -65,6 +82,11 @@ pub fn Theory.outcome(self, situation: Situation) -> Cell {
     if @cards[i].fits(situation) and every higher in 0..i { not @cards[higher].fits(situation) } {
       result == @cards[i].change.to
     }
+  }
+
+  // No plant ever comes or goes unless a card has that very change on it.
+  claim result == situation.center or any card in @cards {
+    card.change.from == situation.center and card.change.to == result
   }
 
   position = @deciding_card(situation) else return situation.center

@@ -1,6 +1,6 @@
 // Ground of any size, and how it grows. A patch, a test plot and a hillside are all grown here.
 import json { Json }
-import ./cards { Theory }
+import ./cards { Card, Counted, Theory }
 import ./situation { Cell, Situation }
 
 // Odd rows are shifted half a cell to the right.
@@ -40,11 +40,15 @@ pub fn Ground.bare(columns: Size, rows: Size) -> Ground {
 }
 
 pub fn Ground.has(self, spot: Spot) -> Bool {
+  claim result == (@rows.get(spot.row)?.get(spot.column) is not none)
+
   0 <= spot.row < @rows.size and 0 <= spot.column < @rows[spot.row].size
 }
 
 // Everything beyond the edge is bare.
 pub fn Ground.at(self, spot: Spot) -> Cell {
+  claim result == (@rows.get(spot.row)?.get(spot.column) else :bare)
+
   if @has(spot) { @rows[spot.row][spot.column] } else { :bare }
 }
 
@@ -82,6 +86,9 @@ pub fn Ground.differences(self, other: Ground) -> List<Spot> {
 
 pub fn Ground.situation_at(self, spot: Spot) -> Situation {
   claim result.center == @at(spot)
+  claim result.ferns == spot.neighbors().count(other => @at(other) == :fern)
+  claim result.bells == spot.neighbors().count(other => @at(other) == :bell)
+  claim result.puffs == spot.neighbors().count(other => @at(other) == :puff)
   claim every kind: Cell {
     result.count(kind) == spot.neighbors().count(other => @at(other) == kind)
   }
@@ -93,6 +100,25 @@ pub fn Ground.situation_at(self, spot: Spot) -> Situation {
     bells: around.count(cell => cell == :bell),
     puffs: around.count(cell => cell == :puff),
   }
+}
+
+// A player who counts a cell's neighbors by eye always agrees with the page on whether a card fits.
+pub proof fn a_card_fits_as_it_reads(card: Card, sown: Ground, spot: Spot) {
+  require sown.has(spot)
+
+  spec has_its_counts = every condition in card.conditions {
+    any count in condition.counts { count == count_by_eye(condition.counted, sown, spot) }
+  }
+
+  claim card.fits(sown.situation_at(spot)) == (sown.at(spot) == card.change.from and has_its_counts)
+
+  prove every counted: Counted {
+    counted.around(sown.situation_at(spot)) == count_by_eye(counted, sown, spot)
+  }
+}
+
+spec fn count_by_eye(counted: Counted, sown: Ground, spot: Spot) -> Int {
+  spot.neighbors().count(other => cards.includes(counted, sown.at(other)))
 }
 
 pub fn Ground.next_season(self, theory: Theory) -> Ground {
