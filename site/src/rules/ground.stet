@@ -54,6 +54,10 @@ pub fn Ground.at(self, spot: Spot) -> Cell {
 
 pub fn Ground.plant(edit self, spot: Spot, cell: Cell) {
   require @has(spot)
+  claim every it: Spot { @has(it) == (old self).has(it) }
+  claim every it: Spot {
+    @at(it) == (if it == spot { cell } else { (old self).at(it) })
+  }
 
   @rows[spot.row][spot.column] = cell
 }

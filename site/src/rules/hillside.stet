@@ -15,6 +15,12 @@ const island_reach = 3
 
 pub const patch_spot = Spot { column: 21, row: 15 }
 
+spec fn is_whole_hill(hill: Ground) -> Bool {
+  every spot: Spot {
+    hill.has(spot) == (0 <= spot.column < hill_columns and 0 <= spot.row < hill_rows)
+  }
+}
+
 pub type Hillsides {
   theory: Theory,
   truth: Theory,
@@ -30,6 +36,16 @@ pub type Hillsides {
 // A wrong theory's patch is sown too, or a rare mistake might never show.
 pub fn Hillsides.new(theory: Theory, truth: Theory, seed: Int) -> Hillsides {
   claim result.season == 0 and result.by_theory == result.by_truth
+  claim result.theory == theory and result.truth == truth
+  claim is_whole_hill(result.by_truth)
+  claim if judge.simplest_mistake(theory, truth) is some(shown) {
+    result.by_truth.situation_at(patch_spot) == shown
+  }
+
+  // A player who is told that they're wrong never watches the first season come out the same.
+  claim judge.is_right(theory, truth)
+    or result.by_theory.next_season(theory).at(patch_spot)
+      != result.by_truth.next_season(truth).at(patch_spot)
 
   var sown = sow(seed)
   if judge.simplest_mistake(theory, truth) is some(mistake) { sow_patch(edit sown, mistake) }
@@ -37,6 +53,7 @@ pub fn Hillsides.new(theory: Theory, truth: Theory, seed: Int) -> Hillsides {
 }
 
 pub fn Hillsides.advance(edit self) {
+  claim @theory == old @theory and @truth == old @truth and @season == old @season + 1
   claim @by_theory == old @by_theory.next_season(@theory)
   claim @by_truth == old @by_truth.next_season(@truth)
 
@@ -48,6 +65,8 @@ pub fn Hillsides.advance(edit self) {
 // Seed outlives a fire in a few islands, which are spread so that no part of the hill is far from
 // one.
 pub fn sow(seed: Int) -> Ground {
+  claim is_whole_hill(result)
+
   var rng = random.new(seed), hill = Ground.bare(hill_columns, hill_rows)
   for island in 0..islands_across * islands_down {
     column = (island % islands_across * hill_columns + rng.below(hill_columns)) / islands_across
@@ -66,9 +85,17 @@ pub fn sow(seed: Int) -> Ground {
 }
 
 fn sow_patch(edit hill: Ground, mistake: Situation) {
+  proved require is_whole_hill(hill)
+  claim is_whole_hill(hill) and hill.situation_at(patch_spot) == mistake
+
   patch = judge.patch_for(mistake)
   hill.plant(patch_spot, mistake.center)
   for i, spot in judge.patch_center.neighbors() {
+    invariant is_whole_hill(hill) and hill.at(patch_spot) == mistake.center
+    invariant every j in 0..i {
+      hill.at(patch_spot.neighbors()[j]) == patch.at(judge.patch_center.neighbors()[j])
+    }
+
     hill.plant(patch_spot.neighbors()[i], patch.at(spot))
   }
 }

@@ -32,3 +32,16 @@ test "every charted burn comes back to life, with all three plants" {
   expect cells.count(cell => cell != :bare) > cells.size / 3
   expect plants.all(plant => cells.has(plant))
 }
+
+test "only the patch differs from the sowing, and it's sown just as it's shown" (seed: u8) {
+  truth = Theory { cards: [cards.dies(:bell).beside([2], :ferns).beside([1], :puffs)] }
+  expect Hillsides(truth, truth, seed).by_truth == sow(seed)
+
+  var expected = sow(seed)
+  patch = ground.sketch([". f f", " . b p", ". . ."])
+  for spot in patch.spots().filter(it => it.row == 1 or it.column > 0) {
+    expected.plant(Spot { column: 20 + spot.column, row: 14 + spot.row }, patch.at(spot))
+  }
+
+  expect Hillsides(Theory {}, truth, seed).by_truth == expected
+}
