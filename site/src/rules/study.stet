@@ -38,7 +38,11 @@ pub type Study {
 
 pub Study is Json
 
-pub fn Study.new() -> Study { Study {} }
+pub fn Study.new() -> Study {
+  claim result.moves() == 0 and result.solved_in is none and result.last_judged is none
+
+  Study {}
+}
 
 pub fn Study.salvage(saved: Remains) -> Study {
   Study {
@@ -62,6 +66,8 @@ pub fn Study.run_trial(edit self, planting: Plot) {
   claim @trials.has(planting) and @trials.size == old @trials.size + added
   claim @moves() == old @moves() + (if @solved_in is none { added } else { 0 })
   claim @solved_in == old @solved_in
+  claim @trials == (if added == 0 { old @trials } else { old @trials + [planting] })
+  claim identical(self, Study { ..old self, trials: @trials })
 
   if not @trials.has(planting) { @trials.push(planting) }
 }
@@ -75,6 +81,23 @@ pub fn Study.submit(edit self, theory: Theory, truth: Theory) {
 
   claim if old @solved_in is not none { @solved_in == old @solved_in }
 
+  // The patch that the verdict shows is recorded, and costs a move unless it's been shown before.
+  spec new_patches = match judge.simplest_mistake(theory, truth) {
+    some(shown) if not old @patches.has(shown) => [shown]
+    else => []
+  }
+
+  claim @patches == old @patches + new_patches
+  claim @moves() == old @moves() + (if old @solved_in is none { new_patches.size } else { 0 })
+  claim @last_judged == theory
+  claim @trials == old @trials and @clues == old @clues
+
+  // Nobody pays for being right, or is given a patch that their theory gets right.
+  claim if is_exact { @moves() == old @moves() }
+  claim every it in @patches {
+    old @patches.has(it) or theory.outcome(it) != truth.outcome(it)
+  }
+
   @last_judged = theory
   if judge.simplest_mistake(theory, truth) is some(mistake) {
     if not @patches.has(mistake) { @patches.push(mistake) }
@@ -85,18 +108,45 @@ pub fn Study.submit(edit self, theory: Theory, truth: Theory) {
 
 // There's one clue for each law.
 pub fn Study.take_clue(edit self, truth: Theory) {
+  spec added = if old @clues < truth.cards.size { 1 } else { 0 }
+  claim @clues == old @clues + added
+  claim @moves() == old @moves() + (if @solved_in is none { added } else { 0 })
   claim @solved_in == old @solved_in
+  claim identical(self, Study { ..old self, clues: @clues })
+
+  // Nobody pays for a clue unless there's a law for it to tell of.
+  claim @moves() == old @moves() or truth.cards.get(old @clues) is not none
 
   if @clues < truth.cards.size { @clues += 1 }
 }
 
 // The situations whose true outcome the player has been shown, oldest first.
 pub fn Study.seen(self) -> List<Situation> {
+  // The page tells the truth about these, so one that wasn't earned would give away an answer.
+  claim every it: Situation {
+    result.has(it) == (@patches.has(it) or any trial in @trials { is_planted(it, trial) })
+  }
+
+  claim has_no_repeats(result)
+
   distinct(@trials.flat_map(trial => situations_in(trial)) + @patches)
 }
 
 pub fn situations_in(planting: Ground) -> List<Situation> {
+  claim every it: Situation { result.has(it) == is_planted(it, planting) }
+  claim has_no_repeats(result)
+
   distinct(planting.spots().map(spot => planting.situation_at(spot)))
+}
+
+spec fn is_planted(wanted: Situation, planting: Ground) -> Bool {
+  any spot in planting.spots() { planting.situation_at(spot) == wanted }
+}
+
+spec fn has_no_repeats(situations: [Situation]) -> Bool {
+  every i in 0..situations.size {
+    every j in 0..i { situations[i] != situations[j] }
+  }
 }
 
 // The first spot of each situation that this planting would show for the first time.
@@ -110,6 +160,9 @@ pub fn fresh_spots(planting: Ground, seen: [Situation]) -> List<ground.Spot> {
 }
 
 fn distinct(situations: [Situation]) -> List<Situation> {
+  claim every it: Situation { result.has(it) == situations.has(it) }
+  claim has_no_repeats(result)
+
   var kept = List<Situation>()
   for it in situations {
     if not kept.has(it) { kept.push(it) }
