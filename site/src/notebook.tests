@@ -3,6 +3,7 @@ import test_tabs { BrowserTab, css, open_blank_tab, open_tab }
 import ./helpers { burn_rows, click_cell, go_to, submit_cards }
 import ./rules/ground { Ground }
 import ./rules/study { bare_plot }
+import ./rules/wording
 
 // The notebook as the page first saved it, which has to go on opening.
 data OldStudy { trials: List<Plot>, last_judged: Theory?, solved_in: Int? }
@@ -83,6 +84,17 @@ test "an old notebook keeps its scores, and a visit gives a wild burn its stars"
       "16 Wild Burn 16 Solved in 7 moves ★★☆",
     ]
   }
+}
+
+// The other tests pin the laws in native code, but a player gets them from JavaScript.
+test "the page invents the same laws and par as the tests do" with test_tabs {
+  set_time_limit(2m)
+  number = each(8, 41, 100, 1000)
+  expected = burns.numbered(number)
+  tab = open_old_notebook(number, [old_work(number, 1, is_solved: true)])
+  tab.click("Hillside")
+  expect tab.texts(css(".laws li")) == expected.laws.cards.map(wording.card)
+  expect tab.texts(css("#score")) == ["★★★ Solved in 1 move. Par is {expected.par()}."]
 }
 
 test "a wild burn that was only looked at doesn't lengthen the list" with test_tabs {

@@ -25,3 +25,24 @@ test "wild burns keep their laws, since saved studies rely on them" {
     "Smokepuff spreads over a bell beside exactly 1 puff.",
   ]
 }
+
+// Players' saves have findings, scores and pars that were earned by these laws. If the test below
+// fails, put the laws back, and leave the file as it is.
+const shipped_laws: [u8] = embed "shipped_laws.txt"
+
+// This doesn't use `wording`, so that a sentence can be reworded without touching the file.
+fn shorthand(law: Card) -> Text {
+  conditions = law.conditions.map(it => "{it.counted.name}={it.counts.map(n => "{n}").join("")}")
+  "{law.change.from.name}>{law.change.to.name} {conditions.join(" ")}"
+}
+
+fn line_for(number: BurnNumber) -> Text {
+  burn = numbered(number)
+  "{number} par {burn.par()}: {burn.laws.cards.map(shorthand).join(", ")}"
+}
+
+test "the first hundred burns keep every law, in order, and their par" {
+  set_time_limit(2m)
+  number = each(1..=100)
+  expect line_for(number) == shipped_laws.utf8_lossy().lines()[number - 1]
+}

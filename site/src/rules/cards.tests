@@ -23,3 +23,7 @@ test "the higher of two cards wins" {
   expect Theory { cards: [fern, bell] }.outcome(contested) == :fern
   expect Theory { cards: [bell, fern] }.outcome(contested) == :bell
 }
+
+test "the editor offers every change once, so any law can be written" {
+  expect all_changes.size == 12 and Set.of(all_changes).size == 12
+}
