@@ -1,6 +1,7 @@
 import test_tabs { BrowserTab, css, open_tab, wait }
 import ../helpers { add_card, add_right_cards, submit_cards }
 import ../paint/hill
+import ../rules/ground { Spot }
 import ../rules/hillside
 
 with test_tabs
@@ -73,4 +74,120 @@ test "the truth doesn't grow until a theory has been submitted" {
   tab = open_tab("/")
   tab.click("Hillside")
   expect tab.is_visible("Two hillsides, sown alike") and tab.count(css("#race")) == 0
+}
+
+// A hillside as a letter for each cell. It's grown below with none of the rules' own code.
+type Letters = List<List<Text>>
+
+fn letters_by(letter_at: fn(Int, Int) -> Text) -> Letters {
+  List.filled_by(30, row => List.filled_by(44, column => letter_at(column, row)))
+}
+
+// The letters of the six neighbors, or of fewer at an edge.
+fn ring(letters: Letters, column: Int, row: Int) -> List<Text> {
+  slant = if row % 2 == 0 { -1 } else { 1 }
+  steps = [(-1, 0), (1, 0), (0, -1), (0, 1), (slant, -1), (slant, 1)]
+  steps.filter_map(((across, down)) => letters.get(row + down)?.get(column + across))
+}
+
+fn grow(letters: Letters, fate: fn(Str, [Text]) -> Text) -> Letters {
+  letters_by((column, row) => fate(letters[row][column], ring(letters, column, row)))
+}
+
+fn cinder_flat(cell: Str, around: [Text]) -> Text {
+  ferns = around.count(it => it == "f")
+  if cell == "." and ferns == 2 { return "f" }
+  if cell == "." and ferns > 2 { return "b" }
+  if cell == "p" and around.all(it => it == ".") { "." } else { cell }
+}
+
+// This reaches every edge and corner of the hill.
+fn puffs_then_bells(cell: Str, around: [Text]) -> Text {
+  if cell == "." and around.all(it => it == ".") { return "p" }
+  if cell == "p" and around.count(it => it == "b") == 1 { "b" } else { cell }
+}
+
+fn submit_puffs_then_bells() -> BrowserTab {
+  tab = open_tab("/")
+  add_card(tab, "Smokepuff sprouts", "plants of any kind", ["0 plants"])
+  add_card(tab, "Emberbell spreads over a puff", "bells", ["1 bell"])
+  submit_cards(tab)
+  tab
+}
+
+fn sown_with_bare_patch(seed: Int) -> Letters {
+  sown = hillside.sow(seed)
+  patch = [(21, 14), (22, 14), (20, 15), (21, 15), (22, 15), (21, 16), (22, 16)]
+  letters_by((column, row) => {
+    cell = sown.rows[row][column]
+    if cell == :bare or patch.has((column, row)) { "." } else { cell.name.first_bytes(1) }
+  })
+}
+
+// `above` is how far above each cell's place to look.
+fn read_hill(
+  tab: BrowserTab,
+  canvas: Str,
+  above: F64,
+  letter_for: fn(test_tabs.TestColor) -> Text,
+) -> Letters {
+  scale = tab.bounding_box(css(canvas)).width / hill.width
+  letters_by((column, row) => {
+    place = hill.place_of(Spot { column, row })
+    letter_for(tab.color_at(css(canvas), place.x * scale, (place.y - above) * scale))
+  })
+}
+
+// Among many, a cross is so thin that its pink blends with its outline. No plant has that hue.
+fn cross_letter(color: test_tabs.TestColor) -> Text {
+  if color.r > color.b + 30 and color.b > color.g + 10 { "x" } else { "." }
+}
+
+fn expect_letters(found: Letters, wanted: Letters) {
+  for row in 0..30 {
+    expect (row, found[row].join("")) == (row, wanted[row].join(""))
+  }
+}
+
+fn expect_plants(tab: BrowserTab, canvas: Str, wanted: Letters) {
+  expect_letters(read_hill(tab, canvas, 2.0, color => helpers.soil_letter(color)), wanted)
+}
+
+test "every cell of both hillsides is drawn as it grew, and just the differences are crossed" {
+  set_time_limit(3m)
+  tab = submit_puffs_then_bells()
+  var by_theory = sown_with_bare_patch(1), by_truth = sown_with_bare_patch(1)
+  for _ in 0..3 {
+    tab.click("Step")
+    (by_theory, by_truth) = (grow(by_theory, puffs_then_bells), grow(by_truth, cinder_flat))
+  }
+
+  wait(400ms)
+  expect_letters(
+    read_hill(tab, "#by-theory", 0.0, cross_letter),
+    letters_by((x, y) => if by_theory[y][x] != by_truth[y][x] { "x" } else { "." }),
+  )
+
+  tab.click("Mark differences")
+  expect_plants(tab, "#by-theory", by_theory)
+  expect_plants(tab, "#by-truth", by_truth)
+  expect tab.texts(css("figure:has(#by-theory) figcaption")) == ["Your theory"]
+  expect tab.texts(css("figure:has(#by-truth) figcaption")) == ["The truth"]
+}
+
+test "rewinding draws both hillsides as they were last sown" {
+  set_time_limit(3m)
+  tab = submit_puffs_then_bells()
+  for label in ["Sow afresh", "Step", "Rewind"] { tab.click(label) }
+  wait(400ms)
+  for canvas in ["#by-theory", "#by-truth"] { expect_plants(tab, canvas, sown_with_bare_patch(2)) }
+}
+
+test "the hillside grows by the theory that was submitted, and not by later edits" {
+  tab = open_tab("/")
+  add_card(tab, "Smokepuff sprouts", "plants of any kind", ["0 plants"])
+  submit_cards(tab)
+  for label in ["Back to the plot", "1 plant", "Hillside", "Step"] { tab.click(label) }
+  expect tab.texts(css("#race"))
+    == ["Season 1 · different in {first_differences(1)} of 1,320 cells"]
 }
