@@ -18,3 +18,10 @@ test "a card that's put back in a fresh deck doesn't share its id with a later o
   deck.add(dies(:puff))
   expect deck.entries.map(entry => entry.id) == [1, 2]
 }
+
+test "a saved deck that has lost its next id still gives a new card its own" {
+  var deck = Deck { entries: [Entry { id: 1, card: dies(:fern) }] }
+  deck.add(dies(:puff))
+  deck.discard(deck.entries[1].id)
+  expect deck.theory().cards == [dies(:fern)]
+}
