@@ -10,6 +10,10 @@ import ./views/masthead { Masthead, Scoreline }
 import ./views/notes { FieldNotes }
 import ./views/theory { TheoryPanel }
 import ./keys
+import ./notebook
+
+// A burn is never started over unless the player has just agreed to it.
+claim before notebook.start_over(_) { dialog.confirm returned true }
 
 view Page() {
   var listener = shortcuts.Listener()

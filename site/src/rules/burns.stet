@@ -8,7 +8,15 @@ pub data Burn { name: Text, story: Text, laws: Theory }
 pub fn Burn.par(self) -> Int { @laws.cards.sum(law => law.conditions.size) + 2 }
 
 pub fn stars_for(moves: Int, par: Int) -> Int {
+  claim 1 <= result <= 3
+  claim (result == 3) == (moves <= par)
+  claim if par >= 0 { (result >= 2) == (moves <= 2 * par) }
+
   if moves <= par { 3 } else if moves <= 2 * par { 2 } else { 1 }
+}
+
+pub proof fn fewer_moves_never_lose_a_star(fewer: Size, more: Size, par: Size) {
+  claim if fewer <= more { stars_for(fewer, par) >= stars_for(more, par) }
 }
 
 pub type BurnNumber = Int where it >= 1

@@ -69,6 +69,17 @@ pub fn Card.is_finished(self) -> Bool { @conditions.all(it => not it.counts.is_e
 
 pub data Theory { cards: List<Card> = [] }
 
+// A half-written theory would only waste a move.
+pub fn Theory.can_be_submitted(self) -> Bool {
+  spec has_blank = any card in @cards {
+    any it in card.conditions { it.counts.size == 0 }
+  }
+
+  claim result == (@cards.size > 0 and not has_blank)
+
+  not @cards.is_empty() and @cards.all(card => card.is_finished())
+}
+
 // The position of the highest card that fits.
 pub fn Theory.deciding_card(self, situation: Situation) -> Size? {
   @cards.find_where(card => card.fits(situation))

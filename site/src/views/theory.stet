@@ -48,9 +48,7 @@ fn submit() {
 }
 
 pub view TheoryPanel() {
-  // A half-written theory would only waste a move.
-  live can_submit =
-    not notebook.entries.is_empty() and notebook.theory.cards.all(card => card.is_finished())
+  live can_submit = notebook.theory.can_be_submitted()
 
   <aside aria-label="Your theory" tabindex="-1">
     <header>

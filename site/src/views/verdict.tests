@@ -70,6 +70,15 @@ test "a theory with no cards, or with an unfinished one, can't be submitted" {
   expect tab.is_visible("Choose a count to finish this card")
 }
 
+test "one blank condition holds back a theory whose other cards are finished" {
+  tab = open_tab("/")
+  add_right_cards(tab)
+  tab.click("Add a condition")
+  expect tab.is_disabled("Submit and grow the hillside")
+  tab.click("0 bells")
+  expect tab.is_enabled("Submit and grow the hillside")
+}
+
 test "going over par loses a star" {
   tab = open_tab("/")
   for column in 0..3 {
