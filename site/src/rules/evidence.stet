@@ -41,6 +41,18 @@ pub type Standing =
   | contradicted(Int)
 
 pub fn standing(theory: Theory, position: Size, findings: [Finding]) -> Standing {
+  // A card is called contradicted just when it decides a finding, and gets it wrong.
+  spec gets_one_wrong = any it in findings {
+    theory.deciding_card(it.situation) == position and theory.outcome(it.situation) != it.outcome
+  }
+
+  claim (result is :contradicted(_)) == gets_one_wrong
+
+  // Nobody is led to throw away a card that does something.
+  claim if result is :impossible | :overruled {
+    every it: Situation { theory.deciding_card(it) != position }
+  }
+
   card = theory.cards[position]
   if not card.is_finished() { return :unfinished }
   fitting = all_situations().filter(it => card.fits(it))

@@ -151,12 +151,40 @@ spec fn has_no_repeats(situations: [Situation]) -> Bool {
 
 // The first spot of each situation that this planting would show for the first time.
 pub fn fresh_spots(planting: Ground, seen: [Situation]) -> List<ground.Spot> {
+  // Each untested situation gets exactly one mark, and nothing else gets any.
+  claim every it in result { planting.has(it) and not seen.has(planting.situation_at(it)) }
+  claim every it in planting.spots() {
+    seen.has(planting.situation_at(it)) or is_at_one_of(planting.situation_at(it), planting, result)
+  }
+
+  claim all_differ(planting, result)
+
   var known = Set.of(seen), fresh = List<ground.Spot>()
-  for spot in planting.spots() {
+  for at, spot in planting.spots() {
+    invariant all_differ(planting, fresh)
+    invariant every it: Situation {
+      known.has(it) == (seen.has(it) or is_at_one_of(it, planting, fresh))
+    }
+
+    invariant every it in fresh { planting.has(it) and not seen.has(planting.situation_at(it)) }
+    invariant every done in planting.spots()[..at] { known.has(planting.situation_at(done)) }
+
     if known.add(planting.situation_at(spot)) { fresh.push(spot) }
   }
 
   fresh
+}
+
+spec fn is_at_one_of(wanted: Situation, planting: Ground, spots: [ground.Spot]) -> Bool {
+  any spot in spots { planting.situation_at(spot) == wanted }
+}
+
+spec fn all_differ(planting: Ground, spots: [ground.Spot]) -> Bool {
+  every i in 0..spots.size {
+    every j in 0..i {
+      planting.situation_at(spots[i]) != planting.situation_at(spots[j])
+    }
+  }
 }
 
 fn distinct(situations: [Situation]) -> List<Situation> {

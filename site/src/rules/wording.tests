@@ -15,10 +15,34 @@ test "counts are put as a person would say them" {
   expect ferns([]) == "… ferns"
 }
 
-test "no two choices of counts read the same" {
+fn all_choices() -> List<List<Count>> {
   var choices: List<List<Count>> = [[]]
   for count in 0..=6 { choices = choices + choices.map(choice => choice + [count]) }
-  expect Set.of(choices.map(choice => ferns(choice))).size == 128
+  choices
+}
+
+test "no two choices of counts read the same" {
+  expect Set.of(all_choices().map(choice => ferns(choice))).size == 128
+}
+
+// Whether a player would take a phrase such as "at most 2 ferns" to include this count.
+fn includes_count(phrase: Str, count: Int) -> Bool {
+  numbers = phrase.replace(",", "").words().list().filter_map(word => word.to_int())
+  if phrase.starts_with("no ") { return count == 0 }
+  if phrase.starts_with("any number ") { return true }
+  if phrase.starts_with("at most ") { return count <= numbers[0] }
+  if phrase.starts_with("at least ") { return count >= numbers[0] }
+  if phrase.contains(" to ") { numbers[0] <= count <= numbers[1] } else { numbers.has(count) }
+}
+
+test "every choice of counts is put in words that mean just those" {
+  for counts in all_choices() {
+    for count in 0..=6 {
+      here = Situation { center: :bare, ferns: count }
+      expect includes_count(ferns(counts), count)
+        == Condition { counted: :ferns, counts }.holds(here)
+    }
+  }
 }
 
 test "cards and clues" {
