@@ -191,3 +191,25 @@ test "the hillside grows by the theory that was submitted, and not by later edit
   expect tab.texts(css("#race"))
     == ["Season 1 · different in {first_differences(1)} of 1,320 cells"]
 }
+
+test "two tabs pay once for each move, and a hillside follows the other tab's submission" {
+  (first, second) = (open_tab("/"), open_tab("/"))
+  for tab in [first, second] {
+    tab.press("a")
+    tab.click("Clue")
+  }
+
+  add_card(second, "Smokepuff sprouts", "plants of any kind", ["0 plants", "1 plant"])
+  submit_cards(first)
+  first.click("Step")
+  second.click("1 plant")
+  submit_cards(second)
+  first.click("Step")
+  expect first.texts(css("#race"))
+    == ["Season 1 · different in {first_differences(1)} of 1,320 cells"]
+
+  // That's one trial, two clues, and the patch that both theories were shown.
+  for tab in [first, second] {
+    expect tab.texts(css("#scoreline")) == ["Find 3 secret laws · 4 moves · par 5"]
+  }
+}
