@@ -241,6 +241,26 @@ test "salvaging sound work loses none of it" (written: List<Card>, discarded: u8
   expect Work.salvage(Remains { text: json.encode(whole) }) == whole
 }
 
+// A new field stops this from compiling. Add it to its type's `salvage`, and to `full_work`.
+test "every saved field is salvaged" {
+  whole = full_notebook()
+  found = Notebook.salvage(Remains { text: json.encode(whole) }) else panic("nothing was salvaged")
+  Notebook { burn_number: 7, work_by_burn, salvaged_from: _ } = found else panic("the wrong burn")
+  expect work_by_burn == whole.work_by_burn
+  expect work_by_burn.get(2) is some(Work {
+    planting: _,
+    study: Study {
+      trials: [_, _],
+      patches: [_, _],
+      clues: 1,
+      last_judged: some(_),
+      solved_in: some(5),
+    },
+    deck: Deck { entries: [_, _, _], next_id: 4 },
+    par: some(5),
+  })
+}
+
 // A path such as "work_by_burn/1/1/par" leads to the second burn's par.
 fn steps_of(path: Str) -> List<Str> { path.split('/').list() }
 
