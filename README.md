@@ -27,33 +27,66 @@ A *situation* is what a cell holds, and how many of each plant are among its six
 - Wherever a solved burn's moves or stars are shown, they're those that you earned when you first solved it, until you start it over. You can play on for free, and trials and patches still add findings.
 - The list of burns gives each solved burn's stars. A wild burn's par is saved as you leave it, so that the list needn't invent its laws. In an older save that has no par, a solved wild burn's stars join the list at your next visit.
 - A theory with no cards, or with an unfinished one, can't be submitted.
-- Damage to a save costs only the part that it's in, such as one planting, trial or card. A save that isn't JSON at all gives a fresh start. Either way, the browser keeps the damaged text under `notebook.unread`.
+- Damage to a save costs only the part that it's in, such as one planting, trial or card. A save that isn't JSON at all gives a fresh start. Either way, the browser keeps the damaged text under `notebook.unread`. Damage that still reads as a valid value, such as a changed score, is taken as it stands.
+- A burn's laws and par never change, since saves rely on them.
 
 ## What's proved
 
 These are proved of the code in site/src/rules, for every call that returns.
 
-- A cell's counts are those of exactly the six cells that touch it.
+**Growing**
+
+- A cell's counts are those of exactly the six cells that touch it, and beyond the edge is bare.
+- A card fits a cell if, and only if, the cell holds what the card changes, and its neighbors meet every condition.
+- The highest card that fits decides, and otherwise the cell waits. Nothing changes unless a card has that very change on it.
 - A season keeps the ground's shape, and gives each cell the outcome of its situation on the ground as it was.
-- The highest card that fits decides, and otherwise the cell waits. Whether a card fits is only tested.
+
+**Judging**
+
 - The judge passes a theory if, and only if, it agrees with the truth in every possible situation.
-- A theory that passes grows any ground just as the truth does, and the two hillsides then stay the same for any number of seasons.
 - A theory that fails is given a patch that it really does grow wrongly, and none of its mistakes has fewer plants around it.
-- Submitting solves a burn just when the theory is right. From then on its count of moves is the one that it was solved in, which no later trial, clue or submission changes. Before that, a new trial costs one move, and repeating one is free.
+- The two hillsides start alike. One always grows by the theory, and the other by the truth.
+- A theory that passes grows any ground just as the truth does, and the two hillsides then stay the same for any number of seasons.
+- A theory that fails has its patch's situation sown on both hillsides, and they part there in the first season.
+
+**Moves and findings**
+
+- A burn starts at no moves. Until it's solved, a new trial, a new patch and a clue cost one each. Repeating a trial or a patch is free, as is a right theory, and there's one clue for each law.
+- Submitting records the theory as the last one judged, and records the patch that the judge gave it. A trial, a clue or a submission loses no earlier trial, clue or patch.
+- Submitting solves a burn just when the theory is right. From then on its count of moves is the one that it was solved in, which no later trial, clue or submission changes.
+- Par earns three stars, twice par earns two, and fewer moves never earn fewer stars.
+- The situations that you've seen are just those of your trials and patches, once each. Each untested situation in a planting gets one ✦, and nothing else does.
+
+**Cards**
+
+- A theory is ready to submit just when it has a card, and every condition has a count.
+- A new card gets an id of its own. Adding, editing or discarding a card changes no card that has another id.
+- A card is called contradicted just when it decides a finding wrongly. One that's called impossible or overruled decides no situation.
+
+One thing is proved of the whole page, by Stet's experimental model of pages: `notebook.start_over` is called only after a yes in a dialog.
+
+The other proofs stop at the rules. They don't say that the page hands a rule the right theory, laws and par, or that it draws, obeys and saves the answer.
+
+## What's checked as it runs
+
+A save is checked as it's read: that each plot is 6 by 7, that counts are from 0 to 6, that no situation has more than six neighbors, and that each card changes something.
 
 ## What's only tested
 
-- All that the page shows and does. Page tests read the plots, the patch and one cell of each hillside back from their pixels, and read the figures, cards and notes as text. They also try interrupted strokes, two tabs at once, damaged saves and a phone's width.
+- All that the page shows and does. Page tests read the plots and the patch back from their pixels, and read the figures, cards and notes as text. They also try interrupted strokes, two tabs at once and a phone's width.
+- The hillsides' pictures. For one wrong theory on the first burn, all 1,320 cells of both, and the crosses, are read from their pixels and compared with a plain model.
 - That the score line, the verdict and the list agree. They're compared with a model over random play, on charted and wild burns, and read back from older saves.
-- That a card's sentence says what the card does.
-- The counts of new situations, the evidence on each card, the cost of clues and patches, and the stars.
-- That the plot gives nothing away before a trial, and that a wrong theory's hillside parts from the truth at once.
-- That every secret law makes a difference, in the charted burns and the first eight wild ones.
+- That burns keep their laws and par. Those of the first hundred are pinned in rules/shipped_laws.txt, and four wild burns' are read back from the page.
+- That a damaged save keeps its sound parts.
+- That a card's sentence says what the card does. Every choice of counts is read back from its words.
+- The numbers in each card's evidence, reordering cards, and putting a discarded one back.
+- That the plot gives nothing away before a trial, and that the patch changes nothing else in a hillside's sowing.
+- That every secret law makes a difference, in the charted burns, the first eight wild ones, and wild laws from generated seeds.
 
 Par comes from a formula, and hasn't been tried on players. A wild burn's laws are picked for a lively hillside, but the search is short, and some are dull.
 
 ## The code
 
-In site/src, rules/ has the rules, paint/ draws on the canvases, and views/ has the markup. notebook.stet has the saved state, and trowel.stet follows the pointer. **rules/burns.stet has the answers in it.**
+In site/src, rules/ has the rules, paint/ draws on the canvases, and views/ has the markup. notebook.stet has the saved state, and trowel.stet follows the pointer. **rules/burns.stet and rules/shipped_laws.txt have the answers in them.**
 
 The page uses Stet's look, icons, tabs, dialogs, toasts, tooltips, shortcuts, data table, sortable list and undo history. It leaves out the menus widget, since a card's choices are short lists of plain words, which the browser's own `<select>` handles.
