@@ -1,5 +1,12 @@
 // Steps and questions that the page tests share.
-import test_tabs { BrowserTab, css }
+import test_tabs { BrowserTab, css, open_blank_tab }
+
+pub fn open_saved(text: Str) -> BrowserTab {
+  tab = open_blank_tab()
+  tab.store(:local, "notebook", text)
+  tab.visit("/")
+  tab
+}
 
 // Where a cell of a plot is on the screen. This doesn't use the layout that it's there to check.
 pub fn cell_point(tab: BrowserTab, plot: Str, column: Int, row: Int) -> (F64, F64) {

@@ -1,9 +1,11 @@
 import random
-import test_tabs { BrowserTab, css, open_blank_tab, open_tab }
-import ./helpers { burn_rows, click_cell, go_to, submit_cards }
+import test_tabs { BrowserTab, css, open_tab }
+import ./helpers { burn_rows, click_cell, go_to, open_saved, submit_cards }
+import ./rules/cards { Counted }
 import ./rules/ground { Ground }
 import ./rules/study { bare_plot }
 import ./rules/wording
+import ./rules/situation
 
 // The notebook as the page first saved it, which has to go on opening.
 data OldStudy { trials: List<Plot>, last_judged: Theory?, solved_in: Int? }
@@ -37,13 +39,6 @@ fn deck_of(written: [Card]) -> Deck {
   var made = Deck {}
   for card in written { made.add(card) }
   made
-}
-
-fn open_saved(text: Str) -> BrowserTab {
-  tab = open_blank_tab()
-  tab.store(:local, "notebook", text)
-  tab.visit("/")
-  tab
 }
 
 fn open_old_notebook(on_burn: Int, work_by_burn: List<(Int, OldWork)>) -> BrowserTab {
@@ -307,4 +302,41 @@ test "a save that isn't JSON gives a fresh start, and a copy of it is kept" with
   tab.click("Clue")
   expect tab.texts(css("#scoreline")) == ["Find 3 secret laws · 1 move · par 5"]
   expect tab.stored(:local, "notebook.unread") == text
+}
+
+// This has far more trials, cards and burns than most players will, and the longest sentences.
+fn crowded_notebook(is_right: Bool) -> Notebook {
+  laws = burns.charted[5].laws
+  var played = Study(), plot: Ground = copy bare_plot, rng = random.new(1)
+  for _ in 0..60 {
+    for spot in bare_plot.spots() { plot.plant(spot, situation.Cell.all[rng.below(4)]) }
+    played.run_trial(plot)
+    played.take_clue(laws)
+  }
+
+  var wordy = cards.spreads_over(:puff, :bell)
+  for counted in Counted.all[..3] { wordy = wordy.beside([0, 1, 2, 3, 4, 6], counted) }
+  played.submit(if is_right { laws } else { Theory { cards: [wordy] } }, laws)
+  crowded = Work { planting: plot, study: played, deck: deck_of(List.filled(12, wordy)) }
+  Notebook { burn_number: 6, work_by_burn: Map.of([6, 100], number => (number, crowded)) }
+}
+
+test "however much is in the notebook, nothing outgrows its part of the screen" with test_tabs {
+  set_time_limit(3m)
+  tab = open_saved(json.encode(crowded_notebook(each(false, true))))
+  tab.set_frame_rate(4)
+  tab.click(css("#card-1"))
+  for (control, parts) in [
+    ("Test plot", [".bench", ".plots", ".actions", "aside", ".deck"]),
+    ("Field notes", [".notes", "aside", ".deck"]),
+    ("Hillside", [".screen", "#verdict"]),
+    ("Burns", ["dialog[open]"]),
+  ] {
+    tab.click(control)
+    for width in [320, 360, 601, 981, 1280, 1920] {
+      tab.resize(width, 800)
+      spilling = (["html"] + parts).filter(part => tab.overflows_horizontally(css(part)))
+      expect (control, width, spilling) == (control, width, [])
+    }
+  }
 }
