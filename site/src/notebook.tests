@@ -328,7 +328,7 @@ test "however much is in the notebook, nothing outgrows its part of the screen" 
   tab.click(css("#card-1"))
   for (control, parts) in [
     ("Test plot", [".bench", ".plots", ".actions", "aside", ".deck"]),
-    ("Field notes", [".notes", "aside", ".deck"]),
+    ("Field notes", [".notes > .row", "aside", ".deck"]),
     ("Hillside", [".screen", "#verdict"]),
     ("Burns", ["dialog[open]"]),
   ] {
@@ -337,6 +337,11 @@ test "however much is in the notebook, nothing outgrows its part of the screen" 
       tab.resize(width, 800)
       spilling = (["html"] + parts).filter(part => tab.overflows_horizontally(css(part)))
       expect (control, width, spilling) == (control, width, [])
+
+      // The table of findings reaches into the margins by design, but never as far as the theory.
+      if control == "Field notes" {
+        expect not tab.bounding_box(css(".findings")).overlaps(tab.bounding_box(css("aside")))
+      }
     }
   }
 }

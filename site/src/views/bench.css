@@ -1,4 +1,4 @@
-.bench { display: grid; gap: 0.75rem }
+.bench { display: grid; grid-template-columns: minmax(0, 1fr); gap: 0.75rem }
 .tools { display: flex; flex-wrap: wrap; gap: 0.5rem; align-items: center; justify-content: space-between }
 .tools > div { display: flex; gap: 0.4rem; align-items: center }
 
