@@ -79,3 +79,27 @@ test "a new card at the end of a long theory is scrolled into sight" {
   (editor, pane) = (tab.bounding_box(css(".editor")), tab.bounding_box(css(".deck")))
   expect pane.y <= editor.y and editor.y + editor.height <= pane.y + pane.height
 }
+
+test "two discarded cards come back in their order, if the older is undone first" {
+  tab = open_tab("/")
+  for change in ["Ashfern sprouts", "Emberbell sprouts"] {
+    add_card(tab, change, "ferns", ["2 ferns"])
+  }
+
+  written = sentences(tab)
+  for sentence in written { tab.click("Discard: {sentence}") }
+  tab.click(css(".toasts > :last-child button", text: "Undo"))
+  tab.click("Undo")
+  expect sentences(tab) == written
+}
+
+test "Undo brings a card back even if the burn has been started over since" {
+  tab = open_tab("/")
+  add_card(tab, "Ashfern dies", "puffs", ["0 puffs"])
+  tab.click("Discard: Ashfern dies beside no puffs.")
+  for label in ["Burns", "Start this burn over", "Erase"] { tab.click(label) }
+  add_card(tab, "Smokepuff dies", "ferns", ["6 ferns"])
+  tab.click("Undo")
+  expect sentences(tab)
+    == ["Ashfern dies beside no puffs.", "Smokepuff dies beside exactly 6 ferns."]
+}
