@@ -25,3 +25,51 @@ test "a saved deck that has lost its next id still gives a new card its own" {
   deck.discard(deck.entries[1].id)
   expect deck.theory().cards == [dies(:fern)]
 }
+
+type Step = write | raise(u8) | discard(u8) | undo(u8) | start_over
+
+// In this model a discarded card never leaves its place, and is only turned face down.
+data Place { card: Card, is_face_up: Bool = true }
+
+test "discards can be undone in any order, and each card comes back to its place" (
+  steps: List<Step>,
+) {
+  var deck = Deck {}, places = List<Place>(), waiting = List<(Entry, Size)>()
+  for number, step in List.filled(4, Step.write) + steps {
+    match step {
+      :write => {
+        card = sprouts(:fern).beside(List.filled(number, 0), :ferns)
+        deck.add(card)
+        places.push(Place { card })
+      }
+      // A face-down card has no one right place among cards that have since been reordered.
+      :raise(pick) => if waiting.is_empty() and not places.is_empty() {
+        at = Int(pick) % places.size
+        deck.entries.swap(0, at)
+        places.swap(0, at)
+      }
+      :discard(pick) => if not deck.entries.is_empty() {
+        at = Int(pick) % deck.entries.size
+        entry = deck.entries[at]
+        waiting.push((entry, at))
+        deck.discard(entry.id)
+        for edit it in places {
+          if it.card == entry.card { it.is_face_up = false }
+        }
+      }
+      :undo(pick) => if not waiting.is_empty() {
+        (entry, at) = waiting.remove(Int(pick) % waiting.size)
+        deck.restore(entry, at)
+        for edit it in places {
+          if it.card == entry.card { it.is_face_up = true }
+        }
+      }
+      :start_over => {
+        deck = Deck {}
+        places.retain(it => not it.is_face_up)
+      }
+    }
+
+    expect deck.theory().cards == places.filter(it => it.is_face_up).map(it => it.card)
+  }
+}
