@@ -5,7 +5,7 @@ import extra/sortable
 import extra/undo
 import ./rules/burns { Burn, BurnNumber }
 import ./rules/cards { Card, Theory }
-import ./rules/deck { Deck, Entry }
+import ./rules/deck { Deck, Discard, Entry, Pile }
 import ./rules/evidence { Finding }
 import ./rules/remains { Remains }
 import ./rules/study { Plot, Study, first_planting }
@@ -62,6 +62,7 @@ live saved = storage.slot(
 )
 
 var history = undo.History<Plot>.new()
+var piles_by_burn = Map<Int, Pile>()
 
 pub live burn_number: BurnNumber = @saved.value.burn_number
 pub live furthest_burn = max(@burn_number, @saved.value.work_by_burn.keys().max() else 1)
@@ -126,7 +127,10 @@ pub fn go_to_burn(number: BurnNumber) {
 
 pub fn start_over(number: BurnNumber) {
   @history.clear()
-  change_at(number, it => it = Work {})
+  change_at(number, it => {
+    it.deck.clear()
+    it = Work { deck: it.deck }
+  })
 }
 
 // A stroke of the trowel calls this for each cell, and is undone as one step.
@@ -165,11 +169,15 @@ pub fn add_card(card: Card) { change(it => it.deck.add(card)) }
 
 pub fn rewrite_card(id: Int, card: Card) { change(it => it.deck.rewrite(id, card)) }
 
-pub fn discard_card(id: Int) { change(it => it.deck.discard(id)) }
+pub fn discard_card(id: Int) -> Discard? {
+  discard = try @piles_by_burn.get_or_insert(@burn_number, Pile {}).add(@work.deck, id)
+  change(it => it.deck.discard(id))
+  discard
+}
 
 // The player may have gone on to another burn before they ask for the card back.
-pub fn restore_card(number: Int, entry: Entry, position: Size) {
-  change_at(number, it => it.deck.restore(entry, position))
+pub fn restore_card(number: Int, discard: Discard) {
+  change_at(number, it => it.deck.restore(discard))
 }
 
 pub fn move_card(move: sortable.Move<Int>) {

@@ -12,7 +12,7 @@ pub Deck is Json
 pub fn Deck.salvage(saved: Remains) -> Deck {
   var deck = Deck { next_id: saved.field("next_id").if_sound<Int>() else 1 }
   for entry in saved.field("entries").sound_items<Entry>() {
-    deck.restore(entry, deck.entries.size)
+    deck.restore(Discard { entry, above: deck.entries.map(it => it.id) })
   }
 
   deck
@@ -26,6 +26,9 @@ pub fn Deck.add(edit self, card: Card) {
 
   // Two cards with one id would be edited as one, and discarded together.
   claim every other in old @entries { other.id != @entries[old @entries.size].id }
+
+  // Nor is it given the id of a card that has gone, and may come back.
+  claim old @next_id <= @entries[old @entries.size].id < @next_id
 
   // A damaged save may have lost its `next_id`.
   id = max(@next_id, (@entries.map(entry => entry.id).max() else 0) + 1)
@@ -52,8 +55,46 @@ pub fn Deck.discard(edit self, id: Int) {
   @entries.retain(entry => entry.id != id)
 }
 
-// Puts a discarded card back. The deck may have shrunk since, or been started over.
-pub fn Deck.restore(edit self, entry: Entry, position: Size) {
-  if @position_of(entry.id) is none { @entries.insert(min(position, @entries.size), entry) }
-  @next_id = max(@next_id, entry.id + 1)
+// The ids aren't used again, since a discarded card may still come back with its own.
+pub fn Deck.clear(edit self) {
+  claim @entries.is_empty() and @next_id == old @next_id
+
+  @entries.clear()
+}
+
+// A discarded card, with the ids of those that were above it. A position wouldn't do, since other
+// cards may come and go before this one is wanted back.
+pub data Discard { entry: Entry, above: List<Int> }
+
+// Just under the lowest card that it used to be under.
+fn Deck.place_for(self, discard: Discard) -> Size {
+  @entries.find_last_where(entry => discard.above.has(entry.id)).map(at => at + 1) else 0
+}
+
+pub fn Deck.restore(edit self, discard: Discard) {
+  // The card comes back once, and the others stay as they were.
+  claim if old @entries.any(it => it.id == discard.entry.id) {
+    @entries == old @entries
+  } else {
+    any at in 0..=old @entries.size {
+      @entries == (old @entries)[..at] + [discard.entry] + (old @entries)[at..]
+    }
+  }
+
+  if @position_of(discard.entry.id) is none { @entries.insert(@place_for(discard), discard.entry) }
+  @next_id = max(@next_id, discard.entry.id + 1)
+}
+
+// The cards that have been discarded from one deck. They keep their order among themselves too.
+pub data Pile { discards: List<Discard> = [] }
+
+// Notes the place of a card that's about to be discarded.
+pub fn Pile.add(edit self, deck: Deck, id: Int) -> Discard? {
+  position = try deck.position_of(id)
+  @discards.retain(it => deck.position_of(it.entry.id) is none)
+  gone_from_above = @discards.filter(it => deck.place_for(it) <= position).map(it => it.entry)
+  above = (deck.entries[..position] + gone_from_above).map(entry => entry.id)
+  discard = Discard { entry: deck.entries[position], above }
+  @discards.push(discard)
+  discard
 }

@@ -8,13 +8,13 @@ test "a discarded card comes back once, and never takes a newer card's place" {
   for id in [2, 1] { deck.discard(id) }
   deck.rewrite(kept.id, dies(:fern))
   deck.add(dies(:puff))
-  for _ in 0..2 { deck.restore(kept, 5) }
+  for _ in 0..2 { deck.restore(Discard { entry: kept, above: [1, 3] }) }
   expect deck.theory().cards == [dies(:puff), dies(:bell)]
 }
 
 test "a card that's put back in a fresh deck doesn't share its id with a later one" {
   var deck = Deck {}
-  deck.restore(Entry { id: 1, card: dies(:fern) }, 0)
+  deck.restore(Discard { entry: Entry { id: 1, card: dies(:fern) }, above: [] })
   deck.add(dies(:puff))
   expect deck.entries.map(entry => entry.id) == [1, 2]
 }
@@ -34,7 +34,7 @@ data Place { card: Card, is_face_up: Bool = true }
 test "discards can be undone in any order, and each card comes back to its place" (
   steps: List<Step>,
 ) {
-  var deck = Deck {}, places = List<Place>(), waiting = List<(Entry, Size)>()
+  var deck = Deck {}, pile = Pile {}, places = List<Place>(), waiting = List<Discard>()
   for number, step in List.filled(4, Step.write) + steps {
     match step {
       :write => {
@@ -49,23 +49,22 @@ test "discards can be undone in any order, and each card comes back to its place
         places.swap(0, at)
       }
       :discard(pick) => if not deck.entries.is_empty() {
-        at = Int(pick) % deck.entries.size
-        entry = deck.entries[at]
-        waiting.push((entry, at))
+        entry = deck.entries[Int(pick) % deck.entries.size]
+        waiting.push(pile.add(deck, entry.id) else panic("the card is in the deck"))
         deck.discard(entry.id)
         for edit it in places {
           if it.card == entry.card { it.is_face_up = false }
         }
       }
       :undo(pick) => if not waiting.is_empty() {
-        (entry, at) = waiting.remove(Int(pick) % waiting.size)
-        deck.restore(entry, at)
+        wanted = waiting.remove(Int(pick) % waiting.size)
+        deck.restore(wanted)
         for edit it in places {
-          if it.card == entry.card { it.is_face_up = true }
+          if it.card == wanted.entry.card { it.is_face_up = true }
         }
       }
       :start_over => {
-        deck = Deck {}
+        deck.clear()
         places.retain(it => not it.is_face_up)
       }
     }

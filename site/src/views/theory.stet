@@ -34,10 +34,9 @@ action discard(entry: Entry) {
   overlap if running
 
   burn_number = notebook.burn_number
-  position = notebook.entries.find_where(it => it.id == entry.id) else return
-  notebook.discard_card(entry.id)
+  discarded = notebook.discard_card(entry.id) else return
   if await toasts.show_with_button("Card discarded", "Undo") {
-    notebook.restore_card(burn_number, entry, position)
+    notebook.restore_card(burn_number, discarded)
   }
 }
 
