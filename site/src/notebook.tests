@@ -345,3 +345,26 @@ test "however much is in the notebook, nothing outgrows its part of the screen" 
     }
   }
 }
+
+// The first burn's deck has a different card for each of these ids.
+fn text_with_ids(ids: [Int], next_id: Int) -> Text {
+  written = List.filled_by(ids.size, at => Entry { id: ids[at], card: card_numbered(at) })
+  first = Work { deck: Deck { entries: written, next_id } }
+  json.encode(Notebook { work_by_burn: Map.of([(1, first), (2, full_work())], pair => pair) })
+}
+
+fn card_numbered(number: Size) -> Card {
+  cards.dies(:fern).beside(List.filled(number + 1, 0), :ferns)
+}
+
+test "two saved cards with one id aren't discarded together" with test_tabs {
+  tab = open_saved(text_with_ids([1, 1], 2))
+  tab.click(css("li:last-child .face > button:last-child"))
+  expect tab.count(css(".sentence")) == 1
+}
+
+test "a card's id that's too large to count on from doesn't cost the whole page" with test_tabs {
+  tab = open_saved(text_with_ids([Int.max_value()], 2).replace(`"par":5`, `"par":"ash"`))
+  tab.click("New card")
+  expect tab.count(css(".sentence")) == 2
+}
