@@ -368,3 +368,24 @@ test "a card's id that's too large to count on from doesn't cost the whole page"
   tab.click("New card")
   expect tab.count(css(".sentence")) == 2
 }
+
+test "whatever ids a save has, each card is read, and can be discarded and put back alone" (
+  ids: List<Int>,
+  next_id: Int,
+) {
+  damaged = text_with_ids(ids, next_id).replace(`"par":5`, each(`"par":5`, `"par":"ash"`))
+  found = read_notebook(damaged) else panic("nothing was read")
+  expect found.work_by_burn.get(2)?.deck == full_work().deck
+  cards_read = found.work_by_burn.get(1)?.deck else panic("the burn was lost")
+  written = List.filled_by(ids.size, card_numbered)
+  expect cards_read.theory().cards == written
+  for at in 0..ids.size {
+    var edited = copy cards_read, pile = Pile {}
+    discard = pile.add(edited, edited.entries[at].id) else panic("the card is in the deck")
+    edited.discard(discard.entry.id)
+    expect edited.theory().cards == written[..at] + written[at + 1..]
+    edited.add(cards.dies(:puff))
+    edited.restore(discard)
+    expect edited.theory().cards == written + [cards.dies(:puff)]
+  }
+}
