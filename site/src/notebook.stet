@@ -29,7 +29,11 @@ Work is Json
 Notebook is Json { skip salvaged_from }
 
 fn read_notebook(text: Str) -> Notebook? {
-  json.try_decode<Notebook>(text) else Notebook.salvage(Remains { text })
+  if json.try_decode<Notebook>(text) is some(whole) {
+    if whole.work_by_burn.all((_, it) => it.deck.has_sound_ids()) { return whole }
+  }
+
+  Notebook.salvage(Remains { text })
 }
 
 // This is none if no burn's work can be found.

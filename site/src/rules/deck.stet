@@ -9,13 +9,22 @@ pub data Deck { entries: List<Entry> = [], next_id: Int = 1 }
 pub Entry is Json
 pub Deck is Json
 
+// No two cards share an id, and there are plenty left to hand out. Only damage makes this false.
+pub fn Deck.has_sound_ids(self) -> Bool {
+  ids = @entries.map(entry => entry.id)
+  Set.of(ids).size == ids.size and ids.all(id => id < @next_id) and Size.of(@next_id) is not none
+}
+
 pub fn Deck.salvage(saved: Remains) -> Deck {
-  var deck = Deck { next_id: saved.field("next_id").if_sound<Int>() else 1 }
-  for entry in saved.field("entries").sound_items<Entry>() {
-    deck.restore(Discard { entry, above: deck.entries.map(it => it.id) })
+  found = Deck {
+    entries: saved.field("entries").sound_items<Entry>(),
+    next_id: saved.field("next_id").if_sound<Int>() else 1,
   }
 
-  deck
+  if found.has_sound_ids() { return found }
+  var renumbered = Deck {}
+  for entry in found.entries { renumbered.add(entry.card) }
+  renumbered
 }
 
 pub fn Deck.theory(self) -> Theory { Theory { cards: @entries.map(entry => entry.card) } }
