@@ -389,3 +389,21 @@ test "whatever ids a save has, each card is read, and can be discarded and put b
     expect edited.theory().cards == written + [cards.dies(:puff)]
   }
 }
+
+const damage_notice = "Your saved work was damaged, and some of it may be missing."
+
+test "a player whose score was lost to damage is told" with test_tabs {
+  tab = open_saved(`{"work_by_burn":[[1,{"study":{"solved_in":"ash"}}]]}`)
+  expect tab.is_visible(damage_notice)
+}
+
+test "the damaged text is kept even if the first save finds the storage full" with test_tabs {
+  text = `{"work_by_burn":[[1,{"study":{"solved_in":"ash"}}]]}`
+  tab = open_saved(text)
+  for is_full in [true, false] {
+    tab.set_storage_full(is_full)
+    tab.click("Clue")
+  }
+
+  expect tab.stored(:local, "notebook.unread") == text
+}
