@@ -407,3 +407,41 @@ test "the damaged text is kept even if the first save finds the storage full" wi
 
   expect tab.stored(:local, "notebook.unread") == text
 }
+
+type Arrival = on_opening | from_another_tab | unheard
+
+test "a save that isn't read as it stands is reported once, and a copy is kept" with test_tabs {
+  set_time_limit(2m)
+  sound = json.encode(Notebook { ..full_notebook(), burn_number: 1 })
+  text = each(
+    sound,
+    sound.first_bytes(500),
+    sound.replace(`"par":5`, `"par":"ash"`),
+    text_with_ids([1, 1], 2),
+  )
+  (arrival, is_full) = each(
+    (Arrival.on_opening, false),
+    (Arrival.on_opening, true),
+    (Arrival.from_another_tab, true),
+    (Arrival.unheard, false),
+  )
+  tab = open_saved(if arrival == :on_opening { text } else { sound })
+  if arrival != :on_opening {
+    tab.store(:local, "notebook", text, is_heard: arrival != :unheard)
+  }
+
+  notices = if text == sound { 0 } else { 1 }
+  if arrival != :unheard {
+    expect tab.count(css(".toasts > *"), showing: damage_notice) == notices
+  }
+
+  for has_no_room in [is_full, false] {
+    tab.set_storage_full(has_no_room)
+    tab.click("Clue")
+  }
+
+  expect tab.count(css(".toasts > *"), showing: damage_notice) == notices
+  expect tab.stored(:local, "notebook.unread") == (if text == sound { none } else { some(text) })
+  tab.reload()
+  expect not tab.is_visible(damage_notice)
+}
