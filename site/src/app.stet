@@ -18,6 +18,14 @@ claim before notebook.start_over(_) { dialog.confirm returned true }
 view Page() {
   var listener = shortcuts.Listener()
 
+  task report_damage {
+    restart on notebook.damaged_text
+
+    if notebook.damaged_text is none { return }
+    notice = "Your saved work was damaged, and some of it may be missing."
+    toasts.show(notice, kind: :warning, duration: 0s)
+  }
+
   <div
     on.keydown={if @listener.press(event, keys.commands) is some(shortcut) { keys.run(shortcut) }}
   >

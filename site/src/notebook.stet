@@ -36,15 +36,13 @@ fn read_notebook(text: Str) -> Notebook? {
   Notebook.salvage(Remains { text })
 }
 
-// This is none if no burn's work can be found.
-fn Notebook.salvage(saved: Remains) -> Notebook? {
+fn Notebook.salvage(saved: Remains) -> Notebook {
   var work_by_burn = Map<Int, Work>()
   for pair in saved.field("work_by_burn").items() {
     [key, value] = pair.items() else continue
     if key.if_sound<BurnNumber>() is some(number) { work_by_burn[number] = Work.salvage(value) }
   }
 
-  if work_by_burn.is_empty() { return none }
   current = saved.field("burn_number").if_sound<BurnNumber>() else 1
   Notebook { burn_number: current, work_by_burn, salvaged_from: saved.text }
 }
@@ -67,6 +65,12 @@ live saved = storage.slot(
 
 var history = undo.History<Plot>.new()
 var piles_by_burn = Map<Int, Pile>()
+
+// The last damaged text that was saved over, and whether it's still waiting for room to be copied.
+var replaced_text: Text? = none
+var owes_copy = false
+
+pub live damaged_text: Text? = @saved.value.salvaged_from else @replaced_text
 
 pub live burn_number: BurnNumber = @saved.value.burn_number
 pub live furthest_burn = max(@burn_number, @saved.value.work_by_burn.keys().max() else 1)
@@ -92,14 +96,16 @@ pub live grown: Plot? = if @progress.trials.has(@planting) {
 pub live can_undo = @history.can_undo()
 pub live can_redo = @history.can_redo()
 
-// The slot keeps a copy of a text that it can't read at all. This does the same for a salvaged one.
 fn save(make_change: pure fn(edit Notebook)) {
   replaced = @saved.change(it => {
     make_change(edit it)
     it.salvaged_from.take()
   })
 
-  if replaced is some(text) { _ = Storage.set(:local, "notebook.unread", text) }
+  if replaced is not none { (@replaced_text, @owes_copy) = (replaced, true) }
+  if @owes_copy {
+    @owes_copy = not Storage.set(:local, "notebook.unread", @replaced_text)
+  }
 }
 
 fn change(make_change: pure fn(edit Work)) { change_at(@burn_number, make_change) }

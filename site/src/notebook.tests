@@ -239,7 +239,7 @@ test "salvaging sound work loses none of it" (written: List<Card>, discarded: u8
 // A new field stops this from compiling. Add it to its type's `salvage`, and to `full_work`.
 test "every saved field is salvaged" {
   whole = full_notebook()
-  found = Notebook.salvage(Remains { text: json.encode(whole) }) else panic("nothing was salvaged")
+  found = Notebook.salvage(Remains { text: json.encode(whole) })
   Notebook { burn_number: 7, work_by_burn, salvaged_from: _ } = found else panic("the wrong burn")
   expect work_by_burn == whole.work_by_burn
   expect work_by_burn.get(2) is some(Work {
