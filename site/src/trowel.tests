@@ -73,3 +73,14 @@ test "a stroke ends when the plot goes out of sight" {
   point_at_cell(tab, 4, 0)
   expect top_row(tab) == "f....."
 }
+
+test "a stroke that goes on after an undo can be undone too" {
+  tab = open_tab("/")
+  point_at_cell(tab, 0, 0)
+  tab.pointer_down()
+  tab.press("ctrl+z")
+  point_at_cell(tab, 3, 0)
+  tab.pointer_up()
+  tab.press("ctrl+z")
+  expect top_row(tab) == "......"
+}
