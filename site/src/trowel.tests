@@ -84,3 +84,22 @@ test "a stroke that goes on after an undo can be undone too" {
   tab.press("ctrl+z")
   expect top_row(tab) == "......"
 }
+
+test "whatever is pressed during a stroke, the history runs from the first plot to the last" {
+  set_time_limit(2m)
+  tab = open_tab("/")
+  tab.set_frame_rate(4)
+  click_cell(tab, 5, 0)
+  point_at_cell(tab, 0, 0)
+  tab.pointer_down()
+  pressed = each("a", "2 space", "ctrl+z", "ctrl+z ctrl+z", "ctrl+z ctrl+shift+z")
+  for key in pressed.words() { tab.press(key) }
+  point_at_cell(tab, 3, 0)
+  tab.pointer_up()
+  last = top_row(tab)
+  expect last.starts_with("ffff")
+  for _ in 0..4 { tab.press("ctrl+z") }
+  expect top_row(tab) == "......"
+  for _ in 0..4 { tab.press("ctrl+shift+z") }
+  expect top_row(tab) == last
+}
