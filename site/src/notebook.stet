@@ -146,18 +146,20 @@ pub fn start_over(number: BurnNumber) {
 // A stroke of the trowel calls this for each cell, and is undone as one step.
 pub fn replant(plot: Plot, starts_step: Bool = true) {
   if plot == @planting { return }
-  if starts_step { @history.record(@planting) }
+
+  // A step that has been undone can't be added to.
+  if starts_step or @can_redo { @history.record(@planting) }
   change(it => it.planting = plot)
 }
 
 pub fn undo_planting() {
   var plot: Plot = copy @planting
-  if @history.undo(edit plot) { replant(plot, starts_step: false) }
+  if @history.undo(edit plot) { change(it => it.planting = plot) }
 }
 
 pub fn redo_planting() {
   var plot: Plot = copy @planting
-  if @history.redo(edit plot) { replant(plot, starts_step: false) }
+  if @history.redo(edit plot) { change(it => it.planting = plot) }
 }
 
 pub fn advance_season() {
