@@ -1,5 +1,5 @@
 import test_tabs { css, open_tab }
-import ../helpers { add_card, burn_rows, click_cell, submit_cards }
+import ../helpers { add_card, add_right_cards, burn_rows, click_cell, submit_cards }
 
 with test_tabs
 
@@ -47,4 +47,13 @@ test "the score line stands still from the solving of a burn until it's started 
   expect burn_rows(tab)[0] == "1 Cinder Flat"
   for label in ["Advance one season", "Clue"] { tab.click(label) }
   expect tab.texts(css("#scoreline")) == ["Find 3 secret laws · 2 moves · par 5"]
+}
+
+test "a clue isn't said to cost a move once it's free" {
+  tab = open_tab("/")
+  expect tab.attribute("Clue", "data-tip") == "Costs a move"
+  add_right_cards(tab)
+  submit_cards(tab)
+  tab.click("Test plot")
+  expect tab.attribute("Clue", "data-tip") == "Free, now that this burn is solved"
 }
