@@ -114,6 +114,10 @@ fn expect_score(tab: BrowserTab, place: Site, tally: Tally) {
   moves = in_moves(tally.earned else tally.spent())
   state = if tally.earned is none { "Find {place.laws} secret laws" } else { "Solved" }
   expect tab.texts(css("#scoreline")) == ["{state} · {moves} · par {place.par}"]
+  if tab.is_visible("Clue") {
+    expect (tab.attribute("Clue", "data-tip") == "Costs a move") == (tally.earned is none)
+  }
+
   for verdict in tab.texts(css("#score")) {
     expect tally.earned.map(it => "{stars(place, it)} Solved in {moves}. Par is {place.par}.")
       == verdict
