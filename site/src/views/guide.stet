@@ -32,7 +32,7 @@ pub view Guide(on.close) {
       </li>
     </ol>
     <p>
-      "A trial or a clue costs a move, and so does a wrong theory if it's shown a new patch. Finish within par for three stars."
+      "Until a burn is solved, a trial or a clue costs a move, and so does a wrong theory if it's shown a new patch. Finish within par for three stars."
     </p>
     <details>
       <summary>"Keys"</summary>

@@ -48,13 +48,14 @@ fn submit() {
 
 pub view TheoryPanel() {
   live can_submit = notebook.theory.can_be_submitted()
+  live is_solved = notebook.progress.solved_in is not none
 
   <aside aria-label="Your theory" tabindex="-1">
     <header>
       <h2>"Your theory"</h2>
       <button
         class="ghost"
-        data-tip="Costs a move"
+        data-tip={if @is_solved { "Free, now that this burn is solved" } else { "Costs a move" }}
         disabled={notebook.progress.clues >= notebook.burn.laws.cards.size}
         on.click={take_clue()}
       >
