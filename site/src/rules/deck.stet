@@ -48,7 +48,7 @@ pub fn Deck.add(edit self, card: Card) {
 pub fn Deck.position_of(self, id: Int) -> Size? { @entries.find_where(entry => entry.id == id) }
 
 pub fn Deck.rewrite(edit self, id: Int, card: Card) {
-  claim @entries.size == old @entries.size
+  claim @entries.size == old @entries.size and @next_id == old @next_id
   claim every i, was in old @entries {
     @entries[i] == was or (was.id == id and @entries[i] == Entry { id, card })
   }
@@ -60,6 +60,7 @@ pub fn Deck.rewrite(edit self, id: Int, card: Card) {
 
 pub fn Deck.discard(edit self, id: Int) {
   claim @entries == old @entries.filter(entry => entry.id != id)
+  claim @next_id == old @next_id
 
   @entries.retain(entry => entry.id != id)
 }
@@ -89,6 +90,8 @@ pub fn Deck.restore(edit self, discard: Discard) {
       @entries == (old @entries)[..at] + [discard.entry] + (old @entries)[at..]
     }
   }
+
+  claim @next_id >= old @next_id and @next_id > discard.entry.id
 
   if @position_of(discard.entry.id) is none { @entries.insert(@place_for(discard), discard.entry) }
   @next_id = max(@next_id, discard.entry.id + 1)
