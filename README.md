@@ -15,6 +15,12 @@ It's written in Stet, whose pages are experimental. It has been tried only in Ch
     stet prove          # proves the claims
     stet release        # writes the site to site/dist
 
+## Open questions
+
+- **Should a repeated patch still be free if the theory has changed?** It is today, and the verdict says how many situations are wrong. So a player who keeps one card that's known to be wrong can try any number of others for a single move.
+- **Should there be a last burn?** There's none, and the list has a row for each number up to the furthest in the save. Play can't make that long, but a save that's edited to name burn 1,000,000 freezes the list.
+- **Should dull wild burns be replaced?** Their laws are picked for a lively hillside, but the search is short. Wild Burn 7 ends as little but smokepuff. New laws would spoil the saves of those who've played it.
+
 ## The rules
 
 A *situation* is what a cell holds, and how many of each plant are among its six neighbors. There are 336.
@@ -27,7 +33,8 @@ A *situation* is what a cell holds, and how many of each plant are among its six
 - Wherever a solved burn's moves or stars are shown, they're those that you earned when you first solved it, until you start it over. You can play on for free, and trials and patches still add findings.
 - The list of burns gives each solved burn's stars. A wild burn's par is saved as you leave it, so that the list needn't invent its laws. In an older save that has no par, a solved wild burn's stars join the list at your next visit.
 - A theory with no cards, or with an unfinished one, can't be submitted.
-- Damage to a save costs only the part that it's in, such as one planting, trial or card. A save that isn't JSON at all gives a fresh start. Either way, the browser keeps the damaged text under `notebook.unread`. Damage that still reads as a valid value, such as a changed score, is taken as it stands.
+- Undo puts a discarded card back just under the lowest card that it used to be under, even if the burn has been started over since. Discards that were made in one tab can be undone in any order.
+- Damage to a save costs only the part that it's in, such as one planting, trial or card. A save that isn't JSON at all gives a fresh start. Either way, the player is told, and the browser keeps the latest damaged text under `notebook.unread`, if it has room. Damage that still reads as a valid value, such as a changed score, is taken as it stands.
 - A burn's laws and par never change, since saves rely on them.
 
 ## What's proved
@@ -60,30 +67,30 @@ These are proved of the code in site/src/rules, for every call that returns.
 **Cards**
 
 - A theory is ready to submit just when it has a card, and every condition has a count.
-- A new card gets an id of its own. Adding, editing or discarding a card changes no card that has another id.
+- Adding, editing, discarding or putting back a card changes no other card, as long as their ids differ. A new card gets an id of its own, and the count that ids come from never goes back.
 - A card is called contradicted just when it decides a finding wrongly. One that's called impossible or overruled decides no situation.
 
-One thing is proved of the whole page, by Stet's experimental model of pages: `notebook.start_over` is called only after a yes in a dialog.
+One thing is proved of the whole page, by Stet's experimental model of pages: the step that starts a burn over is taken only after a yes in a dialog.
 
 The other proofs stop at the rules. They don't say that the page hands a rule the right theory, laws and par, or that it draws, obeys and saves the answer.
 
 ## What's checked as it runs
 
-A save is checked as it's read: that each plot is 6 by 7, that counts are from 0 to 6, that no situation has more than six neighbors, and that each card changes something.
+A save is checked as it's read: that each plot is 6 by 7, that counts are from 0 to 6, that no situation has more than six neighbors, that each card changes something, and that each has its own id. If the ids are damaged, the cards are given new ones.
 
 ## What's only tested
 
-- All that the page shows and does. Page tests read the plots and the patch back from their pixels, and read the figures, cards and notes as text. They also try interrupted strokes, two tabs at once and a phone's width.
+- All that the page shows and does. Page tests read the plots and the patch back from their pixels, and read the figures, cards and notes as text. They also try interrupted strokes, two tabs at once, and a crowded notebook at six widths, from a phone's up.
 - The hillsides' pictures. For one wrong theory on the first burn, all 1,320 cells of both, and the crosses, are read from their pixels and compared with a plain model.
 - That the score line, the verdict and the list agree. They're compared with a model over random play, on charted and wild burns, and read back from older saves.
 - That burns keep their laws and par. Those of the first hundred are pinned in rules/shipped_laws.txt, and four wild burns' are read back from the page.
-- That a damaged save keeps its sound parts.
+- That a damaged save keeps its sound parts, and is reported and copied.
 - That a card's sentence says what the card does. Every choice of counts is read back from its words.
-- The numbers in each card's evidence, reordering cards, and putting a discarded one back.
+- The numbers in each card's evidence, reordering cards, and the place that a discarded one comes back to.
 - That the plot gives nothing away before a trial, and that the patch changes nothing else in a hillside's sowing.
 - That every secret law makes a difference, in the charted burns, the first eight wild ones, and wild laws from generated seeds.
 
-Par comes from a formula, and hasn't been tried on players. A wild burn's laws are picked for a lively hillside, but the search is short, and some are dull.
+Par comes from a formula, and hasn't been tried on players.
 
 ## The code
 
