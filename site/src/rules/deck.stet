@@ -104,8 +104,11 @@ pub data Pile { discards: List<Discard> = [] }
 pub fn Pile.add(edit self, deck: Deck, id: Int) -> Discard? {
   position = try deck.position_of(id)
   @discards.retain(it => deck.position_of(it.entry.id) is none)
-  gone_from_above = @discards.filter(it => deck.place_for(it) <= position).map(it => it.entry)
-  above = (deck.entries[..position] + gone_from_above).map(entry => entry.id)
+  var above = deck.entries[..position].map(entry => entry.id)
+  for gone in @discards {
+    if deck.place_for(gone) <= position { above.push(gone.entry.id) }
+  }
+
   discard = Discard { entry: deck.entries[position], above }
   @discards.push(discard)
   discard
