@@ -106,6 +106,20 @@ pub fn Study.submit(edit self, theory: Theory, truth: Theory) {
   }
 }
 
+// One move never buys the verdicts on two wrong theories that differ anywhere.
+pub proof fn no_guess_rides_on_another(first: Theory, second: Theory, truth: Theory) {
+  spec are_wrong = not judge.is_right(first, truth) and not judge.is_right(second, truth)
+  spec differ = any it: Situation { first.outcome(it) != second.outcome(it) }
+  claim if are_wrong and differ { moves_after(first, second, truth) == 2 }
+}
+
+spec fn moves_after(first: Theory, second: Theory, truth: Theory) -> Int {
+  var study = Study()
+  study.submit(first, truth)
+  study.submit(second, truth)
+  study.moves()
+}
+
 // There's one clue for each law.
 pub fn Study.take_clue(edit self, truth: Theory) {
   spec added = if old @clues < truth.cards.size { 1 } else { 0 }

@@ -1,4 +1,5 @@
-import ./cards { sprouts }
+import ./burns
+import ./cards { Card, dies, sprouts }
 import ./ground { Spot }
 
 const truth = Theory { cards: [sprouts(:fern).beside([2], :ferns)] }
@@ -44,4 +45,55 @@ test "the score is the moves before the right theory, and clues run out" {
   study.submit(Theory {}, truth)
   study.submit(truth, truth)
   expect study.solved_in == 2
+}
+
+// With so few cards, theories often share a patch, or do the same in other words.
+type Pick = lone_fern | lone_fern_reworded | lone_bell | fern | bell | puff
+
+fn card_for(pick: Pick) -> Card {
+  match pick {
+    :lone_fern => sprouts(:fern).beside([0], :plants)
+    :lone_fern_reworded =>
+      sprouts(:fern).beside([0], :ferns).beside([0], :bells).beside([0], :puffs)
+    :lone_bell => sprouts(:bell).beside([0], :plants)
+    :fern => sprouts(:fern).beside([2], :ferns)
+    :bell => sprouts(:bell).beside([3, 4, 5, 6], :ferns)
+    :puff => dies(:puff).beside([0], :plants)
+  }
+}
+
+fn effect_of(theory: Theory) -> List<situation.Cell> {
+  situation.all_situations().map(it => theory.outcome(it))
+}
+
+type Step = guess(List<Pick>) | right_theory | trial | reload
+
+test "until it's solved, a burn costs a move for each wrong theory with a new effect" (
+  steps: List<Step>,
+) {
+  laws = burns.charted[0].laws
+  var study = Study()
+  var effects = Set<List<situation.Cell>>(), has_run_trial = false, moves = 0, is_solved = false
+  for step in steps {
+    match step {
+      :guess(picks) => {
+        theory = Theory { cards: picks.map(card_for) }
+        study.submit(theory, laws)
+        if effect_of(theory) == effect_of(laws) { is_solved = true }
+        if effects.add(effect_of(theory)) and not is_solved { moves += 1 }
+      }
+      :right_theory => {
+        study.submit(laws, laws)
+        is_solved = true
+      }
+      :trial => {
+        study.run_trial(first_planting)
+        if not has_run_trial and not is_solved { moves += 1 }
+        has_run_trial = true
+      }
+      :reload => study = json.decode<Study>(json.encode(study))
+    }
+
+    expect (study.moves(), study.solved_in is not none) == (moves, is_solved)
+  }
 }
