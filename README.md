@@ -17,7 +17,6 @@ It's written in Stet, whose pages are experimental. It has been tried only in Ch
 
 ## Open questions
 
-- **Should a repeated patch still be free if the theory has changed?** It is today, and the verdict says how many situations are wrong. So a player who keeps one card that's known to be wrong can try any number of others for a single move.
 - **Should there be a last burn?** There's none, and the list has a row for each number up to the furthest in the save. Play can't make that long, but a save that's edited to name burn 1,000,000 freezes the list.
 - **Should dull wild burns be replaced?** Their laws are picked for a lively hillside, but the search is short. Wild Burn 7 ends as little but smokepuff. New laws would spoil the saves of those who've played it.
 
@@ -29,7 +28,9 @@ A *situation* is what a cell holds, and how many of each plant are among its six
 - A card makes a plant sprout, die or spread over another. The highest card that fits a cell decides, and if none fits, the cell waits. The secret laws are cards too.
 - A theory is judged by its effect in every situation, whatever its wording.
 - A failed theory is shown one patch of seven cells, whose middle it gets wrong. That joins your findings, and is sown on both hillsides, so that they part in the first season.
-- A trial, a clue and a patch each cost a move, but never the same one twice. Par earns three stars, and twice par earns two.
+- A trial and a clue each cost a move, but never the same one twice. Par earns three stars, and twice par earns two.
+- Until a burn is solved, a wrong theory costs one move, whether or not its patch is new. A theory is free if it's right, or if it does the same in every situation as any that you've submitted on that burn since you last started it over.
+- Opening a sound save never changes its moves or stars. One from when patches were charged for, in place of theories, keeps what it paid, and only its last theory counts as submitted.
 - Wherever a solved burn's moves or stars are shown, they're those that you earned when you first solved it, until you start it over. You can play on for free, and trials and patches still add findings.
 - The list of burns gives each solved burn's stars. A wild burn's par is saved as you leave it, so that the list needn't invent its laws. In an older save that has no par, a solved wild burn's stars join the list at your next visit.
 - A theory with no cards, or with an unfinished one, can't be submitted.
@@ -58,7 +59,9 @@ These are proved of the code in site/src/rules, for every call that returns.
 
 **Moves and findings**
 
-- A burn starts at no moves. Until it's solved, a new trial, a new patch and a clue cost one each. Repeating a trial or a patch is free, as is a right theory, and there's one clue for each law.
+- A burn starts at no moves, and with no theory submitted. Until it's solved, a new trial and a clue cost one each. Repeating a trial is free, and there's one clue for each law.
+- Until a burn is solved, a theory costs exactly one move if it's wrong, and differs in effect from all that have been submitted there. Any other is free. Submitting adds just that theory's effect to those, and none is forgotten.
+- An unsolved burn that has no count of what theories have cost, as in an older save, has a move for each trial, patch and clue.
 - Submitting records the theory as the last one judged, and records the patch that the judge gave it. A trial, a clue or a submission loses no earlier trial, clue or patch.
 - Submitting solves a burn just when the theory is right. From then on its count of moves is the one that it was solved in, which no later trial, clue or submission changes.
 - Par earns three stars, twice par earns two, and fewer moves never earn fewer stars.
@@ -83,6 +86,7 @@ A save is checked as it's read: that each plot is 6 by 7, that counts are from 0
 - All that the page shows and does. Page tests read the plots and the patch back from their pixels, and read the figures, cards and notes as text. They also try interrupted strokes, two tabs at once, and a crowded notebook at six widths, from a phone's up.
 - The hillsides' pictures. For one wrong theory on the first burn, all 1,320 cells of both, and the crosses, are read from their pixels and compared with a plain model.
 - That the score line, the verdict and the list agree. They're compared with a model over random play, on charted and wild burns, and read back from older saves.
+- That moves and submitted theories last through a reload, and that a save from before theories were charged for opens with its moves.
 - That burns keep their laws and par. Those of the first hundred are pinned in rules/shipped_laws.txt, and four wild burns' are read back from the page.
 - That a damaged save keeps its sound parts, and is reported and copied.
 - That a card's sentence says what the card does. Every choice of counts is read back from its words.

@@ -14,6 +14,8 @@ test "the guide opens and closes, and the plot's keys do nothing behind it" {
   tab = open_tab("/")
   tab.click("How to play")
   expect tab.has_text(css("dialog"), "judged in all 336 situations")
+  expect tab.has_text(css("dialog"), "a trial, a clue or a wrong theory costs a move")
+  expect tab.has_text(css("dialog"), "does the same as one that you've already submitted")
   for key in ["a", "escape"] { tab.press(key) }
   expect tab.count(css("dialog")) == 0 and tab.is_visible("No trials yet")
 }

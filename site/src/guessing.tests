@@ -1,6 +1,6 @@
 // What it costs to submit a theory. These are all on Cinder Flat.
 import test_tabs { BrowserTab, css, open_tab }
-import ./helpers { add_card, submit_cards }
+import ./helpers { add_card, damage_notice, open_saved, submit_cards }
 
 with test_tabs
 
@@ -43,4 +43,57 @@ test "each wrong theory costs a move, though they're all shown the same patch" {
   tab.click("Discard: Ashfern sprouts beside no plants.")
   submit_cards(tab)
   expect tab.texts(css("#score")) == ["★★★ Solved in 4 moves. Par is 5."]
+}
+
+test "a wrong theory costs a move even if a trial has shown its patch" {
+  tab = open_tab("/")
+  tab.click("Advance one season")
+  expect tab.has_text(css("#fit"), "of your 14 findings.")
+  write(tab, :fern)
+  submit_cards(tab)
+  expect tab.texts(css("#verdict p"))
+    == ["Your theory goes wrong in 21 of the 336 situations. This one is in your field notes."]
+  expect tab.texts(css("#verdict figcaption"))[0] == "The middle cell Smokepuff beside no plants"
+  expect_unsolved_after(tab, "2 moves")
+  tab.click("Back to the plot")
+  expect tab.has_text(css("#fit"), "of your 14 findings.")
+}
+
+// The page wrote this after the first test's four wrong theories, back when it charged for patches.
+const old_four_guesses: [u8] = embed "old_four_guesses.json"
+
+fn submit_and_expect(tab: BrowserTab, moves: Str) {
+  submit_cards(tab)
+  expect_unsolved_after(tab, moves)
+  tab.click("Back to the plot")
+}
+
+test "an old save keeps its moves, and its last theory stays paid for" {
+  set_time_limit(2m)
+  tab = open_saved(old_four_guesses.utf8_lossy())
+  expect_unsolved_after(tab, "1 move")
+  expect not tab.is_visible(damage_notice)
+  if each(true, false) { submit_and_expect(tab, "1 move") }
+  tab.click("Discard: Smokepuff dies beside no plants.")
+  submit_and_expect(tab, "2 moves")
+  tab.reload()
+  expect_unsolved_after(tab, "2 moves")
+  write(tab, :puff)
+  submit_and_expect(tab, "2 moves")
+  tab.click("Discard: Ashfern sprouts beside no plants.")
+  submit_cards(tab)
+  expect tab.texts(css("#score")) == ["★★★ Solved in 2 moves. Par is 5."]
+}
+
+test "two tabs pay once for one theory, and once each for different ones" {
+  set_time_limit(2m)
+  first = open_tab("/")
+  write(first, :lone_fern)
+  second = open_tab("/")
+  for tab in [first, second] { submit_and_expect(tab, "1 move") }
+  write(first, :fern)
+  submit_and_expect(first, "2 moves")
+  write(second, :bell)
+  submit_and_expect(second, "3 moves")
+  expect_unsolved_after(first, "3 moves")
 }

@@ -1,6 +1,8 @@
 // Steps and questions that the page tests share.
 import test_tabs { BrowserTab, css, open_blank_tab }
 
+pub const damage_notice = "Your saved work was damaged, and some of it may be missing."
+
 pub fn open_saved(text: Str) -> BrowserTab {
   tab = open_blank_tab()
   tab.store(:local, "notebook", text)

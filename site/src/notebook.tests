@@ -1,14 +1,21 @@
 import random
 import test_tabs { BrowserTab, css, open_tab }
-import ./helpers { burn_rows, click_cell, go_to, open_saved, submit_cards }
+import ./helpers { burn_rows, click_cell, damage_notice, go_to, open_saved, submit_cards }
 import ./rules/cards { Counted }
 import ./rules/ground { Ground }
 import ./rules/study { bare_plot }
 import ./rules/wording
-import ./rules/situation
+import ./rules/situation { Situation }
 
 // The notebook as the page first saved it, which has to go on opening.
-data OldStudy { trials: List<Plot>, last_judged: Theory?, solved_in: Int? }
+data OldStudy {
+  trials: List<Plot>,
+  patches: List<Situation> = [],
+  clues: Int = 0,
+  last_judged: Theory?,
+  solved_in: Int?,
+}
+
 data OldWork { study: OldStudy, deck: Deck }
 data OldNotebook { burn_number: Int, work_by_burn: List<(Int, OldWork)> }
 
@@ -81,6 +88,26 @@ test "an old notebook keeps its scores, and a visit gives a wild burn its stars"
   }
 }
 
+test "an old save opens with the moves that it had, and keeps them when it's saved again" (
+  patches: List<Situation>,
+  clues: u8,
+  last_judged: Theory?,
+  score: u8?,
+) {
+  solved_in = score.map(it => Int(it))
+  played = OldStudy { trials: [first_planting], patches, clues, last_judged, solved_in }
+  work_by_burn: List<(Int, OldWork)> = [(1, OldWork { study: played, deck: Deck {} })]
+  var text = json.encode(OldNotebook { burn_number: 1, work_by_burn })
+  for _ in 0..2 {
+    var found = read_notebook(text) else panic("nothing was read")
+    expect found.salvaged_from is none
+    edit reopened = found.work_by_burn.get(1) else panic("the burn was lost")
+    expect reopened.study.moves() == (solved_in else (1 + patches.size + clues))
+    if last_judged is some(paid_for) { reopened.study.submit(paid_for, burns.charted[0].laws) }
+    text = json.encode(found)
+  }
+}
+
 // The other tests pin the laws in native code, but a player gets them from JavaScript.
 test "the page invents the same laws and par as the tests do" with test_tabs {
   set_time_limit(2m)
@@ -106,9 +133,9 @@ table Site | number: Int | title: Str     | laws: Int | par: Int {
 }
 
 // A model of one burn's score, written from the README's rules.
-data Tally { trials: Int = 0, clues: Int = 0, patches: Int = 0, earned: Int? = none }
+data Tally { trials: Int = 0, clues: Int = 0, guesses: Set<Step> = Set(), earned: Int? = none }
 
-fn Tally.spent(self) -> Int { @trials + @clues + @patches }
+fn Tally.spent(self) -> Int { @trials + @clues + @guesses.size }
 
 fn expect_score(tab: BrowserTab, place: Site, tally: Tally) {
   moves = in_moves(tally.earned else tally.spent())
@@ -146,7 +173,7 @@ fn write_cards(tab: BrowserTab, written: [Card]) {
   tab.store(:local, "notebook", json.encode(book))
 }
 
-type Step = trial | clue | wrong_theory | right_theory | start_over | reload
+type Step = trial | clue | wrong_theory | other_wrong_theory | right_theory | start_over | reload
 
 // Takes a step both on the page and in the model.
 fn take_step(tab: BrowserTab, step: Step, place: Site, edit tally: Tally) {
@@ -162,10 +189,11 @@ fn take_step(tab: BrowserTab, step: Step, place: Site, edit tally: Tally) {
       tab.click("Clue")
       tally.clues += 1
     }
-    :wrong_theory => {
-      write_cards(tab, burns.numbered(place.number).laws.cards[..1])
+    :wrong_theory | :other_wrong_theory => {
+      laws_known = if step == :wrong_theory { 1 } else { 2 }
+      write_cards(tab, burns.numbered(place.number).laws.cards[..laws_known])
       submit_cards(tab)
-      tally.patches = 1
+      tally.guesses.add(step)
     }
     :right_theory => {
       write_cards(tab, burns.numbered(place.number).laws.cards)
@@ -253,6 +281,8 @@ test "every saved field is salvaged" {
       patches: [_, _],
       clues: 1,
       last_judged: some(_),
+      judged_earlier: [_, _],
+      guesses_paid: some(2),
       solved_in: some(5),
     },
     deck: Deck { entries: [_, _, _], next_id: 4 },
@@ -278,6 +308,9 @@ test "damage costs only the part that it's in" {
     ("work_by_burn/1/1/study/patches/0", "/ferns"),
     ("work_by_burn/1/1/study/clues", ""),
     ("work_by_burn/1/1/study/last_judged", "/cards/1/change"),
+    ("work_by_burn/1/1/study/judged_earlier", ""),
+    ("work_by_burn/1/1/study/judged_earlier/1", "/cards/1/change"),
+    ("work_by_burn/1/1/study/guesses_paid", ""),
     ("work_by_burn/1/1/study/solved_in", ""),
     ("work_by_burn/1/1/deck", ""),
     ("work_by_burn/1/1/deck/entries/1", "/card/conditions/0/counts/0"),
@@ -393,8 +426,6 @@ test "whatever ids a save has, each card is read, and can be discarded and put b
     expect edited.theory().cards == written + [cards.dies(:puff)]
   }
 }
-
-const damage_notice = "Your saved work was damaged, and some of it may be missing."
 
 test "a player whose score was lost to damage is told" with test_tabs {
   tab = open_saved(`{"work_by_burn":[[1,{"study":{"solved_in":"ash"}}]]}`)

@@ -25,6 +25,13 @@ pub fn simplest_mistake(theory: Theory, truth: Theory) -> Situation? {
 
 pub fn is_right(theory: Theory, truth: Theory) -> Bool { simplest_mistake(theory, truth) is none }
 
+// Whether two theories do the same in every situation.
+pub fn act_alike(one: Theory, other: Theory) -> Bool {
+  claim result == every it: Situation { one.outcome(it) == other.outcome(it) }
+
+  all_situations().all(it => one.outcome(it) == other.outcome(it))
+}
+
 pub const patch_center = Spot { column: 1, row: 1 }
 
 // A cell and its six neighbors, planted to make this situation.

@@ -32,6 +32,10 @@ pub type Study {
   pub readonly patches: List<Situation> = [],
   pub readonly clues: Size = 0,
   pub readonly last_judged: Theory? = none,
+  // The theories that were submitted before that one, with just one wording for each effect.
+  pub readonly judged_earlier: List<Theory> = [],
+  // What wrong theories have cost. Older saves don't have this, and paid a move for each patch.
+  pub readonly guesses_paid: Size? = none,
   // The moves that had been made when a theory was first right.
   pub readonly solved_in: Int? = none,
 }
@@ -40,6 +44,7 @@ pub Study is Json
 
 pub fn Study.new() -> Study {
   claim result.moves() == 0 and result.solved_in is none and result.last_judged is none
+  claim every it: Theory { not result.has_submitted(it) }
 
   Study {}
 }
@@ -50,6 +55,8 @@ pub fn Study.salvage(saved: Remains) -> Study {
     patches: saved.field("patches").sound_items<Situation>(),
     clues: saved.field("clues").if_sound<Size>() else 0,
     last_judged: saved.field("last_judged").if_sound<Theory>(),
+    judged_earlier: saved.field("judged_earlier").sound_items<Theory>(),
+    guesses_paid: saved.field("guesses_paid").if_sound<Size>(),
     solved_in: saved.field("solved_in").if_sound<Int>(),
   }
 }
@@ -58,7 +65,23 @@ pub fn Study.moves(self) -> Int {
   // Whoever asks about a solved burn is told the moves that it was solved in.
   claim if @solved_in is some(score) { result == score }
 
-  @solved_in else (@trials.size + @patches.size + @clues)
+  // A save from before theories were charged for has just the moves that it had.
+  claim if @solved_in is none and @guesses_paid is none {
+    result == @trials.size + @patches.size + @clues
+  }
+
+  @solved_in else (@trials.size + @moves_on_guesses() + @clues)
+}
+
+fn Study.moves_on_guesses(self) -> Size { @guesses_paid else @patches.size }
+
+// Whether this theory has been submitted, in any wording.
+pub fn Study.has_submitted(self, theory: Theory) -> Bool {
+  (@last_judged is some(last) and judge.act_alike(last, theory)) or @was_judged_earlier(theory)
+}
+
+fn Study.was_judged_earlier(self, theory: Theory) -> Bool {
+  @judged_earlier.any(it => judge.act_alike(it, theory))
 }
 
 pub fn Study.run_trial(edit self, planting: Plot) {
@@ -81,14 +104,22 @@ pub fn Study.submit(edit self, theory: Theory, truth: Theory) {
 
   claim if old @solved_in is not none { @solved_in == old @solved_in }
 
-  // The patch that the verdict shows is recorded, and costs a move unless it's been shown before.
+  // Until then, a wrong theory costs one move, unless it does the same as one that came before.
+  spec is_charged = old @solved_in is none and not is_exact and not old @has_submitted(theory)
+  claim @moves() == old @moves() + (if is_charged { 1 } else { 0 })
+
+  // From now on this theory counts as submitted, in any wording. No other is added or forgotten.
+  claim every other: Theory {
+    @has_submitted(other) == (old @has_submitted(other) or judge.act_alike(theory, other))
+  }
+
+  // The patch that the verdict shows is recorded, unless it's been shown before.
   spec new_patches = match judge.simplest_mistake(theory, truth) {
     some(shown) if not old @patches.has(shown) => [shown]
     else => []
   }
 
   claim @patches == old @patches + new_patches
-  claim @moves() == old @moves() + (if old @solved_in is none { new_patches.size } else { 0 })
   claim @last_judged == theory
   claim @trials == old @trials and @clues == old @clues
 
@@ -98,12 +129,16 @@ pub fn Study.submit(edit self, theory: Theory, truth: Theory) {
     old @patches.has(it) or theory.outcome(it) != truth.outcome(it)
   }
 
-  @last_judged = theory
   if judge.simplest_mistake(theory, truth) is some(mistake) {
+    is_free = @solved_in is not none or @has_submitted(theory)
+    @guesses_paid = @moves_on_guesses() + (if is_free { 0 } else { 1 })
     if not @patches.has(mistake) { @patches.push(mistake) }
   } else if @solved_in is none {
     @solved_in = @moves()
   }
+
+  if @last_judged is some(last) and not @was_judged_earlier(last) { @judged_earlier.push(last) }
+  @last_judged = theory
 }
 
 // One move never buys the verdicts on two wrong theories that differ anywhere.

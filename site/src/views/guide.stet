@@ -32,7 +32,9 @@ pub view Guide(on.close) {
       </li>
     </ol>
     <p>
-      "Until a burn is solved, a trial or a clue costs a move, and so does a wrong theory if it's shown a new patch. Finish within par for three stars."
+      "Until a burn is solved, a trial, a clue or a wrong theory costs a move. A theory is free if it's "
+      "right, or if it does the same as one that you've already submitted there, however it's worded. "
+      "Finish within par for three stars."
     </p>
     <details>
       <summary>"Keys"</summary>

@@ -33,7 +33,7 @@ view Refuted(judged: Theory, mistake: Situation) {
     <h2 class="wrong">"Not quite"</h2>
     <p>
       if judged == notebook.theory { "Your theory" } else { "The theory that you last submitted" }
-      " goes wrong in {@mistake_count} of the {situation_count} situations. This one is now in your field notes."
+      " goes wrong in {@mistake_count} of the {situation_count} situations. This one is in your field notes."
     </p>
     <button on.click={screens.show(:plot)}>
       <Icon name={icons.arrow_left}/>"Back to the plot"
