@@ -30,6 +30,7 @@ A *situation* is what a cell holds, and how many of each plant are among its six
 - A failed theory is shown one patch of seven cells, whose middle it gets wrong. That joins your findings, and is sown on both hillsides, so that they part in the first season.
 - A trial and a clue each cost a move, but never the same one twice. Par earns three stars, and twice par earns two.
 - Until a burn is solved, a wrong theory costs one move, whether or not its patch is new. A theory is free if it's right, or if it does the same in every situation as any that you've submitted on that burn since you last started it over.
+- When a theory can be submitted, its price is shown by the button. The price never depends on whether the theory is right.
 - Opening a sound save never changes its moves or stars. One from when patches were charged for, in place of theories, keeps what it paid, and only its last theory counts as submitted.
 - Wherever a solved burn's moves or stars are shown, they're those that you earned when you first solved it, until you start it over. You can play on for free, and trials and patches still add findings.
 - The list of burns gives each solved burn's stars. A wild burn's par is saved as you leave it, so that the list needn't invent its laws. In an older save that has no par, a solved wild burn's stars join the list at your next visit.
@@ -61,6 +62,7 @@ These are proved of the code in site/src/rules, for every call that returns.
 
 - A burn starts at no moves, and with no theory submitted. Until it's solved, a new trial and a clue cost one each. Repeating a trial is free, and there's one clue for each law.
 - Until a burn is solved, a theory costs exactly one move if it's wrong, and differs in effect from all that have been submitted there. Any other is free. Submitting adds just that theory's effect to those, and none is forgotten.
+- A theory's price says just whether the burn is solved and, if not, whether that effect has been submitted. One that's priced as free costs nothing.
 - An unsolved burn that has no count of what theories have cost, as in an older save, has a move for each trial, patch and clue.
 - Submitting records the theory as the last one judged, and records the patch that the judge gave it. A trial, a clue or a submission loses no earlier trial, clue or patch.
 - Submitting solves a burn just when the theory is right. From then on its count of moves is the one that it was solved in, which no later trial, clue or submission changes.

@@ -97,3 +97,89 @@ test "two tabs pay once for one theory, and once each for different ones" {
   submit_and_expect(second, "3 moves")
   expect_unsolved_after(first, "3 moves")
 }
+
+const costs_a_move = "Costs a move if it's wrong"
+const free_as_repeat = "Free, since you've submitted this before"
+
+fn expect_price(tab: BrowserTab, price: Str) {
+  expect tab.is_visible(css("#price")) and tab.texts(css("#price")) == [price]
+}
+
+fn raise_last_card(tab: BrowserTab) {
+  tab.focus(css("aside li:last-child > button"))
+  for key in ["space", "up", "space"] { tab.press(key) }
+}
+
+fn submit_repeat(tab: BrowserTab, sentences: List<Text>) {
+  expect tab.texts(css(".sentence")) == sentences
+  expect_price(tab, free_as_repeat)
+  submit_and_expect(tab, "2 moves")
+}
+
+test "a theory is free if it does the same as an earlier one, whatever its wording or order" {
+  set_time_limit(3m)
+  tab = open_tab("/")
+  for (guess, moves) in [(Guess.lone_fern, "1 move"), (Guess.fern, "2 moves")] {
+    write(tab, guess)
+    expect_price(tab, costs_a_move)
+    submit_and_expect(tab, moves)
+  }
+
+  (lone_fern, fern) =
+    ("Ashfern sprouts beside no plants.", "Ashfern sprouts beside exactly 2 ferns.")
+  raise_last_card(tab)
+  submit_repeat(tab, [fern, lone_fern])
+  tab.click("Discard: {fern}")
+  tab.reload()
+  submit_repeat(tab, [lone_fern])
+
+  tab.click("Discard: {lone_fern}")
+  add_card(tab, "Ashfern sprouts", "ferns", ["0 ferns"])
+  for label in ["Add a condition", "0 bells", "Add a condition", "0 puffs"] { tab.click(label) }
+  reworded = "Ashfern sprouts beside no ferns and no bells and no puffs."
+  submit_repeat(tab, [reworded])
+  add_card(tab, "Emberbell sprouts", "plants of any kind", ["0 plants"])
+  submit_repeat(tab, [reworded, "Emberbell sprouts beside no plants."])
+
+  raise_last_card(tab)
+  expect_price(tab, costs_a_move)
+  submit_cards(tab)
+  expect_unsolved_after(tab, "3 moves")
+  expect tab.has_text(css("#verdict"), "goes wrong in 37 of the 336 situations")
+  expect tab.texts(css("#verdict figcaption"))[0] == "The middle cell Bare ground beside no plants"
+}
+
+test "a right theory is priced like a wrong one, and all are free until a solved burn starts over" {
+  set_time_limit(3m)
+  tab = open_tab("/")
+  for guess in [Guess.fern, :bell] { write(tab, guess) }
+  expect_price(tab, costs_a_move)
+  write(tab, :puff)
+  expect_price(tab, costs_a_move)
+  tab.click("Discard: Smokepuff dies beside no plants.")
+  submit_and_expect(tab, "1 move")
+  write(tab, :puff)
+  expect_price(tab, costs_a_move)
+  submit_cards(tab)
+  expect tab.texts(css("#score")) == ["★★★ Solved in 1 move. Par is 5."]
+
+  tab.click("Test plot")
+  write(tab, :lone_fern)
+  expect_price(tab, "Free, now that this burn is solved")
+  submit_cards(tab)
+  expect tab.texts(css("#scoreline")) == ["Solved · 1 move · par 5"]
+
+  for label in ["Burns", "Start this burn over", "Erase"] { tab.click(label) }
+  for guess in [Guess.fern, :bell] { write(tab, guess) }
+  expect_price(tab, costs_a_move)
+  submit_and_expect(tab, "1 move")
+}
+
+test "a theory that can't be submitted has no price" {
+  tab = open_tab("/")
+  expect tab.count(css("#price")) == 0
+  tab.click("New card")
+  expect tab.count(css("#price")) == 0
+  tab.click("2 ferns")
+  expect_price(tab, costs_a_move)
+}

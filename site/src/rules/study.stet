@@ -76,12 +76,23 @@ pub fn Study.moves(self) -> Int {
 fn Study.moves_on_guesses(self) -> Size { @guesses_paid else @patches.size }
 
 // Whether this theory has been submitted, in any wording.
-pub fn Study.has_submitted(self, theory: Theory) -> Bool {
+fn Study.has_submitted(self, theory: Theory) -> Bool {
   (@last_judged is some(last) and judge.act_alike(last, theory)) or @was_judged_earlier(theory)
 }
 
 fn Study.was_judged_earlier(self, theory: Theory) -> Bool {
   @judged_earlier.any(it => judge.act_alike(it, theory))
+}
+
+pub type Price = move_if_wrong | free_as_repeat | free_as_solved
+
+// This isn't given the truth, so it can't give away whether the theory is right.
+pub fn Study.price_of(self, theory: Theory) -> Price {
+  claim (result == :free_as_solved) == (@solved_in is not none)
+  claim (result == :free_as_repeat) == (@solved_in is none and @has_submitted(theory))
+
+  if @solved_in is not none { return :free_as_solved }
+  if @has_submitted(theory) { :free_as_repeat } else { :move_if_wrong }
 }
 
 pub fn Study.run_trial(edit self, planting: Plot) {
@@ -108,6 +119,9 @@ pub fn Study.submit(edit self, theory: Theory, truth: Theory) {
   spec is_charged = old @solved_in is none and not is_exact and not old @has_submitted(theory)
   claim @moves() == old @moves() + (if is_charged { 1 } else { 0 })
 
+  // Nobody who was told that it's free is charged.
+  claim @moves() == old @moves() or old @price_of(theory) == :move_if_wrong
+
   // From now on this theory counts as submitted, in any wording. No other is added or forgotten.
   claim every other: Theory {
     @has_submitted(other) == (old @has_submitted(other) or judge.act_alike(theory, other))
@@ -130,8 +144,8 @@ pub fn Study.submit(edit self, theory: Theory, truth: Theory) {
   }
 
   if judge.simplest_mistake(theory, truth) is some(mistake) {
-    is_free = @solved_in is not none or @has_submitted(theory)
-    @guesses_paid = @moves_on_guesses() + (if is_free { 0 } else { 1 })
+    cost = if @price_of(theory) == :move_if_wrong { 1 } else { 0 }
+    @guesses_paid = @moves_on_guesses() + cost
     if not @patches.has(mistake) { @patches.push(mistake) }
   } else if @solved_in is none {
     @solved_in = @moves()

@@ -78,6 +78,13 @@ test "until it's solved, a burn costs a move for each wrong theory with a new ef
     match step {
       :guess(picks) => {
         theory = Theory { cards: picks.map(card_for) }
+        if_unsolved: Price = if effects.has(effect_of(theory)) {
+          :free_as_repeat
+        } else {
+          :move_if_wrong
+        }
+
+        expect study.price_of(theory) == (if is_solved { :free_as_solved } else { if_unsolved })
         study.submit(theory, laws)
         if effect_of(theory) == effect_of(laws) { is_solved = true }
         if effects.add(effect_of(theory)) and not is_solved { moves += 1 }

@@ -23,6 +23,7 @@ h2 { flex: 1; margin: 0; font-size: 1.3rem }
 .standing.supported { color: #2c6a1c }
 .standing.contradicted { color: #b01743; font-weight: 600 }
 #fit { max-width: none; margin: 0; color: var(--muted-foreground) }
+#price { margin-top: -0.25rem; text-align: center }
 
 /* Beside the plots, the panel takes their height, and a long theory scrolls inside it. */
 @media (min-width: 981px) {

@@ -7,6 +7,7 @@ import ../rules/cards { Card }
 import ../rules/deck { Entry }
 import ../rules/evidence { Standing }
 import ../rules/situation { situation_count }
+import ../rules/study { Price }
 import ../rules/wording { amount }
 import ../screens
 import ./card_editor { CardEditor }
@@ -89,11 +90,23 @@ pub view TheoryPanel() {
     <button
       class.primary={@can_submit and notebook.unexplained.is_empty()}
       disabled={not @can_submit}
+      aria-describedby={if @can_submit { "price" }}
       on.click={submit()}
     >
       <Icon name={icons.mountain}/>"Submit and grow the hillside"
     </button>
+    if @can_submit {
+      <small id="price" class="muted">
+        {price_tag(notebook.progress.price_of(notebook.theory))}
+      </small>
+    }
   </aside>
+}
+
+table price_tag(price: Price) -> Str {
+  :move_if_wrong  => "Costs a move if it's wrong"
+  :free_as_repeat => "Free, since you've submitted this before"
+  :free_as_solved => "Free, now that this burn is solved"
 }
 
 view FirstSteps() {
