@@ -480,3 +480,19 @@ test "a save that isn't read as it stands is reported once, and a copy is kept" 
   tab.reload()
   expect not tab.is_visible(damage_notice)
 }
+
+test "a save that names a burn that doesn't exist opens at the first, with a short list"
+    with test_tabs {
+  set_time_limit(2m)
+  text = each(
+    `{"burn_number":1000000,"work_by_burn":[[1,{"study":{"solved_in":3}}],[1000,{}]]}`,
+    `{"work_by_burn":[[1,{"study":{"solved_in":3}}],[0,{}]]}`,
+  )
+  tab = open_saved(text)
+  expect tab.has_text(css("#story"), "Cinder Flat.")
+  expect tab.texts(css("#scoreline")) == ["Solved · 3 moves · par 5"]
+  expect tab.is_visible(damage_notice)
+  expect burn_rows(tab).size == 7
+  tab.click("Clue")
+  expect tab.stored(:local, "notebook.unread") == text
+}
