@@ -496,3 +496,23 @@ test "a save that names a burn that doesn't exist opens at the first, with a sho
   tab.click("Clue")
   expect tab.stored(:local, "notebook.unread") == text
 }
+
+test "whatever burns a save names, just those from 1 to 999 are kept, and the rest are damage" (
+  current: Int,
+  others: List<Int>,
+) {
+  (opened_at, worked_on) = each((current, 1), (999, 999), (1000, 1), (1, 1000), (1, 0))
+  var numbers: List<Int> = [worked_on]
+  for it in others {
+    if not numbers.has(it) { numbers.push(it) }
+  }
+
+  work_by_burn = numbers.map(number => (number, old_work(1, 2).1))
+  text = json.encode(OldNotebook { burn_number: opened_at, work_by_burn })
+  found = read_notebook(text) else panic("nothing was read")
+  expect found.burn_number == (if 1 <= opened_at <= 999 { opened_at } else { 1 })
+  expect found.work_by_burn.keys().map(it => Int(it)) == numbers.filter(it => 1 <= it <= 999)
+  expect found.work_by_burn.all((_, it) => it.study.moves() == 2)
+  is_sound = (numbers + [opened_at]).all(it => 1 <= it <= 999)
+  expect found.salvaged_from == (if is_sound { none } else { some(text) })
+}
