@@ -6,7 +6,7 @@ A puzzle in a web page. After a grass fire, three invented plants come back by s
 2. **Write rule cards,** such as "Ashfern sprouts beside exactly 2 ferns." Each shows the evidence for and against it, and the field notes list all that you've seen.
 3. **Submit your theory,** and watch it grow beside the truth over a whole hillside. If it's wrong, you're shown one patch where it fails.
 
-There are six charted burns, and then as many wild ones as you like, whose laws are generated. Your work is saved in the browser. "How to play" lists the keys.
+There are six charted burns, and then wild ones up to Wild Burn 999, whose laws are generated. Your work is saved in the browser. "How to play" lists the keys.
 
 It's written in Stet, whose pages are experimental. It has been tried only in Chromium, and these commands need Node 22.15 or later.
 
@@ -17,7 +17,6 @@ It's written in Stet, whose pages are experimental. It has been tried only in Ch
 
 ## Open questions
 
-- **Should there be a last burn?** There's none, and the list has a row for each number up to the furthest in the save. Play can't make that long, but a save that's edited to name burn 1,000,000 freezes the list.
 - **Should dull wild burns be replaced?** Their laws are picked for a lively hillside, but the search is short. Wild Burn 7 ends as little but smokepuff. New laws would spoil the saves of those who've played it.
 
 ## The rules
@@ -33,10 +32,12 @@ A *situation* is what a cell holds, and how many of each plant are among its six
 - When a theory can be submitted, its price is shown by the button. The price never depends on whether the theory is right.
 - Opening a sound save never changes its moves or stars. One from when patches were charged for, in place of theories, keeps what it paid, and only its last theory counts as submitted.
 - Wherever a solved burn's moves or stars are shown, they're those that you earned when you first solved it, until you start it over. You can play on for free, and trials and patches still add findings.
+- Wild Burn 999 is the last burn. The list stops there, and its verdict offers no next one.
 - The list of burns gives each solved burn's stars. A wild burn's par is saved as you leave it, so that the list needn't invent its laws. In an older save that has no par, a solved wild burn's stars join the list at your next visit.
 - A theory with no cards, or with an unfinished one, can't be submitted.
 - Undo puts a discarded card back just under the lowest card that it used to be under, even if the burn has been started over since. Discards that were made in one tab can be undone in any order.
 - Damage to a save costs only the part that it's in, such as one planting, trial or card. A save that isn't JSON at all gives a fresh start. Either way, the player is told, and the browser keeps the latest damaged text under `notebook.unread`, if it has room. Damage that still reads as a valid value, such as a changed score, is taken as it stands.
+- A saved burn number outside 1 to 999 is damage. Work under it is dropped, and if it's the current burn, the page opens at Cinder Flat.
 - A burn's laws and par never change, since saves rely on them.
 
 ## What's proved
@@ -81,7 +82,7 @@ The other proofs stop at the rules. They don't say that the page hands a rule th
 
 ## What's checked as it runs
 
-A save is checked as it's read: that each plot is 6 by 7, that counts are from 0 to 6, that no situation has more than six neighbors, that each card changes something, and that each has its own id. If the ids are damaged, the cards are given new ones.
+A save is checked as it's read: that each burn number is from 1 to 999, that each plot is 6 by 7, that counts are from 0 to 6, that no situation has more than six neighbors, that each card changes something, and that each has its own id. If the ids are damaged, the cards are given new ones.
 
 ## What's only tested
 

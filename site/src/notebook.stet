@@ -20,7 +20,7 @@ data Work {
 
 data Notebook {
   burn_number: BurnNumber = 1,
-  work_by_burn: Map<Int, Work> = Map(),
+  work_by_burn: Map<BurnNumber, Work> = Map(),
   // The damaged text that this was read from, until a save replaces it.
   salvaged_from: Text? = none,
 }
@@ -37,7 +37,7 @@ fn read_notebook(text: Str) -> Notebook? {
 }
 
 fn Notebook.salvage(saved: Remains) -> Notebook {
-  var work_by_burn = Map<Int, Work>()
+  var work_by_burn = Map<BurnNumber, Work>()
   for pair in saved.field("work_by_burn").items() {
     [key, value] = pair.items() else continue
     if key.if_sound<BurnNumber>() is some(number) { work_by_burn[number] = Work.salvage(value) }
@@ -110,7 +110,7 @@ fn save(make_change: pure fn(edit Notebook)) {
 
 fn change(make_change: pure fn(edit Work)) { change_at(@burn_number, make_change) }
 
-fn change_at(number: Int, make_change: pure fn(edit Work)) {
+fn change_at(number: BurnNumber, make_change: pure fn(edit Work)) {
   save(it => make_change(edit it.work_by_burn.get_or_insert(number, Work {})))
 }
 
@@ -188,7 +188,7 @@ pub fn discard_card(id: Int) -> Discard? {
 }
 
 // The player may have gone on to another burn before they ask for the card back.
-pub fn restore_card(number: Int, discard: Discard) {
+pub fn restore_card(number: BurnNumber, discard: Discard) {
   change_at(number, it => it.deck.restore(discard))
 }
 

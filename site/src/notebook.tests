@@ -111,7 +111,7 @@ test "an old save opens with the moves that it had, and keeps them when it's sav
 // The other tests pin the laws in native code, but a player gets them from JavaScript.
 test "the page invents the same laws and par as the tests do" with test_tabs {
   set_time_limit(2m)
-  number = each(8, 41, 100, 1000)
+  number = each(8, 41, 100, 999)
   expected = burns.numbered(number)
   tab = open_old_notebook(number, [old_work(number, 1, is_solved: true)])
   tab.click("Hillside")
@@ -515,4 +515,24 @@ test "whatever burns a save names, just those from 1 to 999 are kept, and the re
   expect found.work_by_burn.all((_, it) => it.study.moves() == 2)
   is_sound = (numbers + [opened_at]).all(it => 1 <= it <= 999)
   expect found.salvaged_from == (if is_sound { none } else { some(text) })
+}
+
+test "the list stops at the last burn" with test_tabs {
+  set_time_limit(3m)
+  (number, row_count) = each((997, 998), (998, 999), (999, 999))
+  tab = open_saved(`{"burn_number":` + "{number}" + `}`)
+  expect tab.has_text(css("#story"), "Wild Burn {number}.") and not tab.is_visible(damage_notice)
+  rows = burn_rows(tab)
+  expect rows.size == row_count and rows.last() == "{row_count} Wild Burn {row_count}"
+}
+
+test "only the last burn's verdict has no next burn" with test_tabs {
+  set_time_limit(3m)
+  tab = open_old_notebook(998, [old_work(998, 1), old_work(999, 1)])
+  submit_cards(tab)
+  expect not tab.is_visible("That was the last burn.")
+  tab.click("Next burn")
+  expect tab.has_text(css("#story"), "Wild Burn 999.")
+  submit_cards(tab)
+  expect tab.is_visible("That was the last burn.") and not tab.is_visible("Next burn")
 }

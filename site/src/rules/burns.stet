@@ -19,7 +19,16 @@ pub proof fn fewer_moves_never_lose_a_star(fewer: Size, more: Size, par: Size) {
   claim if fewer <= more { stars_for(fewer, par) >= stars_for(more, par) }
 }
 
-pub type BurnNumber = Int where it >= 1
+pub const last_burn = 999
+
+pub type BurnNumber = Int where 1 <= it <= last_burn
+
+pub fn after(number: BurnNumber) -> BurnNumber? {
+  claim (result is none) == (number == 999)
+  claim if result is some(next) { next == number + 1 }
+
+  BurnNumber.of(number + 1)
+}
 
 pub fn numbered(number: BurnNumber) -> Burn {
   if number <= charted.size { return charted[number - 1] }

@@ -1,14 +1,14 @@
 // The dialog for choosing a burn.
 import widgets/dialog
 import ../notebook
-import ../rules/burns { BurnNumber, charted }
+import ../rules/burns { BurnNumber, charted, last_burn }
 import ../rules/wording { amount }
 import ../screens
 import ./stars { Stars }
 
 pub view BurnList(on.close) {
-  // There's always one more wild burn to go on to.
-  live last = max(charted.size, notebook.furthest_burn) + 1
+  // There's one more wild burn to go on to, until they run out.
+  live last: BurnNumber = min(max(charted.size, notebook.furthest_burn) + 1, last_burn)
 
   fn visit(number: BurnNumber) {
     screens.visit_burn(number)

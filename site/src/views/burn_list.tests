@@ -46,7 +46,7 @@ test "a discarded card goes back to its own burn" {
   expect tab.texts(css(".sentence")) == ["Ashfern dies beside no puffs."]
 }
 
-test "there's always another wild burn" {
+test "each wild burn leads on to another" {
   tab = open_tab("/")
   for name in ["Wild Burn 7", "Wild Burn 8"] { go_to(tab, name) }
   expect tab.texts(css("#story")) == ["Wild Burn 8. Nobody has charted this ground."]

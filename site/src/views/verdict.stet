@@ -89,9 +89,13 @@ view Confirmed() {
         " Solved in {amount(moves, "move")}. Par is {notebook.burn.par()}."
       </p>
     }
-    <button class="primary" on.click={screens.visit_burn(notebook.burn_number + 1)}>
-      "Next burn"<Icon name={icons.arrow_right}/>
-    </button>
+    if burns.after(notebook.burn_number) is some(next) {
+      <button class="primary" on.click={screens.visit_burn(next)}>
+        "Next burn"<Icon name={icons.arrow_right}/>
+      </button>
+    } else {
+      <p>"That was the last burn."</p>
+    }
   </div>
   <div class="laws">
     <h3>"The laws of {notebook.burn.name}"</h3>
