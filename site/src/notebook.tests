@@ -536,3 +536,16 @@ test "only the last burn's verdict has no next burn" with test_tabs {
   submit_cards(tab)
   expect tab.is_visible("That was the last burn.") and not tab.is_visible("Next burn")
 }
+
+test "a negative score is damage that costs only that score, and a score of 0 isn't"
+    with test_tabs {
+  set_time_limit(2m)
+  (score, line) =
+    each(("-4", "Find 4 secret laws · 2 moves · par 6"), ("0", "Solved · 0 moves · par 6"))
+  first = `[1,{"study":{"solved_in":3}}]`
+  second = `[2,{"study":{"clues":2,"solved_in":` + score + `}}]`
+  tab = open_saved(`{"burn_number":2,"work_by_burn":[` + "{first},{second}" + `]}`)
+  expect tab.texts(css("#scoreline")) == [line]
+  expect tab.is_visible(damage_notice) == (score == "-4")
+  expect burn_rows(tab)[0] == "1 Cinder Flat Solved in 3 moves ★★★"
+}
