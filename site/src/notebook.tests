@@ -549,3 +549,33 @@ test "a negative score is damage that costs only that score, and a score of 0 is
   expect tab.is_visible(damage_notice) == (score == "-4")
   expect burn_rows(tab)[0] == "1 Cinder Flat Solved in 3 moves ★★★"
 }
+
+// The path of each number in a save, as `steps_of` reads them.
+fn paths_of_numbers(saved: Remains, path: Str) -> List<Text> {
+  if saved.if_sound<Int>() is not none { return [path[1..]] }
+  var paths = List<Text>()
+  for name, _ in saved.if_sound<Map<Text, json.RawJson>>() else Map() {
+    paths += paths_of_numbers(saved.field(name), "{path}/{name}")
+  }
+
+  for at, item in saved.items() { paths += paths_of_numbers(item, "{path}/{at}") }
+  paths
+}
+
+// This finds the numbers for itself, so it covers a field that's added later.
+test "any negative number in a save is damage, just as a word would be in its place" {
+  paths = paths_of_numbers(Remains { text: json.encode(full_notebook()) }, "")
+  expect paths.has("work_by_burn/1/1/study/solved_in")
+  negative = each("-1", "-4", "{Int.min_value()}")
+
+  // A card's id only has to differ from the others, and is never shown.
+  for path in paths.filter(it => not it.ends_with("id")) {
+    var damaged = saved_tree(), worded = saved_tree()
+    expect damaged.put_at(steps_of(path), json.parse(negative).tree())
+    expect worded.put_at(steps_of(path), json.parse(`"ash"`).tree())
+    rest = read_notebook(worded.json()) else panic("nothing was read")
+    is_as_damaged = read_notebook(damaged.json())
+      == Notebook { ..rest, salvaged_from: damaged.json() }
+    expect (path, is_as_damaged) == (path, true)
+  }
+}

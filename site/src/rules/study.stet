@@ -65,6 +65,9 @@ pub fn Study.moves(self) -> Int {
   // Whoever asks about a solved burn is told the moves that it was solved in.
   claim if @solved_in is some(score) { result == score }
 
+  // Whatever a save says, nobody is shown fewer moves than none.
+  claim result >= 0
+
   // A save from before theories were charged for has just the moves that it had.
   claim if @solved_in is none and @guesses_paid is none {
     result == @trials.size + @patches.size + @clues
