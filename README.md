@@ -38,6 +38,7 @@ A *situation* is what a cell holds, and how many of each plant are among its six
 - Undo puts a discarded card back just under the lowest card that it used to be under, even if the burn has been started over since. Discards that were made in one tab can be undone in any order.
 - Damage to a save costs only the part that it's in, such as one planting, trial or card. A save that isn't JSON at all gives a fresh start. Either way, the player is told, and the browser keeps the latest damaged text under `notebook.unread`, if it has room. Damage that still reads as a valid value, such as a changed score, is taken as it stands.
 - A saved burn number outside 1 to 999 is damage. Work under it is dropped, and if it's the current burn, the page opens at Cinder Flat.
+- A negative score is damage. It costs only the score, so the burn is unsolved, with the rest of its work.
 - A burn's laws and par never change, since saves rely on them.
 
 ## What's proved
@@ -67,6 +68,7 @@ These are proved of the code in site/src/rules, for every call that returns.
 - An unsolved burn that has no count of what theories have cost, as in an older save, has a move for each trial, patch and clue.
 - Submitting records the theory as the last one judged, and records the patch that the judge gave it. A trial, a clue or a submission loses no earlier trial, clue or patch.
 - Submitting solves a burn just when the theory is right. From then on its count of moves is the one that it was solved in, which no later trial, clue or submission changes.
+- A burn's moves are never negative.
 - Par earns three stars, twice par earns two, and fewer moves never earn fewer stars.
 - The situations that you've seen are just those of your trials and patches, once each. Each untested situation in a planting gets one ✦, and nothing else does.
 
@@ -82,7 +84,7 @@ The other proofs stop at the rules. They don't say that the page hands a rule th
 
 ## What's checked as it runs
 
-A save is checked as it's read: that each burn number is from 1 to 999, that each plot is 6 by 7, that counts are from 0 to 6, that no situation has more than six neighbors, that each card changes something, and that each has its own id. If the ids are damaged, the cards are given new ones.
+A save is checked as it's read: that each burn number is from 1 to 999, that no score is negative, that each plot is 6 by 7, that counts are from 0 to 6, that no situation has more than six neighbors, that each card changes something, and that each has its own id. If the ids are damaged, the cards are given new ones.
 
 ## What's only tested
 

@@ -25,6 +25,8 @@ pub const first_planting: Plot = ground.sketch([
   ". . f . . .",
 ])
 
+pub type Score = Int where it >= 0
+
 pub type Study {
   // Each plot as it was planted. What grew is worked out from the laws.
   pub readonly trials: List<Plot> = [],
@@ -37,7 +39,7 @@ pub type Study {
   // What wrong theories have cost. Older saves don't have this, and paid a move for each patch.
   pub readonly guesses_paid: Size? = none,
   // The moves that had been made when a theory was first right.
-  pub readonly solved_in: Int? = none,
+  pub readonly solved_in: Score? = none,
 }
 
 pub Study is Json
@@ -57,7 +59,7 @@ pub fn Study.salvage(saved: Remains) -> Study {
     last_judged: saved.field("last_judged").if_sound<Theory>(),
     judged_earlier: saved.field("judged_earlier").sound_items<Theory>(),
     guesses_paid: saved.field("guesses_paid").if_sound<Size>(),
-    solved_in: saved.field("solved_in").if_sound<Int>(),
+    solved_in: saved.field("solved_in").if_sound<Score>(),
   }
 }
 
