@@ -15,10 +15,6 @@ It's written in Stet, whose pages are experimental. It has been tried only in Ch
     stet prove          # proves the claims
     stet release        # writes the site to site/dist
 
-## Open questions
-
-- **Should dull wild burns be replaced?** Their laws are picked for a lively hillside, but the search is short. Wild Burn 7 ends as little but smokepuff. New laws would spoil the saves of those who've played it.
-
 ## The rules
 
 A *situation* is what a cell holds, and how many of each plant are among its six neighbors. There are 336.
@@ -35,11 +31,11 @@ A *situation* is what a cell holds, and how many of each plant are among its six
 - Wild Burn 999 is the last burn. The list stops there, and its verdict offers no next one.
 - The list of burns gives each solved burn's stars. A wild burn's par is saved as you leave it, so that the list needn't invent its laws. In an older save that has no par, a solved wild burn's stars join the list at your next visit.
 - A theory with no cards, or with an unfinished one, can't be submitted.
-- Undo puts a discarded card back just under the lowest card that it used to be under, even if the burn has been started over since. Discards that were made in one tab can be undone in any order.
-- Damage to a save costs only the part that it's in, such as one planting, trial or card. A save that isn't JSON at all gives a fresh start. Either way, the player is told, and the browser keeps the latest damaged text under `notebook.unread`, if it has room. Damage that still reads as a valid value, such as a changed score, is taken as it stands.
+- Undo puts a discarded card back just under the lowest card that it used to be under, even if the burn has been started over since. Discards that were made in one tab can be undone in any order. Those from different tabs needn't come back in order.
+- Damage to a save costs only the part that it's in, such as one planting, trial or card. But a field or a burn that's written twice may cost the whole record that it's in. A save that isn't JSON at all gives a fresh start. Either way, the player is told, and the browser keeps the latest damaged text under `notebook.unread`, if it has room. Damage that still reads as a valid value, such as a score changed from 6 to 3, is taken as it stands.
 - A saved burn number outside 1 to 999 is damage. Work under it is dropped, and if it's the current burn, the page opens at Cinder Flat.
 - A negative score is damage. It costs only the score, so the burn is unsolved, with the rest of its work.
-- A burn's laws and par never change, since saves rely on them.
+- A burn's laws and par never change, since saves rely on them. That goes for dull wild burns too, so more variety has to come as new burns.
 
 ## What's proved
 
@@ -93,6 +89,7 @@ A save is checked as it's read: that each burn number is from 1 to 999, that no 
 - That the score line, the verdict and the list agree. They're compared with a model over random play, on charted and wild burns, and read back from older saves.
 - That moves and submitted theories last through a reload, and that a save from before theories were charged for opens with its moves.
 - That burns keep their laws and par. Those of the first hundred are pinned in rules/shipped_laws.txt, and four wild burns' are read back from the page.
+- That the price by the Submit button is the right one, and that the list and the verdict stop at the last burn.
 - That a damaged save keeps its sound parts, and is reported and copied.
 - That a card's sentence says what the card does. Every choice of counts is read back from its words.
 - The numbers in each card's evidence, reordering cards, and the place that a discarded one comes back to.
