@@ -208,8 +208,8 @@ test "two tabs pay once for each move, and a hillside follows the other tab's su
   expect first.texts(css("#race"))
     == ["Season 1 · different in {first_differences(1)} of 1,320 cells"]
 
-  // That's one trial, two clues, and the patch that both theories were shown.
+  // That's one trial, two clues, and two wrong theories, though both were shown the same patch.
   for tab in [first, second] {
-    expect tab.texts(css("#scoreline")) == ["Find 3 secret laws · 4 moves · par 5"]
+    expect tab.texts(css("#scoreline")) == ["Find 3 secret laws · 5 moves · par 5"]
   }
 }
