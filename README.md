@@ -6,7 +6,7 @@ A puzzle in a web page. After a grass fire, three invented plants come back by s
 2. **Write rule cards,** such as "Ashfern sprouts beside exactly 2 ferns." Each shows the evidence for and against it, and the field notes list all that you've seen.
 3. **Submit your theory,** and watch it grow beside the truth over a whole hillside. If it's wrong, you're shown one patch where it fails.
 
-There are six charted burns, and then wild ones up to Wild Burn 999, whose laws are generated. Your work is saved in the browser. "How to play" lists the keys.
+There are six charted burns, and then wild ones up to Wild Burn 999, whose laws are generated. You can also make a burn of your own in the workshop, and send it to a friend as a link. Your work is saved in the browser. "How to play" lists the keys.
 
 It's written in Stet, whose pages are experimental. It has been tried only in Chromium, and these commands need Node 22.15 or later.
 
@@ -36,6 +36,21 @@ A *situation* is what a cell holds, and how many of each plant are among its six
 - A saved burn number outside 1 to 999 is damage. Work under it is dropped, and if it's the current burn, the page opens at Cinder Flat.
 - A negative score is damage. It costs only the score, so the burn is unsolved, with the rest of its work.
 - A burn's laws and par never change, since saves rely on them. That goes for dull wild burns too, so more variety has to come as new burns.
+
+### Making and sharing a burn
+
+- "Make a burn", in the list of burns, opens the workshop, which has your one draft: a name and rule cards. It's saved as you work, and has no findings, clues or moves. One hillside grows by its cards from the usual sowing, and changing them rewinds it. A tab that's reloaded in the workshop stays there.
+- A finished card is marked "Makes no difference" if taking it out alone would change no situation.
+- A draft can be shared once it has a name of 1 to 40 characters, has 1 to 8 cards, every card is finished, and every card makes a difference. You're told the first of those that fails.
+- Spaces at a name's ends are dropped, in any script. A character is a Unicode code point, so 🌱 is one, but a flag or a letter with a separate accent is two. That's what keeps a link short. Names are shown as plain text.
+- A link is the page's address, then `#` and a code of at most 400 letters, digits, hyphens and underscores. It needs no server. The same name and cards, in the same order, always give the same link, whatever order a card's counts were pressed in. Any other name, card or order is another burn, even if its effect is the same.
+- Nobody can read a law from a link at a glance, but it isn't encrypted: **it can be decoded with effort.**
+- A link opens exactly the name and laws that were shared, or nothing, and those never change afterward. So the code's format can never change either.
+- A link is followed once, and then leaves the address bar. Opening it again finds your work. A code that's cut short, has a character changed or holds a draft that couldn't be shared gets "That link is damaged.", and nothing else changes.
+- A shared burn is played as any other is, but it has no number and no next burn. It opens no wild burns, and doesn't green the banner.
+- Shared burns are listed above the numbered ones, in the order that you first opened them. While you're on one, the list offers its link, and "Remove this burn". That asks first, erases the burn and its work for good, and goes to Cinder Flat.
+- Making, opening or removing a burn never changes your work on another, or shows you an unsolved burn's laws.
+- A shared burn's name and laws are saved as its code. If that's damaged, the burn and its work are dropped, with the usual notice and copy, and if it was current the page opens at Cinder Flat. Other damage to its work, or to the draft, costs only the part that it's in.
 
 ## What's proved
 
