@@ -51,7 +51,7 @@ view Choice(number: BurnNumber, on.choose) {
   >
     <span class="ordinal">"{number}"</span>
     <b>{burns.name_of(number)}</b>
-    <span class="muted">
+    <span class="score muted">
       if @progress.solved_in is some(moves) {
         "Solved in {amount(moves, "move")} "
         if notebook.par_at(number) is some(par) { <Stars count={burns.stars_for(moves, par)}/> }

@@ -1,5 +1,5 @@
 import test_tabs { css, open_blank_tab, open_tab }
-import ../helpers { add_card, add_right_cards, go_to, submit_cards }
+import ../helpers { add_card, add_right_cards, go_to, open_saved, submit_cards }
 
 with test_tabs
 
@@ -73,4 +73,26 @@ test "a damaged notebook gives a fresh start" {
   )
   tab.visit("/")
   expect tab.texts(css("#packing")) == ["14 situations · ✦ 14 new"]
+}
+
+test "at any width, each name in the list is on one line, and the scores line up" {
+  tab = open_saved(
+    `{"work_by_burn":[[1,{"study":{"solved_in":1}}],[4,{"study":{"solved_in":130}}],`
+      + `[5,{"study":{"clues":2}}],[100,{"study":{"solved_in":12},"par":7}]]}`
+  )
+  tab.click("Burns")
+  for width in [320, 360, 601, 1280] {
+    tab.resize(width, 740)
+    names = tab.bounding_boxes(css(".burn b"))
+    expect (width, names.all(it => it.height == names[1].height and it.x == names[1].x))
+      == (width, true)
+    expect names[1].height < 30.0
+
+    star_rows = tab.bounding_boxes(css(".burn .stars"))
+    expect star_rows.size == 3 and star_rows.all(it => (it.x - star_rows[0].x).abs() < 0.5)
+    if width <= 360 {
+      scores = tab.bounding_boxes(css(".score:not(:empty)"))
+      expect scores.size >= 4 and scores.all(it => it.x == names[0].x and it.height < 30.0)
+    }
+  }
 }
