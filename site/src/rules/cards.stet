@@ -56,6 +56,9 @@ fn changes_of(plant: Cell) -> List<Change> {
   gains + [Change { from: plant, to: :bare }]
 }
 
+// Three counts are enough to single out any situation.
+pub const most_conditions = 3
+
 pub data Card { change: Change, conditions: List<Condition> }
 
 pub fn Card.fits(self, situation: Situation) -> Bool {

@@ -6,6 +6,8 @@ pub const neighbor_count = 6
 
 pub type Count = Int where 0 <= it <= neighbor_count
 
+pub const all_counts: List<Count> = [0, 1, 2, 3, 4, 5, 6]
+
 pub table Cell | title: Str    | singular: Str {
   bare         | "Bare ground" | "gap"
   fern         | "Ashfern"     | "fern"

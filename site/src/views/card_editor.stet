@@ -1,13 +1,10 @@
 // The controls on an open card. Every change takes effect at once.
 import icons { Icon }
 import ../notebook
-import ../rules/cards { Card, Condition, Counted, all_changes }
+import ../rules/cards { Card, Condition, Counted, all_changes, most_conditions }
 import ../rules/evidence
 import ../rules/situation { Count, neighbor_count }
 import ../rules/wording
-
-// Three counts are enough to single out any situation.
-const most_conditions = 3
 
 pub view CardEditor(card: Card, on.rewrite: Card) {
   fn set_condition(position: Size, condition: Condition?) {
