@@ -25,6 +25,11 @@ main { max-width: var(--page-width); margin-inline: auto; padding: 0 1.25rem 1re
 .plant-icon { flex: none; width: 1.9rem; height: 1.9rem; vertical-align: middle }
 
 h1, h2, h3 { font-family: var(--font-heading) }
+
+/* A burn's name may be one long word, or have runs of spaces. */
+bdi, dialog.confirm { overflow-wrap: anywhere }
+bdi { white-space: pre-wrap }
+
 .toasts { --toasts-inset: auto auto 1rem 1rem }
 
 .tab-bar { display: flex; flex-wrap: wrap-reverse; gap: 0 1rem; align-items: center; justify-content: space-between }

@@ -1,3 +1,4 @@
+import router
 import widgets/dialog
 import widgets/shortcuts
 import widgets/tabs
@@ -10,6 +11,7 @@ import ./views/masthead { Masthead, Scoreline }
 import ./views/notes { FieldNotes }
 import ./views/theory { TheoryPanel }
 import ./keys
+import ./links
 import ./notebook
 
 // A burn is never started over unless the player has just agreed to it.
@@ -24,6 +26,12 @@ view Page() {
     if notebook.damaged_text is none { return }
     notice = "Your saved work was damaged, and some of it may be missing."
     toasts.show(notice, kind: :warning, duration: 0s)
+  }
+
+  task follow_link {
+    restart on router.fragment()
+
+    if not router.fragment().is_empty() { links.follow(router.fragment()) }
   }
 
   <div

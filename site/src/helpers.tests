@@ -1,5 +1,9 @@
 // Steps and questions that the page tests share.
 import test_tabs { BrowserTab, css, open_blank_tab }
+import ./rules/cards { Card }
+import ./rules/link
+import ./rules/sharing { SharedBurn }
+import ./rules/wording
 
 pub const damage_notice = "Your saved work was damaged, and some of it may be missing."
 
@@ -9,6 +13,8 @@ pub fn open_saved(text: Str) -> BrowserTab {
   tab.visit("/")
   tab
 }
+
+pub fn address_of(burn: SharedBurn) -> Text { "/#{link.code_for(burn)}" }
 
 // Where a cell of a plot is on the screen. This doesn't use the layout that it's there to check.
 pub fn cell_point(tab: BrowserTab, plot: Str, column: Int, row: Int) -> (F64, F64) {
@@ -100,3 +106,18 @@ pub fn go_to(tab: BrowserTab, name: Str) {
   tab.click(css("button", text: "Burns"))
   tab.click(css(".burn", showing: name))
 }
+
+// Writes any card, by the editor's controls.
+pub fn write_card(tab: BrowserTab, card: Card) {
+  tab.click("New card")
+  tab.type("What happens", wording.change(card.change))
+  for i, condition in card.conditions {
+    if i > 0 { tab.click("Add a condition") }
+    counted = condition.counted
+    tab.type("What condition {i + 1} counts", if counted == :plants { "plants of any kind" } else { counted.name })
+    for count in condition.counts { tab.click(wording.amount(count, counted.singular)) }
+  }
+}
+
+// The burn's name and story, and its score line.
+pub fn heading(tab: BrowserTab) -> List<Text> { tab.texts(css("#story, #scoreline")) }

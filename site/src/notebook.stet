@@ -8,6 +8,7 @@ import ./rules/cards { Card, Theory }
 import ./rules/deck { Deck, Discard, Entry, Pile }
 import ./rules/evidence { Finding }
 import ./rules/remains { Remains }
+import ./rules/sharing { SharedBurn }
 import ./rules/study { Plot, Study, first_planting }
 
 data Work {
@@ -18,9 +19,16 @@ data Work {
   par: Size? = none,
 }
 
+// Which burn is meant.
+pub type Place = numbered(BurnNumber) | shared(SharedBurn)
+
 data Notebook {
   burn_number: BurnNumber = 1,
   work_by_burn: Map<BurnNumber, Work> = Map(),
+  // These are in the order that they were first opened.
+  work_by_shared_burn: Map<SharedBurn, Work> = Map(),
+  // While the player is on one of those, `burn_number` is 1, which is where they land if it goes.
+  shared_burn: SharedBurn? = none,
   // The damaged text that this was read from, until a save replaces it.
   salvaged_from: Text? = none,
 }
@@ -29,22 +37,36 @@ Work is Json
 Notebook is Json { skip salvaged_from }
 
 fn read_notebook(text: Str) -> Notebook? {
-  if json.try_decode<Notebook>(text) is some(whole) {
-    if whole.work_by_burn.all((_, it) => it.deck.has_sound_ids()) { return whole }
-  }
-
+  if json.try_decode<Notebook>(text) is some(whole) and whole.is_sound() { return whole }
   Notebook.salvage(Remains { text })
 }
 
+fn Notebook.is_sound(self) -> Bool {
+  if @shared_burn is some(current) and not @work_by_shared_burn.has(current) { return false }
+  @work_by_burn.all((_, it) => it.deck.has_sound_ids())
+    and @work_by_shared_burn.all((_, it) => it.deck.has_sound_ids())
+}
+
 fn Notebook.salvage(saved: Remains) -> Notebook {
-  var work_by_burn = Map<BurnNumber, Work>()
-  for pair in saved.field("work_by_burn").items() {
+  shared = salvage_by_burn<SharedBurn>(saved.field("work_by_shared_burn"))
+  current = saved.field("shared_burn").if_sound<SharedBurn>()
+  Notebook {
+    burn_number: saved.field("burn_number").if_sound<BurnNumber>() else 1,
+    work_by_burn: salvage_by_burn<BurnNumber>(saved.field("work_by_burn")),
+    work_by_shared_burn: shared,
+    shared_burn: if current is some(found) and shared.has(found) { current } else { none },
+    salvaged_from: saved.text,
+  }
+}
+
+fn salvage_by_burn<K: Json + Key + Copy + Owned>(saved: Remains) -> Map<K, Work> {
+  var work_by_burn = Map<K, Work>()
+  for pair in saved.items() {
     [key, value] = pair.items() else continue
-    if key.if_sound<BurnNumber>() is some(number) { work_by_burn[number] = Work.salvage(value) }
+    if key.if_sound<K>() is some(found) { work_by_burn[found] = Work.salvage(value) }
   }
 
-  current = saved.field("burn_number").if_sound<BurnNumber>() else 1
-  Notebook { burn_number: current, work_by_burn, salvaged_from: saved.text }
+  work_by_burn
 }
 
 fn Work.salvage(saved: Remains) -> Work {
@@ -56,6 +78,27 @@ fn Work.salvage(saved: Remains) -> Work {
   }
 }
 
+fn Notebook.place(self) -> Place {
+  if @shared_burn is some(current) { :shared(current) } else { :numbered(@burn_number) }
+}
+
+fn Notebook.work_at(self, at: Place) -> read Work? {
+  match at {
+    :numbered(number) => @work_by_burn.get(number)
+    :shared(shared) => @work_by_shared_burn.get(shared)
+  }
+}
+
+fn Notebook.go_to(edit self, to: Place) {
+  match to {
+    :numbered(number) => (@burn_number, @shared_burn) = (number, none)
+    :shared(shared) => {
+      if not @work_by_shared_burn.has(shared) { @work_by_shared_burn[shared] = Work {} }
+      (@burn_number, @shared_burn) = (1, shared)
+    }
+  }
+}
+
 live saved = storage.slot(
   "notebook",
   Notebook {},
@@ -64,7 +107,7 @@ live saved = storage.slot(
 )
 
 var history = undo.History<Plot>.new()
-var piles_by_burn = Map<Int, Pile>()
+var piles_by_burn = Map<Place, Pile>()
 
 // The last damaged text that was saved over, and whether it's still waiting for room to be copied.
 var replaced_text: Text? = none
@@ -72,13 +115,22 @@ var owes_copy = false
 
 pub live damaged_text: Text? = @saved.value.salvaged_from else @replaced_text
 
-pub live burn_number: BurnNumber = @saved.value.burn_number
-pub live furthest_burn = max(@burn_number, @saved.value.work_by_burn.keys().max() else 1)
+pub live place: Place = @saved.value.place()
+pub live shared_burns = @saved.value.work_by_shared_burn.keys()
+
+pub live furthest_burn =
+  max(@saved.value.burn_number, @saved.value.work_by_burn.keys().max() else 1)
+
 pub live burns_solved = @saved.value.work_by_burn.count((_, it) => it.study.solved_in is not none)
-live work: Work = @saved.value.work_by_burn.get(@burn_number) else Work {}
+live work: Work = @saved.value.work_at(@place) else Work {}
 
 pub live planting: Plot = @work.planting
-pub live burn: Burn = burns.numbered(@burn_number)
+
+pub live burn: Burn = match @place {
+  :numbered(number) => burns.numbered(number)
+  :shared(shared) => shared.burn()
+}
+
 pub live progress: Study = @work.study
 pub live entries: List<Entry> = @work.deck.entries
 pub live theory: Theory = @work.deck.theory()
@@ -108,36 +160,45 @@ fn save(make_change: pure fn(edit Notebook)) {
   }
 }
 
-fn change(make_change: pure fn(edit Work)) { change_at(@burn_number, make_change) }
+fn change(make_change: pure fn(edit Work)) { change_at(@place, make_change) }
 
-fn change_at(number: BurnNumber, make_change: pure fn(edit Work)) {
-  save(it => make_change(edit it.work_by_burn.get_or_insert(number, Work {})))
-}
-
-pub fn progress_at(number: BurnNumber) -> Study {
-  @saved.value.work_by_burn.get(number)?.study else Study()
-}
-
-// This invents no laws, so it's none for another wild burn whose par hasn't been noted.
-pub fn par_at(number: BurnNumber) -> Int? {
-  if number == @burn_number { return @burn.par() }
-  if burns.charted.get(number - 1) is some(charted) { return charted.par() }
-  try @saved.value.work_by_burn.get(number)?.par
-}
-
-pub fn go_to_burn(number: BurnNumber) {
-  if number == @burn_number { return }
-  @history.clear()
-  (leaving, par) = (@burn_number, @burn.par())
-  save(it => {
-    if edit it.work_by_burn.get(leaving) is some(left) { left.par = par }
-    it.burn_number = number
+fn change_at(at: Place, make_change: pure fn(edit Work)) {
+  save(it => match at {
+    :numbered(number) => make_change(edit it.work_by_burn.get_or_insert(number, Work {}))
+    :shared(shared) => if edit it.work_by_shared_burn.get(shared) is some(found) {
+      make_change(edit found)
+    }
   })
 }
 
-pub fn start_over(number: BurnNumber) {
+pub fn progress_at(at: Place) -> Study { @saved.value.work_at(at)?.study else Study() }
+
+// This invents no laws, so it's none for another wild burn whose par hasn't been noted.
+pub fn par_at(at: Place) -> Int? {
+  if at == @place { return @burn.par() }
+  match at {
+    :shared(shared) => shared.burn().par()
+    :numbered(number) if number <= burns.charted.size => burns.charted[number - 1].par()
+    :numbered(_) => try @saved.value.work_at(at)?.par
+  }
+}
+
+pub fn go_to_burn(to: Place) {
+  if to == @place { return }
   @history.clear()
-  change_at(number, it => {
+  (leaving, par) = (@place, @burn.par())
+  save(it => {
+    if leaving is :numbered(number) and edit it.work_by_burn.get(number) is some(left) {
+      left.par = par
+    }
+
+    it.go_to(to)
+  })
+}
+
+pub fn start_over(at: Place) {
+  @history.clear()
+  change_at(at, it => {
     it.deck.clear()
     it = Work { deck: it.deck }
   })
@@ -182,15 +243,13 @@ pub fn add_card(card: Card) { change(it => it.deck.add(card)) }
 pub fn rewrite_card(id: Int, card: Card) { change(it => it.deck.rewrite(id, card)) }
 
 pub fn discard_card(id: Int) -> Discard? {
-  discard = try @piles_by_burn.get_or_insert(@burn_number, Pile {}).add(@work.deck, id)
+  discard = try @piles_by_burn.get_or_insert(@place, Pile {}).add(@work.deck, id)
   change(it => it.deck.discard(id))
   discard
 }
 
 // The player may have gone on to another burn before they ask for the card back.
-pub fn restore_card(number: BurnNumber, discard: Discard) {
-  change_at(number, it => it.deck.restore(discard))
-}
+pub fn restore_card(at: Place, discard: Discard) { change_at(at, it => it.deck.restore(discard)) }
 
 pub fn move_card(move: sortable.Move<Int>) {
   change(it => move.apply(edit it.deck.entries, entry => entry.id))

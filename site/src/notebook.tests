@@ -1,8 +1,12 @@
 import random
 import test_tabs { BrowserTab, css, open_tab }
-import ./helpers { burn_rows, click_cell, damage_notice, go_to, open_saved, submit_cards }
+import ./helpers {
+  address_of, heading, burn_rows, click_cell, damage_notice, go_to, open_saved, submit_cards,
+}
 import ./rules/cards { Counted }
+import ./rules/examples { meadow, two_step }
 import ./rules/ground { Ground }
+import ./rules/link
 import ./rules/study { bare_plot }
 import ./rules/wording
 import ./rules/situation { Situation }
@@ -259,7 +263,11 @@ fn full_work() -> Work {
 }
 
 fn full_notebook() -> Notebook {
-  Notebook { burn_number: 7, work_by_burn: Map.of([1, 2, 7], number => (number, full_work())) }
+  Notebook {
+    burn_number: 7,
+    work_by_burn: Map.of([1, 2, 7], number => (number, full_work())),
+    work_by_shared_burn: Map.of([two_step(), meadow()], shared => (shared, full_work())),
+  }
 }
 
 test "salvaging sound work loses none of it" (written: List<Card>, discarded: u8, par: Size?) {
@@ -270,10 +278,13 @@ test "salvaging sound work loses none of it" (written: List<Card>, discarded: u8
 
 // A new field stops this from compiling. Add it to its type's `salvage`, and to `full_work`.
 test "every saved field is salvaged" {
-  whole = full_notebook()
+  whole = Notebook { ..full_notebook(), shared_burn: meadow() }
   found = Notebook.salvage(Remains { text: json.encode(whole) })
-  Notebook { burn_number: 7, work_by_burn, salvaged_from: _ } = found else panic("the wrong burn")
+  Notebook { burn_number: 7, work_by_burn, work_by_shared_burn, shared_burn, salvaged_from: _ } =
+    found else panic("the wrong burn")
   expect work_by_burn == whole.work_by_burn
+  expect work_by_shared_burn == whole.work_by_shared_burn
+  expect work_by_shared_burn.keys() == [two_step(), meadow()] and shared_burn == meadow()
   expect work_by_burn.get(2) is some(Work {
     planting: _,
     study: Study {
@@ -314,6 +325,13 @@ test "damage costs only the part that it's in" {
     ("work_by_burn/1/1/study/solved_in", ""),
     ("work_by_burn/1/1/deck", ""),
     ("work_by_burn/1/1/deck/entries/1", "/card/conditions/0/counts/0"),
+    ("work_by_shared_burn", ""),
+    ("work_by_shared_burn/0", ""),
+    ("work_by_shared_burn/0", "/0"),
+    ("work_by_shared_burn/0/1/planting", "/rows"),
+    ("work_by_shared_burn/0/1/study/trials/0", "/rows/2"),
+    ("work_by_shared_burn/0/1/study/solved_in", ""),
+    ("work_by_shared_burn/0/1/deck/entries/1", "/card/conditions/0/counts/0"),
   )
   var damaged = saved_tree(), without_part = saved_tree()
   expect damaged.put_at(steps_of(part + inside), json.parse(each(`"ash"`, "[[]]", "0.5")).tree())
@@ -578,4 +596,65 @@ test "any negative number in a save is damage, just as a word would be in its pl
       == Notebook { ..rest, salvaged_from: damaged.json() }
     expect (path, is_as_damaged) == (path, true)
   }
+}
+
+// Cinder Flat is solved, the meadow has had a clue, and Two Step, which is current, a trial.
+fn save_with_shared_burns() -> Text {
+  tab = open_old_notebook(2, [old_work(1, 3, is_solved: true)])
+  for (shared, label) in [(meadow(), "Clue"), (two_step(), "Advance one season")] {
+    tab.visit(address_of(shared))
+    tab.click(label)
+  }
+
+  text = tab.stored(:local, "notebook") else panic("nothing is saved")
+  tab.close()
+  text
+}
+
+// This is the ticket's case 8. Law A is in the code's 9th to 14th characters.
+test "a shared burn whose law is damaged is dropped, and its link opens it afresh" with test_tabs {
+  set_time_limit(2m)
+  code = link.code_for(two_step())
+  sound = save_with_shared_burns()
+
+  // The save names the burn twice: with its work, and as the current one.
+  ending = each("", `",{`)
+  text = sound.replace(code + ending, "{code[..10]}??{code[12..]}{ending}")
+  tab = open_saved(text)
+  expect tab.has_text(css("#story"), "Cinder Flat.") and tab.is_visible(damage_notice)
+  expect tab.texts(css("#scoreline")) == ["Solved · 3 moves · par 5"]
+  expect burn_rows(tab)[..2]
+    == ["{meadow().name} 1 move so far", "1 Cinder Flat Solved in 3 moves ★★★"]
+  tab.visit(address_of(two_step()))
+  expect heading(tab)
+    == ["Two Step. Somebody made this burn.", "Find 3 secret laws · 0 moves · par 6"]
+  expect tab.stored(:local, "notebook.unread") == text
+}
+
+test "a shared burn whose trial is damaged loses only that" with test_tabs {
+  set_time_limit(2m)
+  var tree = json.parse(save_with_shared_burns()).tree()
+  expect tree.put_at(steps_of("work_by_shared_burn/1/1/study/trials/0"), json.parse("0").tree())
+  tab = open_saved(tree.json())
+  expect heading(tab)
+    == ["Two Step. Somebody made this burn.", "Find 3 secret laws · 0 moves · par 6"]
+  expect tab.is_visible(damage_notice)
+}
+
+test "a link that's opened over a damaged save still gets the notice and the copy" with test_tabs {
+  text = `{"work_by_burn":[[1,{"study":{"solved_in":"ash"}}]]}`
+  tab = test_tabs.open_blank_tab()
+  tab.store(:local, "notebook", text)
+  tab.visit(address_of(two_step()))
+  expect tab.has_text(css("#story"), "Two Step.")
+  expect tab.count(css(".toasts > *"), showing: damage_notice) == 1
+  expect tab.stored(:local, "notebook.unread") == text
+}
+
+test "a shared burn's cards are numbered afresh if their ids are damaged" {
+  var book = Notebook {}, twins = deck_of([card_numbered(0), card_numbered(1)])
+  twins.entries[1].id = 1
+  book.work_by_shared_burn[two_step()] = Work { deck: twins }
+  found = read_notebook(json.encode(book)) else panic("nothing was read")
+  expect found.work_at(:shared(two_step()))?.deck == deck_of(twins.theory().cards)
 }

@@ -1,6 +1,5 @@
 // Which part of the page is showing.
-import ./notebook
-import ./rules/burns { BurnNumber }
+import ./notebook { Place }
 
 pub table Screen | label: Str {
   plot           | "Test plot"
@@ -12,7 +11,7 @@ pub var current = Screen.plot
 
 pub fn show(screen: Screen) { @current = screen }
 
-pub fn visit_burn(number: BurnNumber) {
-  notebook.go_to_burn(number)
+pub fn visit_burn(place: Place) {
+  notebook.go_to_burn(place)
   show(:plot)
 }

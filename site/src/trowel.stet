@@ -14,7 +14,7 @@ var stroke: Stroke? = none
 
 // A plot that goes away in the middle of a stroke never hears the pointer lift.
 task put_down {
-  restart on screens.current, notebook.burn_number
+  restart on screens.current, notebook.place
 
   @stroke = none
   @cursor = none

@@ -3,6 +3,7 @@ import unicode
 import ./burns { Burn }
 import ./cards { Card, Condition, Theory, most_conditions }
 import ./judge
+import ./link
 import ./situation { Count, Situation }
 
 const longest_name = 40
@@ -22,6 +23,13 @@ pub type SharedBurn { pub readonly name: Text, pub readonly laws: Theory }
   claim every law in @laws.cards { is_complete(law) }
   // Nobody is sent looking for a law, or pays for a clue to one, that does nothing.
   claim every i in 0..@laws.cards.size { judge.is_needed(@laws, i) }
+
+// A burn is saved as its code, so damage can drop it but can't change its laws.
+pub SharedBurn is StandIn {
+  fn stand_in(self) -> Text { link.code_for(self) }
+
+  fn from_stand_in(take code: Text) -> SharedBurn? { link.burn_in(code) }
+}
 
 pub fn SharedBurn.burn(self) -> Burn {
   Burn { name: @name, story: "Somebody made this burn.", laws: @laws }

@@ -1,4 +1,5 @@
-ol { display: grid; gap: 0.3rem; margin: 0; padding: 0; list-style: none }
+h3 { margin: 0; color: var(--muted-foreground); font-size: 1rem }
+ol, ul { display: grid; gap: 0.3rem; margin: 0; padding: 0; list-style: none }
 li { margin: 0 }
 .burn { display: grid; grid-template-columns: 1.9rem minmax(0, 1fr) auto; gap: 0 0.5rem; align-items: center; width: 100%; padding: 0.5rem 0.75rem; border: 1px solid var(--border); border-radius: 10px; text-align: start }
 .burn:hover { background: var(--muted) }

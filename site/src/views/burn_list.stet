@@ -1,7 +1,9 @@
 // The dialog for choosing a burn.
+import icons { Icon }
 import widgets/dialog
-import ../notebook
+import ../notebook { Place }
 import ../rules/burns { BurnNumber, charted, last_burn }
+import ../rules/link
 import ../rules/wording { amount }
 import ../screens
 import ./stars { Stars }
@@ -10,18 +12,18 @@ pub view BurnList(on.close) {
   // There's one more wild burn to go on to, until they run out.
   live last: BurnNumber = min(max(charted.size, notebook.furthest_burn) + 1, last_burn)
 
-  fn visit(number: BurnNumber) {
-    screens.visit_burn(number)
+  fn visit(place: Place) {
+    screens.visit_burn(place)
     on.close()
   }
 
   action start_over() {
     skip if running
 
-    (number, question) = (notebook.burn_number, "Start {notebook.burn.name} over?")
+    (place, question) = (notebook.place, "Start {notebook.burn.name} over?")
     detail = "Its trials, cards, clues and score will be erased."
     if await dialog.confirm(question, detail: detail, accept: "Erase", is_destructive: true) {
-      notebook.start_over(number)
+      notebook.start_over(place)
       screens.show(:plot)
       await on.close()
     }
@@ -29,9 +31,18 @@ pub view BurnList(on.close) {
 
   <dialog.Dialog aria-label="Burns" on.close={on.close()}>
     <h2>"Every burn has its own laws"</h2>
+    if not notebook.shared_burns.is_empty() {
+      <h3>"Shared burns"</h3>
+      <ul>
+        for shared in notebook.shared_burns key link.code_for(shared) {
+          <li><Choice place={:shared(shared)} on.choose={visit(:shared(shared))}/></li>
+        }
+      </ul>
+      <h3>"Numbered burns"</h3>
+    }
     <ol>
       for number in 1..=@last {
-        <li><Choice number={number} on.choose={visit(number)}/></li>
+        <li><Choice place={:numbered(number)} on.choose={visit(:numbered(number))}/></li>
       }
     </ol>
     <footer>
@@ -41,20 +52,28 @@ pub view BurnList(on.close) {
   </dialog.Dialog>
 }
 
-view Choice(number: BurnNumber, on.choose) {
-  live progress = notebook.progress_at(number)
+view Choice(place: Place, on.choose) {
+  live progress = notebook.progress_at(place)
 
   <button
     class="plain burn"
-    aria-current={if number == notebook.burn_number { "true" }}
+    aria-current={if place == notebook.place { "true" }}
     on.click={on.choose()}
   >
-    <span class="ordinal">"{number}"</span>
-    <b>{burns.name_of(number)}</b>
+    match place {
+      :numbered(number) => {
+        <span class="ordinal">"{number}"</span>
+        <b>{burns.name_of(number)}</b>
+      }
+      :shared(shared) => {
+        <span class="ordinal"><Icon name={icons.link}/></span>
+        <b><bdi>{shared.name}</bdi></b>
+      }
+    }
     <span class="score muted">
       if @progress.solved_in is some(moves) {
         "Solved in {amount(moves, "move")} "
-        if notebook.par_at(number) is some(par) { <Stars count={burns.stars_for(moves, par)}/> }
+        if notebook.par_at(place) is some(par) { <Stars count={burns.stars_for(moves, par)}/> }
       } else if @progress.moves() > 0 {
         "{amount(@progress.moves(), "move")} so far"
       }

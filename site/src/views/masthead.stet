@@ -16,7 +16,7 @@ pub view Masthead() {
     <div class="bar">
       <div class="titles">
         <h1>"What Grows After Fire"</h1>
-        <p id="story"><b>"{notebook.burn.name}."</b>" {notebook.burn.story}"</p>
+        <p id="story"><b><bdi>{notebook.burn.name}</bdi>"."</b>" {notebook.burn.story}"</p>
       </div>
       <button on.click={@is_choosing = true}><Icon name={icons.map}/>"Burns"</button>
       <button on.click={@is_reading = true}><Icon name={icons.book_open}/>"How to play"</button>

@@ -34,10 +34,10 @@ fn take_clue() {
 action discard(entry: Entry) {
   overlap if running
 
-  burn_number = notebook.burn_number
+  place = notebook.place
   discarded = notebook.discard_card(entry.id) else return
   if await toasts.show_with_button("Card discarded", "Undo") {
-    notebook.restore_card(burn_number, discarded)
+    notebook.restore_card(place, discarded)
   }
 }
 

@@ -89,16 +89,18 @@ view Confirmed() {
         " Solved in {amount(moves, "move")}. Par is {notebook.burn.par()}."
       </p>
     }
-    if burns.after(notebook.burn_number) is some(next) {
-      <button class="primary" on.click={screens.visit_burn(next)}>
-        "Next burn"<Icon name={icons.arrow_right}/>
-      </button>
-    } else {
-      <p>"That was the last burn."</p>
+    if notebook.place is :numbered(number) {
+      if burns.after(number) is some(next) {
+        <button class="primary" on.click={screens.visit_burn(:numbered(next))}>
+          "Next burn"<Icon name={icons.arrow_right}/>
+        </button>
+      } else {
+        <p>"That was the last burn."</p>
+      }
     }
   </div>
   <div class="laws">
-    <h3>"The laws of {notebook.burn.name}"</h3>
+    <h3>"The laws of "<bdi>{notebook.burn.name}</bdi></h3>
     <ol>
       for i, law in notebook.burn.laws.cards key i {
         <li class="{law.change.subject().name}">{wording.card(law)}</li>
