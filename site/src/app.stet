@@ -14,8 +14,9 @@ import ./keys
 import ./links
 import ./notebook
 
-// A burn is never started over unless the player has just agreed to it.
+// A burn is never started over or removed unless the player has just agreed to it.
 claim before notebook.start_over(_) { dialog.confirm returned true }
+claim before notebook.remove_burn(_) { dialog.confirm returned true }
 
 view Page() {
   var listener = shortcuts.Listener()

@@ -16,6 +16,12 @@ pub fn open_saved(text: Str) -> BrowserTab {
 
 pub fn address_of(burn: SharedBurn) -> Text { "/#{link.code_for(burn)}" }
 
+// What a tab is given to open a whole link.
+pub fn without_origin(whole: Str) -> Text {
+  expect whole.starts_with("http")
+  "/{whole.split('/').list()[3..].join("/")}"
+}
+
 // Where a cell of a plot is on the screen. This doesn't use the layout that it's there to check.
 pub fn cell_point(tab: BrowserTab, plot: Str, column: Int, row: Int) -> (F64, F64) {
   point_in_cell(tab.bounding_box(css(plot)).width, column, row, 0)

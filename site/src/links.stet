@@ -1,8 +1,14 @@
 // The links that open shared burns.
+import browser
 import router
 import widgets/toasts
 import ./rules/link
+import ./rules/sharing { SharedBurn }
 import ./screens
+
+pub fn link_to(shared: SharedBurn) -> Text {
+  "{window.origin}{router.url.cut('#').0.cut('?').0}#{link.code_for(shared)}"
+}
 
 // Opens the burn whose code has come in the page's address. A notice lasts until the next link.
 pub action follow(code: Text) {

@@ -87,8 +87,11 @@ test "a name is shown as it was typed, and fits a phone" {
   tab.click("Burns")
   expect tab.texts(css(".burn"))[0] == "{burn.name} Solved in 0 moves ★★★"
   expect not tab.overflows_horizontally(css("dialog[open]"))
-  tab.click("Start this burn over")
-  expect not tab.overflows_horizontally(css("dialog.confirm"))
+  for question in ["Start this burn over", "Remove this burn"] {
+    tab.click(question)
+    expect not tab.overflows_horizontally(css("dialog.confirm"))
+    tab.click("Cancel")
+  }
 }
 
 // This is case 7. rules/link.tests tries every cut, and every character in every place.
@@ -126,4 +129,70 @@ test "opening a link leaves a wild burn its stars, and brings nothing along from
   tab.visit(address_of(two_step()))
   expect tab.is_disabled("Undo planting") and tab.count(css(".clues p")) == 0
   expect burn_rows(tab)[7..] == ["7 Wild Burn 7 Solved in 8 moves ★★☆", "8 Wild Burn 8"]
+}
+
+fn remove_burn(tab: BrowserTab) {
+  for label in ["Burns", "Remove this burn", "Remove"] { tab.click(label) }
+}
+
+// This is the second half of case 5.
+test "the list offers the current shared burn's link, and removes it only after a yes" {
+  set_time_limit(2m)
+  tab = open_tab("/?from=mail#{link.code_for(two_step())}")
+  tab.click("Clue")
+  tab.visit("/?from=mail#{link.code_for(shared("Two Step", [card_d, card_a, card_f]))}")
+  tab.click("Burns")
+  tab.click(css(".burn", showing: "1 move"))
+  for label in ["Burns", "Copy link"] { tab.click(label) }
+  expect helpers.without_origin(tab.copied() else "") == address_of(two_step())
+
+  saved = tab.stored(:local, "notebook")
+  for label in ["Remove this burn", "Cancel"] { tab.click(label) }
+  expect tab.stored(:local, "notebook") == saved and tab.has_text(css("#story"), story)
+  for label in ["Remove this burn", "Remove"] { tab.click(label) }
+  expect tab.has_text(css("#story"), "Cinder Flat.") and tab.count(css("dialog")) == 0
+  tab.click("Burns")
+  expect tab.texts(css(".burn"))[..2] == ["Two Step", "1 Cinder Flat"]
+  expect not tab.is_visible("Copy link") and not tab.is_visible("Remove this burn")
+  tab.press("escape")
+
+  tab.visit(address_of(two_step()))
+  expect heading(tab) == [story, "Find 3 secret laws · 0 moves · par 6"]
+  tab.click("Burns")
+  expect tab.count(css("ul > li:nth-child(2):last-child [aria-current]")) == 1
+}
+
+test "a discarded card goes back to its shared burn, but not once that has been removed" {
+  set_time_limit(2m)
+  (is_removed, is_reopened) = each((false, false), (true, false), (true, true))
+  tab = open_tab(address_of(two_step()))
+  write_card(tab, card_f)
+  tab.click("Discard: Ashfern sprouts beside exactly 2 ferns.")
+  if is_removed { remove_burn(tab) } else { go_to(tab, "Cinder Flat") }
+  if is_reopened { tab.visit(address_of(two_step())) }
+  tab.click("Undo")
+  expect tab.count(css(".sentence")) == 0
+  expect burn_rows(tab).has("Two Step") == (is_reopened or not is_removed)
+  tab.visit(address_of(two_step()))
+  expect tab.count(css(".sentence")) == (if is_removed { 0 } else { 1 })
+}
+
+test "a question is about the burn that it named, whatever another tab opens meanwhile" {
+  set_time_limit(2m)
+  first = open_tab(address_of(two_step()))
+  for label in ["Burns", "Remove this burn"] { first.click(label) }
+  second = open_tab(address_of(meadow()))
+  second.click("Clue")
+  first.click("Remove")
+  for tab in [first, second] {
+    expect burn_rows(tab)[..2] == ["{odd_name} 1 move so far", "1 Cinder Flat"]
+  }
+}
+
+test "a tab that hasn't heard of a removal neither brings the burn back nor works on another" {
+  tab = open_tab(address_of(two_step()))
+  tab.store(:local, "notebook", `{}`, is_heard: false)
+  tab.click("Clue")
+  expect heading(tab)[1] == "Find 3 secret laws · 0 moves · par 5"
+  expect burn_rows(tab)[0] == "1 Cinder Flat"
 }

@@ -99,6 +99,11 @@ fn Notebook.go_to(edit self, to: Place) {
   }
 }
 
+fn Notebook.remove(edit self, removed: SharedBurn) {
+  @work_by_shared_burn.retain((shared, _) => shared != removed)
+  if @shared_burn == removed { @shared_burn = none }
+}
+
 live saved = storage.slot(
   "notebook",
   Notebook {},
@@ -165,6 +170,7 @@ fn change(make_change: pure fn(edit Work)) { change_at(@place, make_change) }
 fn change_at(at: Place, make_change: pure fn(edit Work)) {
   save(it => match at {
     :numbered(number) => make_change(edit it.work_by_burn.get_or_insert(number, Work {}))
+    // A late change mustn't bring back a burn that has been removed.
     :shared(shared) => if edit it.work_by_shared_burn.get(shared) is some(found) {
       make_change(edit found)
     }
@@ -202,6 +208,12 @@ pub fn start_over(at: Place) {
     it.deck.clear()
     it = Work { deck: it.deck }
   })
+}
+
+pub fn remove_burn(shared: SharedBurn) {
+  go_to_burn(:numbered(1))
+  _ = @piles_by_burn.swap_remove(:shared(shared))
+  save(it => it.remove(shared))
 }
 
 // A stroke of the trowel calls this for each cell, and is undone as one step.
@@ -248,8 +260,13 @@ pub fn discard_card(id: Int) -> Discard? {
   discard
 }
 
-// The player may have gone on to another burn before they ask for the card back.
-pub fn restore_card(at: Place, discard: Discard) { change_at(at, it => it.deck.restore(discard)) }
+// The player may have gone on to another burn before they ask for the card back. If they've removed
+// the card's own burn, its discards went with it.
+pub fn restore_card(at: Place, discard: Discard) {
+  if @piles_by_burn.get(at) is some(pile) and pile.discards.has(discard) {
+    change_at(at, it => it.deck.restore(discard))
+  }
+}
 
 pub fn move_card(move: sortable.Move<Int>) {
   change(it => move.apply(edit it.deck.entries, entry => entry.id))

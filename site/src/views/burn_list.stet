@@ -4,8 +4,10 @@ import widgets/dialog
 import ../notebook { Place }
 import ../rules/burns { BurnNumber, charted, last_burn }
 import ../rules/link
+import ../rules/sharing { SharedBurn }
 import ../rules/wording { amount }
 import ../screens
+import ./link_field { LinkField }
 import ./stars { Stars }
 
 pub view BurnList(on.close) {
@@ -29,13 +31,33 @@ pub view BurnList(on.close) {
     }
   }
 
+  action remove(shared: SharedBurn) {
+    skip if running
+
+    question = "Remove {shared.name}?"
+    detail = "Its trials, cards, clues and score will be erased. Only its link can open it again."
+    if await dialog.confirm(question, detail: detail, accept: "Remove", is_destructive: true) {
+      notebook.remove_burn(shared)
+      screens.show(:plot)
+      await on.close()
+    }
+  }
+
   <dialog.Dialog aria-label="Burns" on.close={on.close()}>
     <h2>"Every burn has its own laws"</h2>
     if not notebook.shared_burns.is_empty() {
       <h3>"Shared burns"</h3>
       <ul>
         for shared in notebook.shared_burns key link.code_for(shared) {
-          <li><Choice place={:shared(shared)} on.choose={visit(:shared(shared))}/></li>
+          <li>
+            <Choice place={:shared(shared)} on.choose={visit(:shared(shared))}/>
+            if notebook.place == :shared(shared) {
+              <div class="offers">
+                <LinkField shared={shared}/>
+                <button class="ghost" on.click={remove(shared)}>"Remove this burn"</button>
+              </div>
+            }
+          </li>
         }
       </ul>
       <h3>"Numbered burns"</h3>
