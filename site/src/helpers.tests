@@ -120,7 +120,10 @@ pub fn write_card(tab: BrowserTab, card: Card) {
   for i, condition in card.conditions {
     if i > 0 { tab.click("Add a condition") }
     counted = condition.counted
-    tab.type("What condition {i + 1} counts", if counted == :plants { "plants of any kind" } else { counted.name })
+    tab.type(
+      "What condition {i + 1} counts",
+      if counted == :plants { "plants of any kind" } else { counted.name },
+    )
     for count in condition.counts { tab.click(wording.amount(count, counted.singular)) }
   }
 }

@@ -34,7 +34,6 @@ pub view HillsideScreen() {
 view Race(theory: Theory, truth: Theory) {
   var seed = first_seed
   var hills = Hillsides(theory, truth, first_seed)
-  var is_playing = not prefers_stillness()
   var seasons_a_second = 3
   var marks_differences = true
   live differences = @hills.by_theory.differences(@hills.by_truth)
@@ -47,18 +46,6 @@ view Race(theory: Theory, truth: Theory) {
     start_over()
   }
 
-  task play {
-    run while @is_playing
-
-    loop {
-      await sleep(1s / @seasons_a_second)
-
-      // A hidden tab has no frames, so this holds the seasons until someone is watching.
-      _ = await Window.next_frame()
-      @hills.advance()
-    }
-  }
-
   <Pair
     by_theory={Hill {
       ground: @hills.by_theory,
@@ -67,22 +54,12 @@ view Race(theory: Theory, truth: Theory) {
     by_truth={Hill { ground: @hills.by_truth }}
     growth_ms={750.0 / F64(@seasons_a_second)}
   />
-  <div class="controls">
-    <button class="play" on.click={@is_playing = not @is_playing}>
-      if @is_playing { <Icon name={icons.pause}/>"Pause" } else { <Icon name={icons.play}/>"Play" }
-    </button>
-    <button
-      class="ghost"
-      on.click={
-        @is_playing = false
-        @hills.advance()
-      }
-    >
-      <Icon name={icons.step_forward}/>"Step"
-    </button>
-    <button class="ghost" on.click={start_over()}><Icon name={icons.rotate_ccw}/>"Rewind"</button>
-    <button class="ghost" on.click={@seed += 1}><Icon name={icons.sprout}/>"Sow afresh"</button>
-    <label>"Speed" <input type="range" min="1" max="8" value={edit @seasons_a_second}/></label>
+  <Controls
+    seasons_a_second={edit @seasons_a_second}
+    on.advance={@hills.advance()}
+    on.rewind={start_over()}
+    on.sow={@seed += 1}
+  >
     <label>
       <input type="checkbox" role="switch" checked={edit @marks_differences}/>"Mark differences"
     </label>
@@ -92,6 +69,41 @@ view Race(theory: Theory, truth: Theory) {
         "different in {@differences.size.with_commas()} of {(hill_columns * hill_rows).with_commas()} cells"
       </b>
     </p>
+  </Controls>
+}
+
+view Controls(edit seasons_a_second: Int, children: view(), on.advance, on.rewind, on.sow) {
+  var is_playing = not prefers_stillness()
+
+  task play {
+    run while @is_playing
+
+    loop {
+      await sleep(1s / @seasons_a_second)
+
+      // A hidden tab has no frames, so this holds the seasons until someone is watching.
+      _ = await Window.next_frame()
+      on.advance()
+    }
+  }
+
+  <div class="controls">
+    <button class="play" on.click={@is_playing = not @is_playing}>
+      if @is_playing { <Icon name={icons.pause}/>"Pause" } else { <Icon name={icons.play}/>"Play" }
+    </button>
+    <button
+      class="ghost"
+      on.click={
+        @is_playing = false
+        on.advance()
+      }
+    >
+      <Icon name={icons.step_forward}/>"Step"
+    </button>
+    <button class="ghost" on.click={on.rewind()}><Icon name={icons.rotate_ccw}/>"Rewind"</button>
+    <button class="ghost" on.click={on.sow()}><Icon name={icons.sprout}/>"Sow afresh"</button>
+    <label>"Speed" <input type="range" min="1" max="8" value={edit @seasons_a_second}/></label>
+    children()
   </div>
 }
 

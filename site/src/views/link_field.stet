@@ -13,7 +13,10 @@ pub view LinkField(shared: SharedBurn) {
     if await Clipboard.write(@address) {
       toasts.show("Link copied", kind: :success)
     } else {
-      toasts.show("This browser wouldn't copy it. Select the link, and copy it yourself.", kind: :warning)
+      toasts.show(
+        "This browser wouldn't copy it. Select the link, and copy it yourself.",
+        kind: :warning,
+      )
     }
   }
 

@@ -5,23 +5,11 @@ header { display: flex; gap: 0.3rem; align-items: center }
 h2 { flex: 1; margin: 0; font-size: 1.3rem }
 .deck { display: flex; flex: 1; flex-direction: column; gap: 0.6rem; min-height: 0; overflow-y: auto }
 
-.deck :global(ul) { flex: none }
-.deck :global(li) { gap: 0; padding: 0; border: 0; background: none }
-
 .steps { display: grid; flex: 1; gap: 1.4rem; align-content: center; margin: 0; padding: 1rem 1.25rem 1rem 2.9rem; border: 1px dashed #5c4f45; border-radius: 10px; color: var(--muted-foreground) }
 .steps li::marker { color: var(--primary-text); font: italic 1.3rem var(--font-heading) }
 .steps b { display: block; color: var(--foreground); font: 600 1.2rem var(--font-heading) }
 .steps q { color: var(--right) }
 
-.rule { flex: 1; min-width: 0; padding: 0.45rem 0.5rem; border-radius: 8px; background: #f1e6d0; color: #2b221c }
-.face { display: flex; gap: 0.2rem; align-items: center }
-.sentence { display: flex; flex: 1; gap: 0.5rem; align-items: center; color: inherit; text-align: start; white-space: normal }
-.words { flex: 1; font: 600 1.02rem/1.15 var(--font-heading) }
-.emblem { display: flex; padding: 0.25rem; border-radius: 50%; background: #2b221c }
-
-.standing { margin: 0 0 0 2.9rem; color: #655647; font-size: 0.8rem }
-.standing.supported { color: #2c6a1c }
-.standing.contradicted { color: #b01743; font-weight: 600 }
 #fit { max-width: none; margin: 0; color: var(--muted-foreground) }
 #price { margin-top: -0.25rem; text-align: center }
 
