@@ -4,12 +4,13 @@ import widgets/shortcuts
 import widgets/tabs
 import widgets/toasts
 import widgets/tooltips
-import ./screens { Screen }
+import ./screens
 import ./views/bench { Bench }
 import ./views/hills { HillsideScreen }
 import ./views/masthead { Masthead, Scoreline }
 import ./views/notes { FieldNotes }
 import ./views/theory { TheoryPanel }
+import ./views/workshop { Workshop }
 import ./keys
 import ./links
 import ./notebook
@@ -40,28 +41,33 @@ view Page() {
   >
     <Masthead/>
     <main>
-      <div class="tab-bar">
-        <tabs.Tabs
-          id="screens"
-          aria-label="Fieldwork"
-          items={Screen.all}
-          selected={screens.current}
-          on.select={screens.show(value)}
-        >
-          view label(screen) { {screen.label} }
-        </tabs.Tabs>
-        <Scoreline/>
-      </div>
-      <tabs.Panel id="screens">
-        match screens.current {
-          :plot => <div class="desk"><Bench/><TheoryPanel/></div>
-          :notes => <div class="desk"><FieldNotes/><TheoryPanel/></div>
-          :hillside => <HillsideScreen/>
-        }
-      </tabs.Panel>
+      if screens.current == :workshop { <Workshop/> } else { <Fieldwork/> }
     </main>
     <dialog.ConfirmDialog/>
     <toasts.ToastList/>
     <tooltips.Tooltips/>
   </div>
+}
+
+view Fieldwork() {
+  <div class="tab-bar">
+    <tabs.Tabs
+      id="screens"
+      aria-label="Fieldwork"
+      items={screens.of_a_burn}
+      selected={screens.current}
+      on.select={screens.show(value)}
+    >
+      view label(screen) { {screen.label} }
+    </tabs.Tabs>
+    <Scoreline/>
+  </div>
+  <tabs.Panel id="screens">
+    match screens.current {
+      :plot => <div class="desk"><Bench/><TheoryPanel/></div>
+      :notes => <div class="desk"><FieldNotes/><TheoryPanel/></div>
+      :hillside => <HillsideScreen/>
+      :workshop => {}
+    }
+  </tabs.Panel>
 }

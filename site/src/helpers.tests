@@ -130,3 +130,7 @@ pub fn write_card(tab: BrowserTab, card: Card) {
 
 // The burn's name and story, and its score line.
 pub fn heading(tab: BrowserTab) -> List<Text> { tab.texts(css("#story, #scoreline")) }
+
+pub fn open_workshop(tab: BrowserTab) {
+  for label in ["Burns", "Make a burn"] { tab.click(label) }
+}

@@ -5,7 +5,7 @@ import extra/sortable
 import extra/undo
 import ./rules/burns { Burn, BurnNumber }
 import ./rules/cards { Card, Theory }
-import ./rules/deck { Deck, Discard, Entry, Pile }
+import ./rules/deck { Deck, Discard, Pile }
 import ./rules/evidence { Finding }
 import ./rules/remains { Remains }
 import ./rules/sharing { SharedBurn }
@@ -19,8 +19,14 @@ data Work {
   par: Size? = none,
 }
 
+// The burn that the player is making.
+data Draft { name: Text = "", deck: Deck = Deck {} }
+
 // Which burn is meant.
 pub type Place = numbered(BurnNumber) | shared(SharedBurn)
+
+// Which cards are meant.
+pub type Stack = theory(Place) | draft
 
 data Notebook {
   burn_number: BurnNumber = 1,
@@ -29,11 +35,13 @@ data Notebook {
   work_by_shared_burn: Map<SharedBurn, Work> = Map(),
   // While the player is on one of those, `burn_number` is 1, which is where they land if it goes.
   shared_burn: SharedBurn? = none,
+  draft: Draft = Draft {},
   // The damaged text that this was read from, until a save replaces it.
   salvaged_from: Text? = none,
 }
 
 Work is Json
+Draft is Json
 Notebook is Json { skip salvaged_from }
 
 fn read_notebook(text: Str) -> Notebook? {
@@ -45,6 +53,7 @@ fn Notebook.is_sound(self) -> Bool {
   if @shared_burn is some(current) and not @work_by_shared_burn.has(current) { return false }
   @work_by_burn.all((_, it) => it.deck.has_sound_ids())
     and @work_by_shared_burn.all((_, it) => it.deck.has_sound_ids())
+    and @draft.deck.has_sound_ids()
 }
 
 fn Notebook.salvage(saved: Remains) -> Notebook {
@@ -55,6 +64,7 @@ fn Notebook.salvage(saved: Remains) -> Notebook {
     work_by_burn: salvage_by_burn<BurnNumber>(saved.field("work_by_burn")),
     work_by_shared_burn: shared,
     shared_burn: if current is some(found) and shared.has(found) { current } else { none },
+    draft: Draft.salvage(saved.field("draft")),
     salvaged_from: saved.text,
   }
 }
@@ -75,6 +85,13 @@ fn Work.salvage(saved: Remains) -> Work {
     study: Study.salvage(saved.field("study")),
     deck: Deck.salvage(saved.field("deck")),
     par: saved.field("par").if_sound<Size>(),
+  }
+}
+
+fn Draft.salvage(saved: Remains) -> Draft {
+  Draft {
+    name: saved.field("name").if_sound<Text>() else "",
+    deck: Deck.salvage(saved.field("deck")),
   }
 }
 
@@ -112,7 +129,7 @@ live saved = storage.slot(
 )
 
 var history = undo.History<Plot>.new()
-var piles_by_burn = Map<Place, Pile>()
+var piles = Map<Stack, Pile>()
 
 // The last damaged text that was saved over, and whether it's still waiting for room to be copied.
 var replaced_text: Text? = none
@@ -137,7 +154,6 @@ pub live burn: Burn = match @place {
 }
 
 pub live progress: Study = @work.study
-pub live entries: List<Entry> = @work.deck.entries
 pub live theory: Theory = @work.deck.theory()
 pub live seen = @progress.seen()
 pub live findings = @seen.map(it => Finding { situation: it, outcome: @burn.laws.outcome(it) })
@@ -149,6 +165,9 @@ pub live grown: Plot? = if @progress.trials.has(@planting) {
 } else {
   none
 }
+
+pub live draft_name: Text = @saved.value.draft.name
+pub live draft_laws: Theory = @saved.value.draft.deck.theory()
 
 pub live can_undo = @history.can_undo()
 pub live can_redo = @history.can_redo()
@@ -212,7 +231,7 @@ pub fn start_over(at: Place) {
 
 pub fn remove_burn(shared: SharedBurn) {
   go_to_burn(:numbered(1))
-  _ = @piles_by_burn.swap_remove(:shared(shared))
+  _ = @piles.swap_remove(:theory(:shared(shared)))
   save(it => it.remove(shared))
 }
 
@@ -250,24 +269,42 @@ pub fn take_clue() {
   change(it => it.study.take_clue(truth))
 }
 
-pub fn add_card(card: Card) { change(it => it.deck.add(card)) }
+pub fn name_draft(name: Str) { save(it => it.draft.name = name) }
 
-pub fn rewrite_card(id: Int, card: Card) { change(it => it.deck.rewrite(id, card)) }
+pub fn deck_in(stack: Stack) -> Deck {
+  match stack {
+    :theory(at) => @saved.value.work_at(at)?.deck else Deck {}
+    :draft => @saved.value.draft.deck
+  }
+}
 
-pub fn discard_card(id: Int) -> Discard? {
-  discard = try @piles_by_burn.get_or_insert(@place, Pile {}).add(@work.deck, id)
-  change(it => it.deck.discard(id))
+fn change_deck(stack: Stack, make_change: pure fn(edit Deck)) {
+  match stack {
+    :theory(at) => change_at(at, it => make_change(edit it.deck))
+    :draft => save(it => make_change(edit it.draft.deck))
+  }
+}
+
+pub fn add_card(stack: Stack, card: Card) { change_deck(stack, it => it.add(card)) }
+
+pub fn rewrite_card(stack: Stack, id: Int, card: Card) {
+  change_deck(stack, it => it.rewrite(id, card))
+}
+
+pub fn discard_card(stack: Stack, id: Int) -> Discard? {
+  discard = try @piles.get_or_insert(stack, Pile {}).add(deck_in(stack), id)
+  change_deck(stack, it => it.discard(id))
   discard
 }
 
 // The player may have gone on to another burn before they ask for the card back. If they've removed
 // the card's own burn, its discards went with it.
-pub fn restore_card(at: Place, discard: Discard) {
-  if @piles_by_burn.get(at) is some(pile) and pile.discards.has(discard) {
-    change_at(at, it => it.deck.restore(discard))
+pub fn restore_card(stack: Stack, discard: Discard) {
+  if @piles.get(stack) is some(pile) and pile.discards.has(discard) {
+    change_deck(stack, it => it.restore(discard))
   }
 }
 
-pub fn move_card(move: sortable.Move<Int>) {
-  change(it => move.apply(edit it.deck.entries, entry => entry.id))
+pub fn move_card(stack: Stack, move: sortable.Move<Int>) {
+  change_deck(stack, it => move.apply(edit it.entries, entry => entry.id))
 }

@@ -4,6 +4,7 @@ import ./helpers {
   address_of, heading, burn_rows, click_cell, damage_notice, go_to, open_saved, submit_cards,
 }
 import ./rules/cards { Counted }
+import ./rules/deck { Entry }
 import ./rules/examples { meadow, two_step }
 import ./rules/ground { Ground }
 import ./rules/link
@@ -267,6 +268,7 @@ fn full_notebook() -> Notebook {
     burn_number: 7,
     work_by_burn: Map.of([1, 2, 7], number => (number, full_work())),
     work_by_shared_burn: Map.of([two_step(), meadow()], shared => (shared, full_work())),
+    draft: Draft { name: "Ash", deck: full_work().deck },
   }
 }
 
@@ -280,11 +282,19 @@ test "salvaging sound work loses none of it" (written: List<Card>, discarded: u8
 test "every saved field is salvaged" {
   whole = Notebook { ..full_notebook(), shared_burn: meadow() }
   found = Notebook.salvage(Remains { text: json.encode(whole) })
-  Notebook { burn_number: 7, work_by_burn, work_by_shared_burn, shared_burn, salvaged_from: _ } =
-    found else panic("the wrong burn")
+  Notebook {
+    burn_number: 7,
+    work_by_burn,
+    work_by_shared_burn,
+    shared_burn,
+    draft,
+    salvaged_from: _,
+  } = found else panic("the wrong burn")
+
   expect work_by_burn == whole.work_by_burn
   expect work_by_shared_burn == whole.work_by_shared_burn
   expect work_by_shared_burn.keys() == [two_step(), meadow()] and shared_burn == meadow()
+  expect draft is Draft { name: "Ash", deck: Deck { entries: [_, _, _], next_id: 4 } }
   expect work_by_burn.get(2) is some(Work {
     planting: _,
     study: Study {
@@ -332,6 +342,9 @@ test "damage costs only the part that it's in" {
     ("work_by_shared_burn/0/1/study/trials/0", "/rows/2"),
     ("work_by_shared_burn/0/1/study/solved_in", ""),
     ("work_by_shared_burn/0/1/deck/entries/1", "/card/conditions/0/counts/0"),
+    ("draft", ""),
+    ("draft/deck", ""),
+    ("draft/deck/entries/1", "/card/conditions/0/counts/0"),
   )
   var damaged = saved_tree(), without_part = saved_tree()
   expect damaged.put_at(steps_of(part + inside), json.parse(each(`"ash"`, "[[]]", "0.5")).tree())
@@ -651,10 +664,27 @@ test "a link that's opened over a damaged save still gets the notice and the cop
   expect tab.stored(:local, "notebook.unread") == text
 }
 
-test "a shared burn's cards are numbered afresh if their ids are damaged" {
-  var book = Notebook {}, twins = deck_of([card_numbered(0), card_numbered(1)])
+test "a shared burn's cards, and the draft's, are numbered afresh if their ids are damaged" {
+  var twins = deck_of([card_numbered(0), card_numbered(1)])
   twins.entries[1].id = 1
-  book.work_by_shared_burn[two_step()] = Work { deck: twins }
-  found = read_notebook(json.encode(book)) else panic("nothing was read")
-  expect found.work_at(:shared(two_step()))?.deck == deck_of(twins.theory().cards)
+  apart = deck_of(twins.theory().cards)
+  for (damaged, mended) in [
+    (with_shared_deck(twins), with_shared_deck(apart)),
+    (with_draft_deck(twins), with_draft_deck(apart)),
+  ] {
+    text = json.encode(damaged)
+    expect read_notebook(text) == Notebook { ..mended, salvaged_from: text }
+  }
+}
+
+fn with_shared_deck(written: Deck) -> Notebook {
+  Notebook { work_by_shared_burn: Map.of([two_step()], it => (it, Work { deck: written })) }
+}
+
+fn with_draft_deck(written: Deck) -> Notebook { Notebook { draft: Draft { deck: written } } }
+
+test "damage to the draft's name costs only the name" {
+  text = json.encode(full_notebook()).replace(`"Ash"`, each("[[]]", "0.5"))
+  unnamed = Draft { deck: full_work().deck }
+  expect read_notebook(text) == Notebook { ..full_notebook(), draft: unnamed, salvaged_from: text }
 }

@@ -1,3 +1,5 @@
+header { display: flex; flex-wrap: wrap; gap: 0.5rem; align-items: center; justify-content: space-between }
+h2 { margin: 0 }
 h3 { margin: 0; color: var(--muted-foreground); font-size: 1rem }
 ol, ul { display: grid; gap: 0.3rem; margin: 0; padding: 0; list-style: none }
 li { margin: 0 }

@@ -10,12 +10,20 @@ import ../screens
 import ./link_field { LinkField }
 import ./stars { Stars }
 
+// In the workshop, the player isn't on any burn.
+live current: Place? = if screens.current == :workshop { none } else { notebook.place }
+
 pub view BurnList(on.close) {
   // There's one more wild burn to go on to, until they run out.
   live last: BurnNumber = min(max(charted.size, notebook.furthest_burn) + 1, last_burn)
 
   fn visit(place: Place) {
     screens.visit_burn(place)
+    on.close()
+  }
+
+  fn make_burn() {
+    screens.show(:workshop)
     on.close()
   }
 
@@ -44,14 +52,17 @@ pub view BurnList(on.close) {
   }
 
   <dialog.Dialog aria-label="Burns" on.close={on.close()}>
-    <h2>"Every burn has its own laws"</h2>
+    <header>
+      <h2>"Every burn has its own laws"</h2>
+      <button on.click={make_burn()}><Icon name={icons.hammer}/>"Make a burn"</button>
+    </header>
     if not notebook.shared_burns.is_empty() {
       <h3>"Shared burns"</h3>
       <ul>
         for shared in notebook.shared_burns key link.code_for(shared) {
           <li>
             <Choice place={:shared(shared)} on.choose={visit(:shared(shared))}/>
-            if notebook.place == :shared(shared) {
+            if @current == Place.shared(shared) {
               <div class="offers">
                 <LinkField shared={shared}/>
                 <button class="ghost" on.click={remove(shared)}>"Remove this burn"</button>
@@ -68,7 +79,9 @@ pub view BurnList(on.close) {
       }
     </ol>
     <footer>
-      <button class="ghost" on.click={start_over()}>"Start this burn over"</button>
+      if @current is not none {
+        <button class="ghost" on.click={start_over()}>"Start this burn over"</button>
+      }
       <button on.click={on.close()}>"Close"</button>
     </footer>
   </dialog.Dialog>
@@ -77,11 +90,7 @@ pub view BurnList(on.close) {
 view Choice(place: Place, on.choose) {
   live progress = notebook.progress_at(place)
 
-  <button
-    class="plain burn"
-    aria-current={if place == notebook.place { "true" }}
-    on.click={on.choose()}
-  >
+  <button class="plain burn" aria-current={if place == @current { "true" }} on.click={on.choose()}>
     match place {
       :numbered(number) => {
         <span class="ordinal">"{number}"</span>

@@ -6,7 +6,7 @@ import ../rules/evidence
 import ../rules/situation { Count, neighbor_count }
 import ../rules/wording
 
-pub view CardEditor(card: Card, on.rewrite: Card) {
+pub view CardEditor(card: Card, shows_evidence: Bool, on.rewrite: Card) {
   fn set_condition(position: Size, condition: Condition?) {
     var conditions = card.conditions
     if condition is some(changed) {
@@ -35,12 +35,14 @@ pub view CardEditor(card: Card, on.rewrite: Card) {
       <ConditionEditor
         card={card}
         position={position}
+        shows_evidence={shows_evidence}
         on.rewrite={set_condition(position, value)}
         on.remove={set_condition(position, none)}
       />
     }
     <p class="key">
-      "Choose one or more counts. 2/3 under a count means that this happened in 2 of your 3 findings there."
+      "Choose one or more counts."
+      if shows_evidence { " 2/3 under a count means that this happened in 2 of your 3 findings there." }
     </p>
     if card.conditions.size < most_conditions {
       <button class="link" on.click={add_condition()}>"Add a condition"</button>
@@ -48,7 +50,7 @@ pub view CardEditor(card: Card, on.rewrite: Card) {
   </div>
 }
 
-view ConditionEditor(card: Card, position: Size, on.rewrite: Condition, on.remove) {
+view ConditionEditor(card: Card, position: Size, shows_evidence: Bool, on.rewrite: Condition, on.remove) {
   live condition = card.conditions[position]
 
   fn toggle(count: Count) {
@@ -93,8 +95,10 @@ view ConditionEditor(card: Card, position: Size, on.rewrite: Condition, on.remov
           "{count}"
         </button>
       }
-      for count in 0..=neighbor_count {
-        <Record tally={evidence.tally_at(card, position, count, notebook.findings)}/>
+      if shows_evidence {
+        for count in 0..=neighbor_count {
+          <Record tally={evidence.tally_at(card, position, count, notebook.findings)}/>
+        }
       }
     </div>
   </div>

@@ -9,4 +9,4 @@
 
 .standing { margin: 0 0 0 2.9rem; color: #655647; font-size: 0.8rem }
 .standing.supported { color: #2c6a1c }
-.standing.contradicted { color: #b01743; font-weight: 600 }
+.standing.contradicted, .standing.needless { color: #b01743; font-weight: 600 }

@@ -2,19 +2,20 @@
 import icons { Icon }
 import extra/sortable { Sortable }
 import widgets/toasts
-import ../notebook
+import ../notebook { Stack }
 import ../rules/cards { Card }
 import ../rules/deck { Entry }
 import ../rules/evidence { Standing }
+import ../rules/judge
 import ../rules/wording { amount }
 import ./card_editor { CardEditor }
 import ./pictures { PlantIcon }
 
 var open_id: Int? = none
 
-pub fn write_card() {
-  notebook.add_card(evidence.blank_card(notebook.theory, notebook.findings))
-  if notebook.entries.last() is some(entry) { open_card(entry.id) }
+pub fn new_card(stack: Stack, blank: Card) {
+  notebook.add_card(stack, blank)
+  if notebook.deck_in(stack).entries.last() is some(entry) { open_card(entry.id) }
 }
 
 fn open_card(id: Int) {
@@ -23,27 +24,28 @@ fn open_card(id: Int) {
   Window.scroll_into_view("rule-{id}")
 }
 
-action discard(entry: Entry) {
+action discard(stack: Stack, entry: Entry) {
   overlap if running
 
-  place = notebook.place
-  discarded = notebook.discard_card(entry.id) else return
+  discarded = notebook.discard_card(stack, entry.id) else return
   if await toasts.show_with_button("Card discarded", "Undo") {
-    notebook.restore_card(place, discarded)
+    notebook.restore_card(stack, discarded)
   }
 }
 
-pub view CardStack() {
+pub view CardStack(stack: Stack) {
+  live entries = notebook.deck_in(stack).entries
+
   <div class="cards">
     <Sortable
-      items={notebook.entries}
+      items={@entries}
       id={entry => entry.id}
       name={entry => wording.card(entry.card)}
       label="Rule cards"
       by_handle_only={true}
-      on.move={notebook.move_card(value)}
+      on.move={notebook.move_card(stack, value)}
     >
-      view row(entry) { <RuleCard entry={entry}/> }
+      view row(entry) { <RuleCard stack={stack} entry={entry} position={@entries.find_where(it => it.id == entry.id)}/> }
     </Sortable>
     <small class="muted">
       "The highest card that fits a cell decides. If none fits, it waits."
@@ -51,15 +53,13 @@ pub view CardStack() {
   </div>
 }
 
-view RuleCard(entry: Entry) {
+view RuleCard(stack: Stack, entry: Entry, position: Size?) {
   live is_open = @open_id == entry.id
   live subject = entry.card.change.subject()
   live sentence = wording.card(entry.card)
-  live position = notebook.entries.find_where(it => it.id == entry.id)
-  live standing = @position.map(at => evidence.standing(notebook.theory, at, notebook.findings))
 
   fn rewrite(card: Card) {
-    notebook.rewrite_card(entry.id, card)
+    notebook.rewrite_card(stack, entry.id, card)
     if card.conditions.size > entry.card.conditions.size {
       Window.scroll_into_view("rule-{entry.id}")
     }
@@ -77,23 +77,39 @@ view RuleCard(entry: Entry) {
         <span class="words">{@sentence}</span>
         <Icon name={if @is_open { icons.chevron_up } else { icons.pencil }}/>
       </button>
-      <button class="ghost icon small" aria-label="Discard: {@sentence}" on.click={discard(entry)}>
+      <button class="ghost icon small" aria-label="Discard: {@sentence}" on.click={discard(stack, entry)}>
         <Icon name={icons.trash_2}/>
       </button>
     </div>
-    if @standing is some(standing) {
-      <p
-        class="standing"
-        class.supported={standing is :supported(_)}
-        class.contradicted={standing is :contradicted(_)}
-      >
-        {describe(standing)}
-      </p>
+    if position is some(at) {
+      if stack == :draft { <Worth position={at}/> } else { <Evidence position={at}/> }
     }
     if @is_open {
-      <CardEditor card={entry.card} on.rewrite={rewrite(value)}/>
+      <CardEditor card={entry.card} shows_evidence={stack != :draft} on.rewrite={rewrite(value)}/>
     }
   </div>
+}
+
+// How one of a theory's cards stands with the findings.
+view Evidence(position: Size) {
+  live standing = evidence.standing(notebook.theory, position, notebook.findings)
+
+  <p
+    class="standing"
+    class.supported={@standing is :supported(_)}
+    class.contradicted={@standing is :contradicted(_)}
+  >
+    {describe(@standing)}
+  </p>
+}
+
+// Whether one of the draft's cards is fit to be a law.
+view Worth(position: Size) {
+  if not notebook.draft_laws.cards[position].is_finished() {
+    <p class="standing">{describe(:unfinished)}</p>
+  } else if not judge.is_needed(notebook.draft_laws, position) {
+    <p class="standing needless">"Makes no difference"</p>
+  }
 }
 
 fn describe(standing: Standing) -> Text {

@@ -4,6 +4,7 @@ import icons { Icon }
 import ../notebook
 import ../paint/banner
 import ../rules/wording { amount }
+import ../screens
 import ./burn_list { BurnList }
 import ./guide { Guide }
 
@@ -16,7 +17,13 @@ pub view Masthead() {
     <div class="bar">
       <div class="titles">
         <h1>"What Grows After Fire"</h1>
-        <p id="story"><b><bdi>{notebook.burn.name}</bdi>"."</b>" {notebook.burn.story}"</p>
+        <p id="story">
+          if screens.current == :workshop {
+            <b>"{screens.current.label}."</b>" Invent laws for a friend to work out."
+          } else {
+            <b><bdi>{notebook.burn.name}</bdi>"."</b>" {notebook.burn.story}"
+          }
+        </p>
       </div>
       <button on.click={@is_choosing = true}><Icon name={icons.map}/>"Burns"</button>
       <button on.click={@is_reading = true}><Icon name={icons.book_open}/>"How to play"</button>

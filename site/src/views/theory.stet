@@ -1,11 +1,12 @@
 // The player's theory, with its clues and its price.
 import icons { Icon }
 import ../notebook
+import ../rules/evidence
 import ../rules/situation { situation_count }
 import ../rules/study { Price }
 import ../rules/wording { amount }
 import ../screens
-import ./card_stack { CardStack, write_card }
+import ./card_stack { CardStack, new_card }
 
 fn take_clue() {
   notebook.take_clue()
@@ -33,16 +34,21 @@ pub view TheoryPanel() {
       >
         <Icon name={icons.lightbulb}/>"Clue"
       </button>
-      <button on.click={write_card()}>
+      <button
+        on.click={new_card(
+          :theory(notebook.place),
+          evidence.blank_card(notebook.theory, notebook.findings),
+        )}
+      >
         <Icon name={icons.plus}/>"New card"
       </button>
     </header>
     <div class="deck">
       <Clues/>
-      if notebook.entries.is_empty() {
+      if notebook.theory.cards.is_empty() {
         <FirstSteps/>
       } else {
-        <CardStack/>
+        <CardStack stack={:theory(notebook.place)}/>
       }
     </div>
     <Fit/>
