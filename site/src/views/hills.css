@@ -12,7 +12,7 @@ figcaption { position: absolute; top: 0.5rem; left: 0.9rem; margin: 0; color: #f
 .play { min-width: 5.5rem }
 label { display: flex; gap: 0.5rem; align-items: center; margin-inline: 0.5rem; font-weight: 400 }
 input[type="range"] { width: 6rem }
-#race { margin-left: auto; font-variant-numeric: tabular-nums }
+#race, #season { margin-left: auto; font-variant-numeric: tabular-nums }
 
 @media (max-width: 600px) {
   .pair { grid-template-columns: 1fr }

@@ -1,4 +1,4 @@
-// The submitted theory and the truth, growing side by side.
+// The submitted theory and the truth, growing side by side, and the workshop's one hillside.
 import icons { Icon }
 import ../notebook
 import ../paint/hill { Hill }
@@ -9,6 +9,7 @@ import ./pictures { HillPicture, prefers_stillness }
 import ./verdict { Verdict }
 
 const first_seed = 1
+const usual_speed = 3
 
 pub view HillsideScreen() {
   <div class="screen">
@@ -34,7 +35,7 @@ pub view HillsideScreen() {
 view Race(theory: Theory, truth: Theory) {
   var seed = first_seed
   var hills = Hillsides(theory, truth, first_seed)
-  var seasons_a_second = 3
+  var seasons_a_second = usual_speed
   var marks_differences = true
   live differences = @hills.by_theory.differences(@hills.by_truth)
 
@@ -52,7 +53,7 @@ view Race(theory: Theory, truth: Theory) {
       marked: if @marks_differences { @differences } else { [] },
     }}
     by_truth={Hill { ground: @hills.by_truth }}
-    growth_ms={750.0 / F64(@seasons_a_second)}
+    growth_ms={growth_ms_at(@seasons_a_second)}
   />
   <Controls
     seasons_a_second={edit @seasons_a_second}
@@ -71,6 +72,44 @@ view Race(theory: Theory, truth: Theory) {
     </p>
   </Controls>
 }
+
+pub view DraftHillside(laws: Theory) {
+  var seed = first_seed
+  var ground = hillside.sow(first_seed)
+  var season = 0
+  var seasons_a_second = usual_speed
+
+  fn start_over() { (@ground, @season) = (hillside.sow(@seed), 0) }
+
+  fn advance() {
+    (@ground, @season) = (@ground.next_season(laws), @season + 1)
+  }
+
+  task follow_sowing {
+    restart on laws, @seed
+
+    start_over()
+  }
+
+  <HillPicture
+    shown={Hill { ground: @ground }}
+    growth_ms={growth_ms_at(@seasons_a_second)}
+    id="by-draft"
+    class="hill"
+    role="img"
+    aria-label="A hillside that grows by your cards"
+  />
+  <Controls
+    seasons_a_second={edit @seasons_a_second}
+    on.advance={advance()}
+    on.rewind={start_over()}
+    on.sow={@seed += 1}
+  >
+    <p id="season">"Season {@season}"</p>
+  </Controls>
+}
+
+fn growth_ms_at(seasons_a_second: Int) -> F64 { 750.0 / F64(seasons_a_second) }
 
 view Controls(edit seasons_a_second: Int, children: view(), on.advance, on.rewind, on.sow) {
   var is_playing = not prefers_stillness()

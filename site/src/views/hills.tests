@@ -1,6 +1,7 @@
 import test_tabs { BrowserTab, css, open_tab, wait }
-import ../helpers { add_card, add_right_cards, submit_cards }
+import ../helpers { add_card, add_right_cards, open_workshop, submit_cards, write_card }
 import ../paint/hill
+import ../rules/examples { card_b, card_f, card_p }
 import ../rules/ground { Spot }
 import ../rules/hillside
 
@@ -116,8 +117,11 @@ fn submit_puffs_then_bells() -> BrowserTab {
 }
 
 fn sown_with_bare_patch(seed: Int) -> Letters {
+  sown_except(seed, [(21, 14), (22, 14), (20, 15), (21, 15), (22, 15), (21, 16), (22, 16)])
+}
+
+fn sown_except(seed: Int, patch: [(Int, Int)]) -> Letters {
   sown = hillside.sow(seed)
-  patch = [(21, 14), (22, 14), (20, 15), (21, 15), (22, 15), (21, 16), (22, 16)]
   letters_by((column, row) => {
     cell = sown.rows[row][column]
     if cell == :bare or patch.has((column, row)) { "." } else { cell.name.first_bytes(1) }
@@ -212,4 +216,56 @@ test "two tabs pay once for each move, and a hillside follows the other tab's su
   for tab in [first, second] {
     expect tab.texts(css("#scoreline")) == ["Find 3 secret laws · 5 moves · par 5"]
   }
+}
+
+// The workshop has Cinder Flat's laws, and the burn that was left has others.
+fn make_cinder_flat() -> BrowserTab {
+  tab = open_tab("/")
+  tab.set_reduced_motion(true)
+  helpers.go_to(tab, "Whorl Ridge")
+  open_workshop(tab)
+  for card in [card_f, card_b, card_p] { write_card(tab, card) }
+  tab
+}
+
+// This is the hillside's part of the ticket's case 4.
+test "the workshop's hillside grows from the usual sowing, just as the same laws do on a burn" {
+  set_time_limit(5m)
+  tab = make_cinder_flat()
+  var expected = sown_except(1, [])
+  for season in 0..=10 {
+    if season > 0 {
+      tab.click("Step")
+      expected = grow(expected, cinder_flat)
+    }
+
+    expect tab.texts(css("#season")) == ["Season {season}"]
+    if season is 0 | 1 | 10 { expect_plants(tab, "#by-draft", expected) }
+  }
+
+  helpers.go_to(tab, "Cinder Flat")
+  add_right_cards(tab)
+  submit_cards(tab)
+  for _ in 0..10 { tab.click("Step") }
+  expect_plants(tab, "#by-truth", expected)
+}
+
+test "changing the draft's cards rewinds its hillside, and changing its name doesn't" {
+  set_time_limit(3m)
+  tab = make_cinder_flat()
+  for label in ["Sow afresh", "Play"] { tab.click(label) }
+  wait(1200ms)
+  tab.click("Pause")
+  tab.type("Name", "Ash")
+  expect tab.texts(css("#season")) == ["Season 3"]
+  for change in ["Rewind", "1 plant", "Discard: Smokepuff dies beside at most 1 plant.", "Undo"] {
+    for label in ["Step", change] { tab.click(label) }
+    expect tab.texts(css("#season")) == ["Season 0"]
+  }
+
+  expect_plants(tab, "#by-draft", sown_except(2, []))
+  tab.type("Speed", "8")
+  tab.click("Play")
+  wait(1s)
+  expect tab.texts(css("#season")).any(it => it is "Season 6" | "Season 7" | "Season 8")
 }

@@ -4,10 +4,15 @@ import ../notebook
 import ../rules/cards { Theory }
 import ../rules/evidence
 import ../rules/sharing { Flaw, SharedBurn }
+import ../screens
 import ./card_stack { CardStack, new_card }
+import ./hills { DraftHillside }
 import ./link_field { LinkField }
 
 pub view Workshop() {
+  <button class="ghost back" on.click={screens.show(:plot)}>
+    <Icon name={icons.arrow_left}/>"Back to the plot"
+  </button>
   <div class="workshop">
     <section class="draft" aria-label="Your draft" tabindex="-1">
       <label>
@@ -36,6 +41,7 @@ pub view Workshop() {
     </section>
     <div class="results">
       <Sharing/>
+      <DraftHillside laws={notebook.draft_laws}/>
     </div>
   </div>
 }

@@ -1,5 +1,5 @@
 import test_tabs { BrowserTab, css, open_tab }
-import ../helpers { address_of, burn_rows, go_to, heading, open_workshop, write_card }
+import ../helpers { address_of, burn_rows, heading, open_workshop, write_card }
 import ../rules/cards { Card, sprouts }
 import ../rules/examples {
   card_a, card_b, card_d, card_f, card_g, card_p, meadow, odd_name, shared, two_step,
@@ -106,7 +106,7 @@ test "the draft is kept apart from every burn's work, and shows no evidence" {
   written = sentences(tab)
   tab.click("Discard: {written[0]}")
   expect sentences(tab) == written[1..]
-  go_to(tab, "Cinder Flat")
+  tab.click("Back to the plot")
   tab.click("Undo")
   expect sentences(tab) == written[..1] and tab.has_text(css("#scoreline"), "· 1 move ·")
   open_workshop(tab)
@@ -130,7 +130,9 @@ test "a link doesn't depend on the order that counts were pressed in, and the wo
   tab.type("Name", "W".repeat(40))
   for width in [320, 360, 601, 981, 1280] {
     tab.resize(width, 740)
-    spilling = ["html", ".draft", ".sharing"].filter(part => tab.overflows_horizontally(css(part)))
+    spilling = ["html", ".draft", ".sharing", ".results"].filter(
+      part => tab.overflows_horizontally(css(part))
+    )
     expect (width, spilling) == (width, [])
   }
 }
