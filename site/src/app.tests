@@ -1,5 +1,6 @@
 import test_tabs { css, open_tab, wait }
 import ./helpers { add_card, read_plot, submit_cards }
+import ./rules/examples { two_step }
 
 with test_tabs
 
@@ -16,6 +17,7 @@ test "the guide opens and closes, and the plot's keys do nothing behind it" {
   expect tab.has_text(css("dialog"), "judged in all 336 situations")
   expect tab.has_text(css("dialog"), "a trial, a clue or a wrong theory costs a move")
   expect tab.has_text(css("dialog"), "does the same as one that you've already submitted")
+  expect tab.has_text(css("dialog"), "open the workshop with “Make a burn”")
   for key in ["a", "escape"] { tab.press(key) }
   expect tab.count(css("dialog")) == 0 and tab.is_visible("No trials yet")
 }
@@ -37,4 +39,14 @@ test "random use breaks nothing" {
   tab = open_tab("/")
   tab.set_frame_rate(4)
   tab.run_random_steps(60)
+}
+
+test "random use of the workshop and a shared burn breaks nothing" {
+  set_time_limit(5m)
+  tab = open_tab(helpers.address_of(two_step()))
+  tab.set_frame_rate(4)
+  helpers.open_workshop(tab)
+  tab.type("Name", "Ash")
+  for card in two_step().laws.cards { helpers.write_card(tab, card) }
+  tab.run_random_steps(40)
 }

@@ -1,6 +1,6 @@
 header { display: flex; flex-wrap: wrap; gap: 0.5rem; align-items: center; justify-content: space-between }
 h2 { margin: 0 }
-h3 { margin: 0; color: var(--muted-foreground); font-size: 1rem }
+h3 { margin: 0.75rem 0 0.4rem; color: var(--muted-foreground); font-size: 1rem }
 ol, ul { display: grid; gap: 0.3rem; margin: 0; padding: 0; list-style: none }
 li { margin: 0 }
 .burn { display: grid; grid-template-columns: 1.9rem minmax(0, 1fr) auto; gap: 0 0.5rem; align-items: center; width: 100%; padding: 0.5rem 0.75rem; border: 1px solid var(--border); border-radius: 10px; text-align: start }

@@ -36,6 +36,10 @@ pub view Guide(on.close) {
       "right, or if it does the same as one that you've already submitted there, however it's worded. "
       "Finish within par for three stars."
     </p>
+    <p>
+      "To invent laws of your own, open the workshop with “Make a burn”, in the list of burns. It gives "
+      "you a link to send to a friend."
+    </p>
     <details>
       <summary>"Keys"</summary>
       <p>"On the plot, the arrow keys choose a cell and Space plants it."</p>
