@@ -31,7 +31,11 @@ fn condition(it: Condition) -> Text {
 
 // A clue gives away everything about a law except its numbers.
 pub fn clue(law: Card) -> Text {
-  counted = law.conditions.map(it => "{it.counted.name}")
+  var counted = List<Text>()
+  for it in law.conditions {
+    if not counted.has(it.counted.name) { counted.push(it.counted.name) }
+  }
+
   "{change(law.change)}. Count the {series(counted, "and")}."
 }
 

@@ -61,3 +61,8 @@ test "findings" {
     == ["Dies", "Waits", "Emberbell spreads over it", "Smokepuff spreads over it"]
   expect fate(:bare, :bare) == "Stays bare" and fate(:bare, :bell) == "Emberbell sprouts"
 }
+
+test "a clue names each kind once, even if a shared burn's law counts it twice" {
+  twice = cards.dies(:puff).beside([1, 2], :bells).beside([0], :ferns).beside([2, 3], :bells)
+  expect clue(twice) == "Smokepuff dies. Count the bells and ferns."
+}
