@@ -107,6 +107,18 @@ fn Notebook.work_at(self, at: Place) -> read Work? {
 }
 
 fn Notebook.go_to(edit self, to: Place) {
+  claim @place() == to
+
+  // No work changes, and a shared burn that's new joins the end of the list with none.
+  claim identical(@work_by_burn, old @work_by_burn) and @draft == old @draft
+  claim every shared, was in old @work_by_shared_burn { @work_by_shared_burn.get(shared) == was }
+  claim if to is :shared(opened) and not (old @work_by_shared_burn).has(opened) {
+    @work_by_shared_burn.keys() == (old @work_by_shared_burn).keys() + [opened]
+      and @work_by_shared_burn.get(opened) == Work {}
+  } else {
+    identical(@work_by_shared_burn, old @work_by_shared_burn)
+  }
+
   match to {
     :numbered(number) => (@burn_number, @shared_burn) = (number, none)
     :shared(shared) => {
@@ -117,6 +129,14 @@ fn Notebook.go_to(edit self, to: Place) {
 }
 
 fn Notebook.remove(edit self, removed: SharedBurn) {
+  claim not @work_by_shared_burn.has(removed) and @shared_burn != removed
+
+  // Nothing else goes with it.
+  claim identical(@work_by_burn, old @work_by_burn) and @draft == old @draft
+  claim every other: SharedBurn {
+    other == removed or @work_by_shared_burn.get(other) == (old @work_by_shared_burn).get(other)
+  }
+
   @work_by_shared_burn.retain((shared, _) => shared != removed)
   if @shared_burn == removed { @shared_burn = none }
 }

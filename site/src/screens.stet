@@ -13,7 +13,11 @@ pub const of_a_burn: List<Screen> = [:plot, :notes, :hillside]
 // A tab that's reloaded in the workshop stays there.
 const workshop_key = "in_workshop"
 
-pub var current: Screen = if Storage.get(:session, workshop_key) is none { :plot } else { :workshop }
+pub var current: Screen = if Storage.get(:session, workshop_key) is none {
+  :plot
+} else {
+  :workshop
+}
 
 pub fn show(screen: Screen) {
   @current = screen

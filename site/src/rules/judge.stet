@@ -72,6 +72,8 @@ pub proof fn the_patch_goes_wrong(theory: Theory, truth: Theory) {
 // Whether the theory would do anything differently without this card.
 pub fn is_needed(theory: Theory, position: Size) -> Bool {
   require position < theory.cards.size
+  spec rest = Theory { cards: theory.cards.without(position) }
+  claim result == any it: Situation { rest.outcome(it) != theory.outcome(it) }
 
   others = Theory { cards: theory.cards[..position] + theory.cards[position + 1..] }
   not is_right(others, theory)

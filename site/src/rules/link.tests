@@ -1,6 +1,5 @@
 import random
 import ./examples { card_b, card_f, card_g, meadow, shared, two_step }
-import ./situation { Count }
 
 const alphabet = "ABCDEFGHIJKLMNOPQRSTUVWXYZabcdefghijklmnopqrstuvwxyz0123456789-_"
 
@@ -42,7 +41,7 @@ test "every change, and every condition in each place on a card, comes back from
       for change in all_changes {
         for before in 0..3 {
           law = Card { change, conditions: List.filled(before, card_g.conditions[0]) + [condition] }
-          expect law_from(u32(number_for(law))) == law
+          expect law_from(number_for(law)) == law
         }
       }
     }
@@ -91,7 +90,7 @@ fn sealed_code(bytes: [u8]) -> Text {
 
 fn forged(name: [u8], laws: [Card]) -> Text {
   var bytes: List<u8> = [u8(laws.size), u8(name.size)]
-  for law in laws { bytes.put_be32(u32(number_for(law))) }
+  for law in laws { bytes.put_be32(number_for(law)) }
   sealed_code(concat([bytes, name]))
 }
 

@@ -42,7 +42,9 @@ pub view CardEditor(card: Card, shows_evidence: Bool, on.rewrite: Card) {
     }
     <p class="key">
       "Choose one or more counts."
-      if shows_evidence { " 2/3 under a count means that this happened in 2 of your 3 findings there." }
+      if shows_evidence {
+        " 2/3 under a count means that this happened in 2 of your 3 findings there."
+      }
     </p>
     if card.conditions.size < most_conditions {
       <button class="link" on.click={add_condition()}>"Add a condition"</button>
@@ -50,7 +52,13 @@ pub view CardEditor(card: Card, shows_evidence: Bool, on.rewrite: Card) {
   </div>
 }
 
-view ConditionEditor(card: Card, position: Size, shows_evidence: Bool, on.rewrite: Condition, on.remove) {
+view ConditionEditor(
+  card: Card,
+  position: Size,
+  shows_evidence: Bool,
+  on.rewrite: Condition,
+  on.remove,
+) {
   live condition = card.conditions[position]
 
   fn toggle(count: Count) {

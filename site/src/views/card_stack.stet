@@ -45,7 +45,13 @@ pub view CardStack(stack: Stack) {
       by_handle_only={true}
       on.move={notebook.move_card(stack, value)}
     >
-      view row(entry) { <RuleCard stack={stack} entry={entry} position={@entries.find_where(it => it.id == entry.id)}/> }
+      view row(entry) {
+        <RuleCard
+          stack={stack}
+          entry={entry}
+          position={@entries.find_where(it => it.id == entry.id)}
+        />
+      }
     </Sortable>
     <small class="muted">
       "The highest card that fits a cell decides. If none fits, it waits."
@@ -77,7 +83,11 @@ view RuleCard(stack: Stack, entry: Entry, position: Size?) {
         <span class="words">{@sentence}</span>
         <Icon name={if @is_open { icons.chevron_up } else { icons.pencil }}/>
       </button>
-      <button class="ghost icon small" aria-label="Discard: {@sentence}" on.click={discard(stack, entry)}>
+      <button
+        class="ghost icon small"
+        aria-label="Discard: {@sentence}"
+        on.click={discard(stack, entry)}
+      >
         <Icon name={icons.trash_2}/>
       </button>
     </div>
