@@ -25,6 +25,9 @@ pub fn burn_in(code: Str) -> SharedBurn? {
   // No burn has a second code, so none is opened by a code that wasn't made for it.
   claim if result is some(burn) { code_for(burn) == code }
 
+  // Anyone can send the player any text.
+  claim never panics
+
   if code.size < check_size { return none }
   bytes = try codec.from_base64_exact(code.bytes[..code.size - check_size], codec.base64_url_safe)
   burn = try burn_from(bytes)
