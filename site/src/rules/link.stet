@@ -39,7 +39,6 @@ pub proof fn a_code_opens_its_burn(burn: SharedBurn) {
   claim if code_for(burn) returns code and burn_in(code) returns opened { opened == burn }
 
   bytes_read_back(burn)
-  codec.base64_round_trip(bytes_for(burn), codec.base64_url_safe)
 }
 
 fn bytes_for(burn: SharedBurn) -> List<u8> {
@@ -118,6 +117,7 @@ proof fn law_reads_back(law: Card) {
   require sharing.is_complete(law) and every it in law.conditions { sharing.is_in_order(it.counts) }
   claim law_from(number_for(law)) == law
 
+  // Each condition comes back from its own nine bits, which aren't all 0.
   condition_reads_back(law.conditions[0])
   if law.conditions.size > 1 { condition_reads_back(law.conditions[1]) }
   if law.conditions.size > 2 { condition_reads_back(law.conditions[2]) }
@@ -156,8 +156,6 @@ fn condition_from(bits: Size) -> Condition {
 proof fn condition_reads_back(condition: Condition) {
   require condition.counts.size > 0 and sharing.is_in_order(condition.counts)
   claim bits_for(condition) > 0 and condition_from(bits_for(condition)) == condition
-
-  prove has_count(bits_for(condition), condition.counts[0])
 
   sharing.one_order(condition_from(bits_for(condition)).counts, condition.counts)
 }

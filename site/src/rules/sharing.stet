@@ -133,7 +133,6 @@ pub proof fn one_order(some_counts: [Count], others: [Count]) {
   if some_counts.size > 0 { prove others.has(some_counts[0]) }
   if others.size > 0 {
     prove some_counts.has(others[0])
-    prove some_counts[0] == others[0]
     one_order(some_counts[1..], others[1..])
   }
 }
