@@ -41,7 +41,7 @@ A *situation* is what a cell holds, and how many of each plant are among its six
 
 - "Make a burn", in the list of burns, opens the workshop, which has your one draft: a name and rule cards. It's saved as you work, and has no findings, clues or moves. One hillside grows by its cards from the usual sowing, and changing them rewinds it. A tab that's reloaded in the workshop stays there.
 - A finished card is marked "Makes no difference" if taking it out alone would change no situation.
-- A draft can be shared once it has a name of 1 to 40 characters, has 1 to 8 cards, every card is finished, and every card makes a difference. You're told the first of those that fails.
+- A draft can be shared once it passes four checks: its name has 1 to 40 characters, it has 1 to 8 cards, every card is finished, and every card makes a difference. You're told the first that fails. A finished card has one to three conditions, as the editor allows, each with a count.
 - Spaces at a name's ends are dropped, in any script. A character is a Unicode code point, so 🌱 is one, but a flag or a letter with a separate accent is two. That's what keeps a link short. Names are shown as plain text.
 - A link is the page's address, then `#` and a code of at most 400 letters, digits, hyphens and underscores. It needs no server. The same name and cards, in the same order, always give the same link, whatever order a card's counts were pressed in. Any other name, card or order is another burn, even if its effect is the same.
 - Nobody can read a law from a link at a glance, but it isn't encrypted: **it can be decoded with effort.**
@@ -54,7 +54,7 @@ A *situation* is what a cell holds, and how many of each plant are among its six
 
 ## What's proved
 
-These are proved of the code in site/src/rules, for every call that returns.
+These are proved of the code in site/src/rules, and of the notebook's two methods that go to a burn and remove one, for every call that returns.
 
 **Growing**
 
@@ -89,13 +89,21 @@ These are proved of the code in site/src/rules, for every call that returns.
 - Adding, editing, discarding or putting back a card changes no other card, as long as their ids differ. A new card gets an id of its own, and the count that ids come from never goes back.
 - A card is called contradicted just when it decides a finding wrongly. One that's called impossible or overruled decides no situation.
 
-One thing is proved of the whole page, by Stet's experimental model of pages: the step that starts a burn over is taken only after a yes in a dialog.
+**Shared burns**
+
+- A card is found to make a difference if, and only if, taking it out alone changes some situation.
+- A draft can be shared if, and only if, it passes all four checks, and otherwise the flaw that's given is the first. The burn has the draft's trimmed name and its cards in their order, with each card's counts put in order.
+- Every shared burn, however it came, has a name of 1 to 40 characters and 1 to 8 finished laws, each of which makes a difference.
+- A burn's code has at most 400 letters, digits, hyphens and underscores, and opens exactly that burn. A text that opens a burn is that burn's one code, and no text makes the reader panic. That a code which is cut short or changed isn't another burn's is only tested.
+- Going to a burn changes no burn's work, nor the draft, and a shared burn that's new joins the end of the list with no work. Removing one erases it, and leaves the draft and every other burn's work alone. The page also notes a numbered burn's par as you leave it, which is only tested.
+
+One thing is proved of the whole page, by Stet's experimental model of pages: the steps that start a burn over and remove one are taken only after a yes in a dialog.
 
 The other proofs stop at the rules. They don't say that the page hands a rule the right theory, laws and par, or that it draws, obeys and saves the answer.
 
 ## What's checked as it runs
 
-A save is checked as it's read: that each burn number is from 1 to 999, that no score is negative, that each plot is 6 by 7, that counts are from 0 to 6, that no situation has more than six neighbors, that each card changes something, and that each has its own id. If the ids are damaged, the cards are given new ones.
+A save is checked as it's read: that each burn number is from 1 to 999, that no score is negative, that each plot is 6 by 7, that counts are from 0 to 6, that no situation has more than six neighbors, that each card changes something, and that each has its own id. If the ids are damaged, the cards are given new ones. A shared burn's code is checked there as it is in a link: the burn in it has to pass the four checks, and give that very code when it's written again.
 
 ## What's only tested
 
@@ -109,12 +117,14 @@ A save is checked as it's read: that each burn number is from 1 to 999, that no 
 - That a card's sentence says what the card does. Every choice of counts is read back from its words.
 - The numbers in each card's evidence, reordering cards, and the place that a discarded one comes back to.
 - That the plot gives nothing away before a trial, and that the patch changes nothing else in a hillside's sowing.
+- That damage to a code is noticed. Two codes are tried cut at every length, and with each character changed to every other. Three codes are pinned, so that old links go on opening.
+- That a link is followed once, that the list keeps its order after a removal, and that the workshop shows the right marks, message, link and hillside. The hillside's cells are read from their pixels, and compared with a plain model and with a solved Cinder Flat's.
 - That every secret law makes a difference, in the charted burns, the first eight wild ones, and wild laws from generated seeds.
 
 Par comes from a formula, and hasn't been tried on players.
 
 ## The code
 
-In site/src, rules/ has the rules, paint/ draws on the canvases, and views/ has the markup. notebook.stet has the saved state, and trowel.stet follows the pointer. **rules/burns.stet and rules/shipped_laws.txt have the answers in them.**
+In site/src, rules/ has the rules, paint/ draws on the canvases, and views/ has the markup. notebook.stet has the saved state, links.stet makes and follows links, whose format is in rules/link.stet, and trowel.stet follows the pointer. **rules/burns.stet and rules/shipped_laws.txt have the answers in them.**
 
 The page uses Stet's look, icons, tabs, dialogs, toasts, tooltips, shortcuts, data table, sortable list and undo history. It leaves out the menus widget, since a card's choices are short lists of plain words, which the browser's own `<select>` handles.
