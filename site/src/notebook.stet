@@ -1,6 +1,7 @@
 // The player's work, which is saved in the browser after every change.
 import json { Json }
 import storage
+import unicode
 import extra/sortable
 import extra/undo
 import ./rules/burns { Burn, BurnNumber }
@@ -24,6 +25,16 @@ data Draft { name: Text = "", deck: Deck = Deck {} }
 
 // Which burn is meant.
 pub type Place = numbered(BurnNumber) | shared(SharedBurn)
+
+fn Place.burn(self) -> Burn {
+  match self {
+    :numbered(number) => burns.numbered(number)
+    :shared(shared) => shared.burn()
+  }
+}
+
+// Why a draft wasn't started from a burn.
+pub type Refusal = unsolved | draft_has_work
 
 // Which cards are meant.
 pub type Stack = theory(Place) | draft
@@ -95,6 +106,16 @@ fn Draft.salvage(saved: Remains) -> Draft {
   }
 }
 
+fn Draft.has_work(self) -> Bool {
+  not @deck.entries.is_empty() or not unicode.trim(@name).is_empty()
+}
+
+fn Draft.start_from(edit self, source: Burn) {
+  @name = source.name
+  @deck.clear()
+  for law in source.laws.cards { @deck.add(law) }
+}
+
 fn Notebook.place(self) -> Place {
   if @shared_burn is some(current) { :shared(current) } else { :numbered(@burn_number) }
 }
@@ -141,6 +162,13 @@ fn Notebook.remove(edit self, removed: SharedBurn) {
   if @shared_burn == removed { @shared_burn = none }
 }
 
+fn Notebook.start_draft(edit self, from: Place, may_replace: Bool) fails Refusal {
+  // The draft would give away an unsolved burn's secret laws.
+  if @work_at(from)?.study.solved_in is none { fail Refusal.unsolved }
+  if @draft.has_work() and not may_replace { fail Refusal.draft_has_work }
+  @draft.start_from(from.burn())
+}
+
 live saved = storage.slot(
   "notebook",
   Notebook {},
@@ -168,11 +196,7 @@ live work: Work = @saved.value.work_at(@place) else Work {}
 
 pub live planting: Plot = @work.planting
 
-pub live burn: Burn = match @place {
-  :numbered(number) => burns.numbered(number)
-  :shared(shared) => shared.burn()
-}
-
+pub live burn: Burn = @place.burn()
 pub live progress: Study = @work.study
 pub live theory: Theory = @work.deck.theory()
 pub live seen = @progress.seen()
@@ -192,7 +216,8 @@ pub live draft_laws: Theory = @saved.value.draft.deck.theory()
 pub live can_undo = @history.can_undo()
 pub live can_redo = @history.can_redo()
 
-fn save(make_change: pure fn(edit Notebook)) {
+// Nothing is saved if the change fails.
+fn save<E>(make_change: pure fn(edit Notebook) fails E) fails E {
   replaced = @saved.change(it => {
     make_change(edit it)
     it.salvaged_from.take()
@@ -287,6 +312,11 @@ pub fn submit_theory() {
 pub fn take_clue() {
   truth = @burn.laws
   change(it => it.study.take_clue(truth))
+}
+
+// This goes by the newest save, where another tab may have written a draft or started a burn over.
+pub fn start_draft(from: Place, may_replace: Bool) fails Refusal {
+  save(it => it.start_draft(from, may_replace))
 }
 
 pub fn name_draft(name: Str) { save(it => it.draft.name = name) }

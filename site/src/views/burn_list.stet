@@ -1,12 +1,14 @@
 // The dialog for choosing a burn.
 import icons { Icon }
 import widgets/dialog
+import widgets/toasts
 import ../notebook { Place }
 import ../rules/burns { BurnNumber, charted, last_burn }
 import ../rules/link
 import ../rules/sharing { SharedBurn }
 import ../rules/wording { amount }
 import ../screens
+import ./card_stack { close_card }
 import ./link_field { LinkField }
 import ./stars { Stars }
 
@@ -25,6 +27,31 @@ pub view BurnList(on.close) {
   fn make_burn() {
     screens.show(:workshop)
     on.close()
+  }
+
+  action start_draft() {
+    skip if running
+
+    (place, name) = (notebook.place, notebook.burn.name)
+    {
+      notebook.start_draft(place, may_replace: false) catch :draft_has_work {
+        question = "Replace your draft?"
+        detail = "Its name and cards will be erased, and those of {name} put in their place."
+        if not await dialog.confirm(question, detail: detail, accept: "Replace", is_destructive: true) {
+          return
+        }
+
+        notebook.start_draft(place, may_replace: true)
+      }
+    } catch _ {
+      toasts.show("That burn is no longer solved, so your draft was kept.", kind: :warning)
+      return
+    }
+
+    // One of the new cards may have the id of the theory's open one.
+    close_card()
+    screens.show(:workshop)
+    await on.close()
   }
 
   action start_over() {
@@ -80,6 +107,9 @@ pub view BurnList(on.close) {
     </ol>
     <footer>
       if @current is not none {
+        if notebook.progress.solved_in is not none {
+          <button class="ghost" on.click={start_draft()}>"Start a draft from this burn"</button>
+        }
         <button class="ghost" on.click={start_over()}>"Start this burn over"</button>
       }
       <button on.click={on.close()}>"Close"</button>

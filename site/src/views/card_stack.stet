@@ -24,6 +24,8 @@ fn open_card(id: Int) {
   Window.scroll_into_view("rule-{id}")
 }
 
+pub fn close_card() { @open_id = none }
+
 action discard(stack: Stack, entry: Entry) {
   overlap if running
 
@@ -77,7 +79,7 @@ view RuleCard(stack: Stack, entry: Entry, position: Size?) {
         id="card-{entry.id}"
         class="plain sentence"
         aria-expanded={@is_open}
-        on.click={if @is_open { @open_id = none } else { open_card(entry.id) }}
+        on.click={if @is_open { close_card() } else { open_card(entry.id) }}
       >
         <span class="emblem"><PlantIcon plant={@subject}/></span>
         <span class="words">{@sentence}</span>

@@ -1,0 +1,192 @@
+// Starting a draft from a burn. The cases are those of the ticket "Start my draft from a burn".
+import test_tabs { BrowserTab, css, open_tab }
+import ./helpers {
+  add_right_cards, address_of, burn_rows, go_to, heading, open_saved, open_workshop, submit_cards,
+  write_card,
+}
+import ./rules/burns
+import ./rules/cards { Card }
+import ./rules/examples { card_f, two_step }
+
+with test_tabs
+
+const offer = "Start a draft from this burn"
+const question = "Replace your draft?"
+
+const cinder_flat: List<Text> = [
+  "Ashfern sprouts beside exactly 2 ferns.",
+  "Emberbell sprouts beside at least 3 ferns.",
+  "Smokepuff dies beside no plants.",
+]
+
+const whorl_ridge: List<Text> = [
+  "Emberbell sprouts beside exactly 2 bells.",
+  "Emberbell spreads over a fern beside at least 2 bells.",
+  "Smokepuff spreads over a bell beside at least 2 puffs.",
+  "Ashfern spreads over a puff beside at least 2 ferns.",
+]
+
+fn open_still(address: Str) -> BrowserTab {
+  tab = open_tab(address)
+  tab.set_reduced_motion(true)
+  tab
+}
+
+fn open_solved(number: Int) -> BrowserTab {
+  work = `{"study":{"solved_in":2}}`
+  tab = open_saved("\{\"burn_number\":{number},\"work_by_burn\":[[{number},{work}]]}")
+  tab.set_reduced_motion(true)
+  tab
+}
+
+fn solve(tab: BrowserTab, laws: [Card]) {
+  for law in laws { write_card(tab, law) }
+  submit_cards(tab)
+}
+
+fn start_draft(tab: BrowserTab) {
+  for label in ["Burns", offer] { tab.click(label) }
+}
+
+fn is_offered(tab: BrowserTab) -> Bool {
+  tab.click("Burns")
+  is_there = tab.is_visible(offer)
+  tab.press("escape")
+  is_there
+}
+
+fn sentences(tab: BrowserTab) -> List<Text> { tab.texts(css(".sentence")) }
+
+fn draft_in(tab: BrowserTab) -> (Text, List<Text>) { (tab.value("Name"), sentences(tab)) }
+
+fn readiness(tab: BrowserTab) -> Text { tab.texts(css("#readiness")).join("") }
+
+fn link_in(tab: BrowserTab) -> Text { helpers.without_origin(tab.value("Link")) }
+
+// This is case 1.
+test "a draft gets the burn's own laws, whatever the theory says, and leaves the theory alone" {
+  set_time_limit(2m)
+  tab = open_still("/")
+  add_right_cards(tab)
+  submit_cards(tab)
+  start_draft(tab)
+  expect tab.count(css("dialog")) == 0 and draft_in(tab) == ("Cinder Flat", cinder_flat)
+  expect readiness(tab) == "Ready to share · par 5" and tab.texts(css("#season")) == ["Season 0"]
+
+  tab.click("Back to the plot")
+  expect tab.has_text(css("#story"), "Cinder Flat.")
+  expect heading(tab)[1] == "Solved · 0 moves · par 5"
+  expect sentences(tab) == [
+    "Smokepuff dies beside no plants.",
+    "Ashfern sprouts beside exactly 2 ferns.",
+    "Emberbell sprouts beside at least 2 ferns.",
+  ]
+}
+
+// This is case 2.
+test "a shared burn's draft has its link until it's changed, and is then another burn" {
+  set_time_limit(3m)
+  address = "/#AwgAAADAAABgdAAAFoNUd28gU3RlcA774378a4"
+  tab = open_still(address)
+  tab.click("Clue")
+  solve(tab, two_step().laws.cards)
+  start_draft(tab)
+  expect link_in(tab) == address and tab.count(css(".editor")) == 0
+
+  tab.click(css(".sentence", showing: "Ashfern dies"))
+  tab.click("3 ferns")
+  expect sentences(tab)[2] == "Ashfern dies beside at least 4 ferns."
+  expect link_in(tab) == "/#AwgAAADAAABgdAAAFQNUd28gU3RlcA8adc993b"
+  tab.visit(link_in(tab))
+  expect heading(tab)[1] == "Find 3 secret laws · 0 moves · par 6"
+  expect burn_rows(tab)[..3] == ["Two Step Solved in 1 move ★★★", "Two Step", "1 Cinder Flat"]
+  go_to(tab, "Solved in 1 move")
+  tab.click("Hillside")
+  expect tab.texts(css(".laws li"))[2] == "Ashfern dies beside at least 3 ferns."
+}
+
+// This is case 3.
+test "a draft with work in it is replaced only after a yes" {
+  set_time_limit(3m)
+  tab = open_still("/")
+  open_workshop(tab)
+  tab.type("Name", "Mine")
+  write_card(tab, card_f)
+  go_to(tab, "Whorl Ridge")
+  solve(tab, burns.numbered(2).laws.cards)
+  saved = tab.stored(:local, "notebook")
+  start_draft(tab)
+  expect tab.is_visible(question)
+  for label in ["Cancel", "Close"] { tab.click(label) }
+  expect tab.has_text(css("#story"), "Whorl Ridge.") and tab.stored(:local, "notebook") == saved
+  open_workshop(tab)
+  expect draft_in(tab) == ("Mine", cinder_flat[..1])
+
+  for label in ["Step", "Back to the plot"] { tab.click(label) }
+  start_draft(tab)
+  tab.click("Replace")
+  expect tab.count(css("dialog")) == 0 and tab.texts(css("#season")) == ["Season 0"]
+  for _ in 0..2 {
+    expect draft_in(tab) == ("Whorl Ridge", whorl_ridge)
+    expect readiness(tab) == "Ready to share · par 6"
+    tab.reload()
+  }
+}
+
+// This is case 4.
+test "any card is work, and so is a name that's more than spaces" {
+  set_time_limit(2m)
+  (name, has_card, is_asked) = each(
+    ("Mine", false, true),
+    ("", true, true),
+    ("   ", false, false),
+    ("\u{3000}\u{a0}", false, false),
+  )
+  tab = open_solved(2)
+  open_workshop(tab)
+  tab.type("Name", name)
+  if has_card { tab.click("New card") }
+  tab.click("Back to the plot")
+  start_draft(tab)
+  expect tab.is_visible(question) == is_asked
+  if is_asked { tab.click("Replace") }
+  expect draft_in(tab) == ("Whorl Ridge", whorl_ridge)
+}
+
+// This is case 5.
+test "a wild burn's draft is shared as a burn of its own, and the workshop has no such offer" {
+  set_time_limit(3m)
+  tab = open_still("/")
+  go_to(tab, "Wild Burn 7")
+  solve(tab, burns.numbered(7).laws.cards)
+  start_draft(tab)
+  (name, laws) = draft_in(tab)
+  expect name == "Wild Burn 7" and laws.size == 5
+  expect laws[0] == "Smokepuff sprouts beside exactly 1 puff."
+  expect laws[4] == "Emberbell dies beside 2 or 3 plants."
+  expect tab.count(css(".standing")) == 0 and readiness(tab) == "Ready to share · par 7"
+  expect not is_offered(tab)
+
+  tab.visit(link_in(tab))
+  expect heading(tab)
+    == ["Wild Burn 7. Somebody made this burn.", "Find 5 secret laws · 0 moves · par 7"]
+  rows = burn_rows(tab)
+  expect rows[0] == "Wild Burn 7" and rows[7] == "7 Wild Burn 7 Solved in 0 moves ★★★"
+}
+
+test "it isn't offered on an unsolved burn, whose laws it would give away" {
+  set_time_limit(2m)
+  tab = open_solved(1)
+  expect is_offered(tab)
+  for name in ["Whorl Ridge", "Wild Burn 7"] {
+    go_to(tab, name)
+    expect not is_offered(tab)
+  }
+
+  tab.visit(address_of(two_step()))
+  solve(tab, [card_f])
+  expect not is_offered(tab)
+  go_to(tab, "Cinder Flat")
+  for label in ["Burns", "Start this burn over", "Erase"] { tab.click(label) }
+  expect not is_offered(tab)
+}
