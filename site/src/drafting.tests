@@ -6,7 +6,7 @@ import ./helpers {
 }
 import ./rules/burns
 import ./rules/cards { Card }
-import ./rules/examples { card_f, two_step }
+import ./rules/examples { card_a, card_f, two_step }
 
 with test_tabs
 
@@ -189,4 +189,54 @@ test "it isn't offered on an unsolved burn, whose laws it would give away" {
   go_to(tab, "Cinder Flat")
   for label in ["Burns", "Start this burn over", "Erase"] { tab.click(label) }
   expect not is_offered(tab)
+}
+
+// Leaves the draft with one card, and Undo on offer for another.
+fn discard_from_draft(tab: BrowserTab) {
+  open_workshop(tab)
+  for card in [card_a, card_f] { write_card(tab, card) }
+  tab.click("Discard: Smokepuff sprouts beside exactly 1 bell and no ferns.")
+}
+
+// This is case 6.
+test "Undo brings back the new draft's cards, and none of the old one's" {
+  set_time_limit(2m)
+  tab = open_solved(1)
+  discard_from_draft(tab)
+  tab.click("Back to the plot")
+  start_draft(tab)
+  for label in ["Replace", "Undo"] { tab.click(label) }
+  expect sentences(tab) == cinder_flat
+  tab.click("Discard: {cinder_flat[1]}")
+  expect sentences(tab) == [cinder_flat[0], cinder_flat[2]]
+  tab.click("Undo")
+  expect sentences(tab) == cinder_flat
+}
+
+test "Undo brings no old card into a draft that another tab has replaced" {
+  set_time_limit(2m)
+  maker = open_solved(1)
+  discard_from_draft(maker)
+  player = open_still("/")
+  start_draft(player)
+  player.click("Replace")
+  maker.click("Undo")
+  for tab in [maker, player] { expect sentences(tab) == cinder_flat }
+}
+
+test "Undo still brings back the draft's card after a cancel, and a theory's card after a yes" {
+  set_time_limit(2m)
+  tab = open_solved(1)
+  discard_from_draft(tab)
+  tab.click("Back to the plot")
+  start_draft(tab)
+  for label in ["Cancel", "Make a burn", "Undo"] { tab.click(label) }
+  expect sentences(tab).size == 2
+
+  tab.click("Back to the plot")
+  write_card(tab, card_f)
+  tab.click("Discard: {cinder_flat[0]}")
+  start_draft(tab)
+  for label in ["Replace", "Undo", "Back to the plot"] { tab.click(label) }
+  expect sentences(tab) == cinder_flat[..1]
 }

@@ -21,7 +21,13 @@ data Work {
 }
 
 // The burn that the player is making.
-data Draft { name: Text = "", deck: Deck = Deck {} }
+data Draft {
+  name: Text = "",
+  deck: Deck = Deck {},
+  // Cards with lower ids were an earlier draft's. This is saved, since any tab may offer their
+  // Undo.
+  first_id: Int = 1,
+}
 
 // Which burn is meant.
 pub type Place = numbered(BurnNumber) | shared(SharedBurn)
@@ -100,9 +106,14 @@ fn Work.salvage(saved: Remains) -> Work {
 }
 
 fn Draft.salvage(saved: Remains) -> Draft {
+  found = Deck.salvage(saved.field("deck"))
+
+  // A damaged deck may count from 1 again, and its cards are still this draft's own.
+  lowest_id = found.entries.map(entry => entry.id).min() else found.next_id
   Draft {
     name: saved.field("name").if_sound<Text>() else "",
-    deck: Deck.salvage(saved.field("deck")),
+    deck: found,
+    first_id: min(saved.field("first_id").if_sound<Int>() else 1, lowest_id),
   }
 }
 
@@ -111,9 +122,13 @@ fn Draft.has_work(self) -> Bool {
 }
 
 fn Draft.start_from(edit self, source: Burn) {
-  @name = source.name
+  (@name, @first_id) = (source.name, @deck.next_id)
   @deck.clear()
   for law in source.laws.cards { @deck.add(law) }
+}
+
+fn Draft.restore(edit self, discard: Discard) {
+  if discard.entry.id >= @first_id { @deck.restore(discard) }
 }
 
 fn Notebook.place(self) -> Place {
@@ -351,7 +366,10 @@ pub fn discard_card(stack: Stack, id: Int) -> Discard? {
 // the card's own burn, its discards went with it.
 pub fn restore_card(stack: Stack, discard: Discard) {
   if @piles.get(stack) is some(pile) and pile.discards.has(discard) {
-    change_deck(stack, it => it.restore(discard))
+    match stack {
+      :theory(at) => change_at(at, it => it.deck.restore(discard))
+      :draft => save(it => it.draft.restore(discard))
+    }
   }
 }
 

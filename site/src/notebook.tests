@@ -272,6 +272,12 @@ fn full_notebook() -> Notebook {
   }
 }
 
+fn replaced_draft() -> Draft {
+  var replaced = copy full_notebook().draft
+  replaced.start_from(two_step().burn())
+  replaced
+}
+
 test "salvaging sound work loses none of it" (written: List<Card>, discarded: u8, par: Size?) {
   var whole = Work { ..full_work(), deck: deck_of(written), par }
   whole.deck.discard(discarded)
@@ -280,7 +286,7 @@ test "salvaging sound work loses none of it" (written: List<Card>, discarded: u8
 
 // A new field stops this from compiling. Add it to its type's `salvage`, and to `full_work`.
 test "every saved field is salvaged" {
-  whole = Notebook { ..full_notebook(), shared_burn: meadow() }
+  whole = Notebook { ..full_notebook(), shared_burn: meadow(), draft: replaced_draft() }
   found = Notebook.salvage(Remains { text: json.encode(whole) })
   Notebook {
     burn_number: 7,
@@ -294,7 +300,8 @@ test "every saved field is salvaged" {
   expect work_by_burn == whole.work_by_burn
   expect work_by_shared_burn == whole.work_by_shared_burn
   expect work_by_shared_burn.keys() == [two_step(), meadow()] and shared_burn == meadow()
-  expect draft is Draft { name: "Ash", deck: Deck { entries: [_, _, _], next_id: 4 } }
+  expect draft
+    is Draft { name: "Two Step", deck: Deck { entries: [_, _, _], next_id: 7 }, first_id: 4 }
   expect work_by_burn.get(2) is some(Work {
     planting: _,
     study: Study {
@@ -343,6 +350,7 @@ test "damage costs only the part that it's in" {
     ("work_by_shared_burn/0/1/study/solved_in", ""),
     ("work_by_shared_burn/0/1/deck/entries/1", "/card/conditions/0/counts/0"),
     ("draft", ""),
+    ("draft/first_id", ""),
     ("draft/deck", ""),
     ("draft/deck/entries/1", "/card/conditions/0/counts/0"),
   )
@@ -687,4 +695,17 @@ test "damage to the draft's name costs only the name" {
   text = json.encode(full_notebook()).replace(`"Ash"`, each("[[]]", "0.5"))
   unnamed = Draft { deck: full_work().deck }
   expect read_notebook(text) == Notebook { ..full_notebook(), draft: unnamed, salvaged_from: text }
+}
+
+test "Undo still works in a replaced draft whose deck was damaged" {
+  var tree = json.parse(json.encode(Notebook { draft: replaced_draft() })).tree()
+  part = each("draft/deck", "draft/deck/next_id", "draft/first_id")
+  expect tree.put_at(steps_of(part), json.parse(`"ash"`).tree())
+  var found = copy read_notebook(tree.json())?.draft else panic("nothing was read")
+  found.deck.add(card_numbered(0))
+  for entry in copy found.deck.entries {
+    found.deck.discard(entry.id)
+    found.restore(Discard { entry, above: [] })
+    expect found.deck.entries.has(entry)
+  }
 }
