@@ -18,6 +18,10 @@ test "the guide opens and closes, and the plot's keys do nothing behind it" {
   expect tab.has_text(css("dialog"), "a trial, a clue or a wrong theory costs a move")
   expect tab.has_text(css("dialog"), "does the same as one that you've already submitted")
   expect tab.has_text(css("dialog"), "open the workshop with “Make a burn”")
+  expect tab.has_text(
+    css("dialog"),
+    "you've solved, the list also offers “Start a draft from this burn”",
+  )
   for key in ["a", "escape"] { tab.press(key) }
   expect tab.count(css("dialog")) == 0 and tab.is_visible("No trials yet")
 }

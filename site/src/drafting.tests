@@ -1,4 +1,5 @@
 // Starting a draft from a burn. The cases are those of the ticket "Start my draft from a burn".
+import json
 import test_tabs { BrowserTab, css, open_tab }
 import ./helpers {
   add_right_cards, address_of, burn_rows, go_to, heading, open_saved, open_workshop, submit_cards,
@@ -6,7 +7,7 @@ import ./helpers {
 }
 import ./rules/burns
 import ./rules/cards { Card }
-import ./rules/examples { card_a, card_f, two_step }
+import ./rules/examples { card_a, card_f, shared, two_step }
 
 with test_tabs
 
@@ -239,4 +240,118 @@ test "Undo still brings back the draft's card after a cancel, and a theory's car
   start_draft(tab)
   for label in ["Replace", "Undo", "Back to the plot"] { tab.click(label) }
   expect sentences(tab) == cinder_flat[..1]
+}
+
+test "a draft that this tab hasn't heard of is asked about too" {
+  tab = open_solved(1)
+  text = `{"work_by_burn":[[1,{"study":{"solved_in":2}}]],"draft":{"name":"Mine"}}`
+  tab.store(:local, "notebook", text, is_heard: false)
+  start_draft(tab)
+  expect tab.is_visible(question)
+  tab.click("Cancel")
+  expect tab.stored(:local, "notebook") == text
+}
+
+test "a draft that there was no room to save is asked about too" {
+  tab = open_solved(1)
+  tab.set_storage_full(true)
+  name_draft(tab, "Mine")
+  start_draft(tab)
+  for label in ["Cancel", "Make a burn"] { tab.click(label) }
+  expect draft_in(tab) == ("Mine", [])
+}
+
+fn name_draft(tab: BrowserTab, name: Str) {
+  open_workshop(tab)
+  tab.type("Name", name)
+  tab.click("Back to the plot")
+}
+
+test "a yes never copies the unsolved burn that another tab has gone to meanwhile" {
+  set_time_limit(2m)
+  first = open_solved(1)
+  name_draft(first, "Mine")
+  start_draft(first)
+  go_to(open_still("/"), "Whorl Ridge")
+  first.click("Replace")
+  expect draft_in(first) == ("Cinder Flat", cinder_flat)
+}
+
+test "a yes keeps the draft if another tab has started the burn over or removed it meanwhile" {
+  set_time_limit(3m)
+  first = open_still(address_of(shared("Ash", [card_f])))
+  solve(first, [card_f])
+  name_draft(first, "Mine")
+  start_draft(first)
+  second = open_still("/")
+  second.click("Burns")
+  for label in each(["Start this burn over", "Erase"], ["Remove this burn", "Remove"]) {
+    second.click(label)
+  }
+
+  first.click("Replace")
+  expect first.is_visible("That burn is no longer solved, so your draft was kept.")
+  first.click("Make a burn")
+  expect draft_in(first) == ("Mine", [])
+}
+
+fn saved_burns(tab: BrowserTab) -> Text {
+  var saved = json.parse(tab.stored(:local, "notebook") else panic("nothing is saved")).tree()
+  expect saved.remove_at(["draft"]) is not none
+  saved.json()
+}
+
+test "starting a draft and editing it changes nothing else in the save" {
+  set_time_limit(3m)
+  tab = open_still(address_of(two_step()))
+  for label in ["Clue", "Advance one season"] { tab.click(label) }
+  solve(tab, two_step().laws.cards)
+  before = saved_burns(tab)
+  start_draft(tab)
+  tab.type("Name", "Three Step")
+  tab.click(css(".sentence", showing: "Ashfern dies"))
+  for label in ["3 ferns", "Discard: {cinder_flat[0]}", "Undo", "New card"] { tab.click(label) }
+  tab.focus(css(".draft li:last-child > button"))
+  for key in ["space", "up", "space"] { tab.press(key) }
+  expect sentences(tab).size == 4 and saved_burns(tab) == before
+}
+
+test "a draft can be started, kept and replaced by keyboard" {
+  set_time_limit(2m)
+  tab = open_solved(1)
+  for is_asked in [false, true] {
+    tab.press_in("Burns", "enter")
+    for _ in 0..8 { tab.press("tab") }
+    expect tab.is_focused(offer)
+    tab.press("enter")
+    if is_asked {
+      tab.press("escape")
+      expect tab.is_focused(offer) and not tab.is_visible(question)
+      tab.press("space")
+      expect tab.is_focused("Cancel")
+      for key in ["tab", "enter"] { tab.press(key) }
+    }
+
+    expect tab.is_focused("Name") and draft_in(tab) == ("Cinder Flat", cinder_flat)
+    for key in ["x", "shift+tab", "enter"] { tab.press(key) }
+  }
+}
+
+test "the offer and its question fit a phone" {
+  set_time_limit(2m)
+  tab = open_still(address_of(shared("W".repeat(40), [card_f])))
+  tab.resize(360, 740)
+  solve(tab, [card_f])
+  name_draft(tab, "Mine")
+  tab.click("Burns")
+  list = tab.bounding_box(css("dialog[open]"))
+  for button in tab.bounding_boxes(css("dialog[open] footer button")) {
+    expect list.x <= button.x and button.x + button.width <= list.x + list.width
+  }
+
+  expect not tab.overflows_horizontally(css("dialog[open]"))
+  tab.click(offer)
+  expect not tab.overflows_horizontally(css("dialog.confirm"))
+  tab.click("Replace")
+  expect tab.value("Name") == "W".repeat(40) and not tab.overflows_horizontally(css("html"))
 }

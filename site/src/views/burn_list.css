@@ -9,6 +9,7 @@ li { margin: 0 }
 .ordinal { color: var(--primary-text); font: italic 1.2rem var(--font-heading) }
 b { font: 600 1.1rem var(--font-heading) }
 .offers { display: flex; flex-wrap: wrap; gap: 0.4rem; justify-content: end; margin-block: 0.4rem }
+.whole-line { flex-basis: 100% }
 
 /* A phone has no room for a score beside a name, so it goes underneath. */
 @media (max-width: 600px) {

@@ -37,7 +37,12 @@ pub view BurnList(on.close) {
       notebook.start_draft(place, may_replace: false) catch :draft_has_work {
         question = "Replace your draft?"
         detail = "Its name and cards will be erased, and those of {name} put in their place."
-        if not await dialog.confirm(question, detail: detail, accept: "Replace", is_destructive: true) {
+        if not await dialog.confirm(
+          question,
+          detail: detail,
+          accept: "Replace",
+          is_destructive: true,
+        ) {
           return
         }
 
@@ -108,7 +113,9 @@ pub view BurnList(on.close) {
     <footer>
       if @current is not none {
         if notebook.progress.solved_in is not none {
-          <button class="ghost" on.click={start_draft()}>"Start a draft from this burn"</button>
+          <button class="whole-line" on.click={start_draft()}>
+            "Start a draft from this burn"
+          </button>
         }
         <button class="ghost" on.click={start_over()}>"Start this burn over"</button>
       }

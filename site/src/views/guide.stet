@@ -40,6 +40,11 @@ pub view Guide(on.close) {
       "To invent laws of your own, open the workshop with “Make a burn”, in the list of burns. It gives "
       "you a link to send to a friend."
     </p>
+    <p>
+      "While you're on a burn that you've solved, the list also offers “Start a draft from this burn”. "
+      "That copies its name and laws into the workshop for you to vary, and asks before it replaces a "
+      "draft with work in it. It costs no move, and the burn stays as it is."
+    </p>
     <details>
       <summary>"Keys"</summary>
       <p>"On the plot, the arrow keys choose a cell and Space plants it."</p>
