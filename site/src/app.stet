@@ -19,6 +19,11 @@ import ./notebook
 claim before notebook.start_over(_) { dialog.confirm returned true }
 claim before notebook.remove_burn(_) { dialog.confirm returned true }
 
+// Nor is a draft that has work in it replaced.
+claim before notebook.start_draft(_, may_replace) {
+  not may_replace or dialog.confirm returned true
+}
+
 view Page() {
   var listener = shortcuts.Listener()
 

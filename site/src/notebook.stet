@@ -122,12 +122,30 @@ fn Draft.has_work(self) -> Bool {
 }
 
 fn Draft.start_from(edit self, source: Burn) {
+  claim @name == source.name and @deck.theory() == source.laws
+
+  // Every id that the old draft handed out is an earlier draft's now, and no new card's is.
+  claim @first_id == old @deck.next_id and every it in @deck.entries { it.id >= @first_id }
+
   (@name, @first_id) = (source.name, @deck.next_id)
   @deck.clear()
-  for law in source.laws.cards { @deck.add(law) }
+  for at, law in source.laws.cards {
+    invariant @deck.entries.size == at and @deck.next_id >= @first_id
+    invariant every i, it in @deck.entries {
+      it.card == source.laws.cards[i] and it.id >= @first_id
+    }
+
+    @deck.add(law)
+  }
 }
 
 fn Draft.restore(edit self, discard: Discard) {
+  claim if discard.entry.id < old @first_id {
+    identical(self, old self)
+  } else {
+    any it in @deck.entries { it.id == discard.entry.id }
+  }
+
   if discard.entry.id >= @first_id { @deck.restore(discard) }
 }
 
@@ -178,7 +196,35 @@ fn Notebook.remove(edit self, removed: SharedBurn) {
 }
 
 fn Notebook.start_draft(edit self, from: Place, may_replace: Bool) fails Refusal {
-  // The draft would give away an unsolved burn's secret laws.
+  spec is_solved = match from {
+    :numbered(number) => (old @work_by_burn).get(number)?.study.solved_in is not none
+    :shared(shared) => (old @work_by_shared_burn).get(shared)?.study.solved_in is not none
+  }
+
+  spec is_empty = old @draft.deck.entries.size == 0 and unicode.trim(old @draft.name) == ""
+  claim succeeds == (is_solved and (is_empty or may_replace))
+  claim (fails :unsolved) == not is_solved
+  claim if succeeds and from is :numbered(number) {
+    @draft.name == burns.numbered(number).name
+      and @draft.deck.theory() == burns.numbered(number).laws
+  }
+
+  // Sharing the new draft gives the very burn that it came from, and so that burn's link.
+  claim if succeeds and from is :shared(shared) {
+    @draft.name == shared.name
+      and @draft.deck.theory() == shared.laws
+      and sharing.share(@draft.name, @draft.deck.theory()) returns again
+      and again == shared
+  }
+
+  // No secret law is given away, no draft is lost unasked, and nothing but the draft ever changes.
+  claim if not is_solved or not (is_empty or may_replace) { identical(self, old self) }
+  claim identical(self, Notebook { ..old self, draft: @draft })
+
+  if from is :shared(shared) {
+    proof sharing.a_burn_can_be_shared_again(shared)
+  }
+
   if @work_at(from)?.study.solved_in is none { fail Refusal.unsolved }
   if @draft.has_work() and not may_replace { fail Refusal.draft_has_work }
   @draft.start_from(from.burn())
