@@ -6,7 +6,7 @@ A puzzle in a web page. After a grass fire, three invented plants come back by s
 2. **Write rule cards,** such as "Ashfern sprouts beside exactly 2 ferns." Each shows the evidence for and against it, and the field notes list all that you've seen.
 3. **Submit your theory,** and watch it grow beside the truth over a whole hillside. If it's wrong, you're shown one patch where it fails.
 
-There are six charted burns, and then wild ones up to Wild Burn 999, whose laws are generated. You can also make a burn of your own in the workshop, and send it to a friend as a link. Your work is saved in the browser. "How to play" lists the keys.
+There are six charted burns, and then wild ones up to Wild Burn 999, whose laws are generated. You can also make a burn of your own in the workshop, afresh or from one that you've solved, and send it to a friend as a link. Your work is saved in the browser. "How to play" lists the keys.
 
 It's written in Stet, whose pages are experimental. It has been tried only in Chromium, and these commands need Node 22.15 or later.
 
@@ -68,7 +68,7 @@ A *situation* is what a cell holds, and how many of each plant are among its six
 
 ## What's proved
 
-These are proved of the code in site/src/rules, and of the notebook's two methods that go to a burn and remove one, for every call that returns.
+These are proved of the code in site/src/rules, and of the notebook's methods that go to a burn, remove one, start a draft from one and put a draft's card back, for every call that returns.
 
 **Growing**
 
@@ -111,7 +111,14 @@ These are proved of the code in site/src/rules, and of the notebook's two method
 - A burn's code has at most 400 letters, digits, hyphens and underscores, and opens exactly that burn. A text that opens a burn is that burn's one code, and no text makes the reader panic. That a code which is cut short or changed isn't another burn's is only tested.
 - Going to a burn changes no burn's work, nor the draft, and a shared burn that's new joins the end of the list with no work. Removing one erases it, and leaves the draft and every other burn's work alone. The page also notes a numbered burn's par as you leave it, which is only tested.
 
-One thing is proved of the whole page, by Stet's experimental model of pages: the steps that start a burn over and remove one are taken only after a yes in a dialog.
+**Starting a draft**
+
+- A draft is started from a burn if, and only if, that burn is solved, and either the draft has no work or the player has agreed to replace it. Otherwise nothing changes.
+- The new draft has the burn's name, and just its laws, in their order. Nothing else in the notebook changes. That later edits leave the burns alone is only tested.
+- Sharing a draft that has just been started from a shared burn gives that very burn, and so its code.
+- The new draft begins at the id that the old one had counted up to. A card with a lower id is never put back, and any other is. That Undo goes by this is only tested.
+
+One thing is proved of the whole page, by Stet's experimental model of pages: the steps that start a burn over, remove one, and start a draft over one that has work are taken only after a yes in a dialog.
 
 The other proofs stop at the rules. They don't say that the page hands a rule the right theory, laws and par, or that it draws, obeys and saves the answer.
 
@@ -133,6 +140,7 @@ A save is checked as it's read: that each burn number is from 1 to 999, that no 
 - That the plot gives nothing away before a trial, and that the patch changes nothing else in a hillside's sowing.
 - That damage to a code is noticed. Two codes are tried cut at every length, and with each character changed to every other. Three codes are pinned, so that old links go on opening.
 - That a link is followed once, that the list keeps its order after a removal, and that the workshop shows the right marks, message, link and hillside. The hillside's cells are read from their pixels, and compared with a plain model and with a solved Cinder Flat's.
+- That "Start a draft from this burn" is offered just on a solved burn, asks its question, and opens the workshop at season 0. It's tried by keyboard, at 360 px, with the storage full, and while another tab changes the burn or the draft.
 - That every secret law makes a difference, in the charted burns, the first eight wild ones, and wild laws from generated seeds.
 
 Par comes from a formula, and hasn't been tried on players.
