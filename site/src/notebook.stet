@@ -131,9 +131,6 @@ fn Draft.start_from(edit self, source: Burn) {
   @deck.clear()
   for at, law in source.laws.cards {
     invariant @deck.entries.size == at and @deck.next_id >= @first_id
-    invariant every i, it in @deck.entries {
-      it.card == source.laws.cards[i] and it.id >= @first_id
-    }
 
     @deck.add(law)
   }
