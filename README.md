@@ -68,7 +68,7 @@ A *situation* is what a cell holds, and how many of each plant are among its six
 
 ## What's proved
 
-These are proved of the code in site/src/rules, and of the notebook's methods that go to a burn, remove one, start a draft from one and put a draft's card back, for every call that returns.
+The proofs cover the game's rules, which are in site/src/rules and site/src/notebook.stet. **The page around them is only tested:** that it hands a rule the right theory, laws, par and yes or no, and that it draws, obeys and saves the answer. Nor do the proofs rule out a crash, except in reading a link.
 
 **Growing**
 
@@ -89,8 +89,8 @@ These are proved of the code in site/src/rules, and of the notebook's methods th
 
 - A burn starts at no moves, and with no theory submitted. Until it's solved, a new trial and a clue cost one each. Repeating a trial is free, and there's one clue for each law.
 - Until a burn is solved, a theory costs exactly one move if it's wrong, and differs in effect from all that have been submitted there. Any other is free. Submitting adds just that theory's effect to those, and none is forgotten.
-- A theory's price says just whether the burn is solved and, if not, whether that effect has been submitted. One that's priced as free costs nothing.
-- An unsolved burn that has no count of what theories have cost, as in an older save, has a move for each trial, patch and clue.
+- A theory is priced as free just when the burn is solved, or one with the same effect has been submitted there. It then costs nothing.
+- In a save from before theories were charged for, an unsolved burn has a move for each trial, patch and clue.
 - Submitting records the theory as the last one judged, and records the patch that the judge gave it. A trial, a clue or a submission loses no earlier trial, clue or patch.
 - Submitting solves a burn just when the theory is right. From then on its count of moves is the one that it was solved in, which no later trial, clue or submission changes.
 - A burn's moves are never negative.
@@ -100,15 +100,15 @@ These are proved of the code in site/src/rules, and of the notebook's methods th
 **Cards**
 
 - A theory is ready to submit just when it has a card, and every condition has a count.
-- Adding, editing, discarding or putting back a card changes no other card, as long as their ids differ. A new card gets an id of its own, and the count that ids come from never goes back.
+- Adding, editing, discarding or putting back a card changes no other card. This relies on each card having its own id, which a new card is proved to get, and a saved one is checked for.
 - A card is called contradicted just when it decides a finding wrongly. One that's called impossible or overruled decides no situation.
 
 **Shared burns**
 
 - A card is found to make a difference if, and only if, taking it out alone changes some situation.
-- A draft can be shared if, and only if, it passes all four checks, and otherwise the flaw that's given is the first. The burn has the draft's trimmed name and its cards in their order, with each card's counts put in order.
+- A draft can be shared if, and only if, it passes all four checks, and otherwise you're told the first that fails. The burn has the draft's trimmed name and its cards in their order, with each card's counts put in order.
 - Every shared burn, however it came, has a name of 1 to 40 characters and 1 to 8 finished laws, each of which makes a difference.
-- A burn's code has at most 400 letters, digits, hyphens and underscores, and opens exactly that burn. A text that opens a burn is that burn's one code, and no text makes the reader panic. That a code which is cut short or changed isn't another burn's is only tested.
+- A burn's code has at most 400 letters, digits, hyphens and underscores, and opens exactly that burn. No other text opens that burn, and no text can crash the code that reads links. That a code which is cut short or changed isn't another burn's is only tested.
 - Going to a burn changes no burn's work, nor the draft, and a shared burn that's new joins the end of the list with no work. Removing one erases it, and leaves the draft and every other burn's work alone. The page also notes a numbered burn's par as you leave it, which is only tested.
 
 **Starting a draft**
@@ -116,11 +116,13 @@ These are proved of the code in site/src/rules, and of the notebook's methods th
 - A draft is started from a burn if, and only if, that burn is solved, and either the draft has no work or the player has agreed to replace it. Otherwise nothing changes.
 - The new draft has the burn's name, and just its laws, in their order. Nothing else in the notebook changes. That later edits leave the burns alone is only tested.
 - Sharing a draft that has just been started from a shared burn gives that very burn, and so its code.
-- The new draft begins at the id that the old one had counted up to. A card with a lower id is never put back, and any other is. That Undo goes by this is only tested.
+- A card that counts as an earlier draft's is never put back in the draft, and any other is. That the old draft's cards do count that way, and so that Undo can't bring them back, is only tested.
 
-One thing is proved of the whole page, by Stet's experimental model of pages: the steps that start a burn over, remove one, and start a draft over one that has work are taken only after a yes in a dialog.
+**Asking first**
 
-The other proofs stop at the rules. They don't say that the page hands a rule the right theory, laws and par, or that it draws, obeys and saves the answer.
+This is the one proof about the page itself, and it relies on Stet's experimental model of pages.
+
+- "Start this burn over" and "Remove this burn" go ahead only after a yes in a dialog, and only a yes gives permission to replace a draft that has work. It's only tested that the question is about the right burn, that the permission reaches the draft's rule unchanged, and that nothing else on the page erases work.
 
 ## What's checked as it runs
 
