@@ -39,3 +39,58 @@ The first three are gaps that README.md names.
 ### What's called proved
 
 Two slips, made together in a scratch copy, left all 156 claims proved. One replaced a draft that had work without asking. The other restarted the new draft's card ids, so that Undo could no longer tell an old card from a new one. The committed code has neither slip, but README.md read as if both were ruled out, so it's corrected in the next commit.
+
+## 2027-01-08, second review, at fb0b0a8
+
+Five bugs. The first two come in ordinary play, at some screen sizes, and the rest are rare. The two above weren't tried again, since no code has changed.
+
+**Tried,** on the site that `stet release` writes, in Chromium, with a mouse, keys and emulated touch. These held up:
+
+- The evidence and tallies of 75 random cards, against a separate model, and scrolling through all 336 field notes at three widths.
+- Reordering cards by drag, tap and keys, changing burn with a card held, and 25 random runs of discards and Undo.
+- Double clicks on Advance, Submit, Discard and "Next burn", and typing a name with an input method.
+- Back and Forward after a link, going Back to a page whose save has changed, a browser restart, and blocked storage.
+- A hillside left running for 1,400 seasons.
+- All 993 wild burns, in a scratch test. Every law makes a difference, and no two burns have the same cards.
+
+### Bugs
+
+**1. After a trial, the plot jumps under the pointer, and cells that weren't aimed at are planted.**
+
+- Input: with no save, on a 768 × 1024 touch screen or in a 700 × 900 window, press "Advance one season". Drag straight across the third row of "Your planting", 3 px below the cells' middles.
+- Right answer: six ferns in the third row, and no other change, as at 1366 × 768.
+- What it did: the plot moved up about 20 px at the press. Five cells of the fourth row were planted too, one over its emberbell. Likewise, one tap a little below a cell's middle, slipping 2 px sideways, planted two cells. "Undo planting" takes it back, but a player who misses it pays for a trial that they didn't mean.
+- With that first trial, the plot moved at widths of about 696–768 and 1092–1164 px by touch. By mouse it moved at 672–732 px, and by 10 px at 1056–1116.
+
+**2. On a phone, a tap on a cell can also press "Plant what grew", which replaces the planting.**
+
+- Input: with no save, on a 390 × 664 touch screen, press "Advance one season". Without scrolling, tap the first cell of row 1, then of row 4, then of row 1, then of row 4.
+- Right answer: two ferns are planted and pulled up, which leaves trial 1's planting.
+- What it did: on the last tap, "Plant what grew" appeared under the finger and was pressed. The planting became the next season's, with three new ferns and a smokepuff gone. "Undo planting" takes it back. The same happened with row 7 at 390 × 800, and row 6 at 412 × 780.
+
+**3. A tab can stop saving until it's reloaded, though the storage has room again.**
+
+- Input: in tab A, write Cinder Flat's laws, fill local storage with other keys, and submit. It says "Your changes couldn't be saved on this device." Delete those keys. Take a clue in a new tab B, and close it. In tab A, dismiss the notice, take a clue, and reload.
+- Right answer: the solved burn is saved once there's room, as it is without tab B. Failing that, the player is told that their new move wasn't saved either.
+- What it did: tab A saved nothing more, and gave no new notice. After the reload the burn was unsolved.
+
+**4. After the browser's graphics are reset, the hillsides stay blank until a reload.**
+
+- Input: solve Cinder Flat, look at the hillside, and go back to the plot. Reset the graphics, as a driver's crash would. Here that was DevTools' `Browser.crashGpuProcess`, in a Chromium started with `--enable-gpu --use-angle=swiftshader --enable-unsafe-swiftshader --ignore-gpu-blocklist --enable-gpu-rasterization`. Wait 6 seconds, and open "Hillside".
+- Right answer: the pictures are drawn again, as they are after a reload.
+- What it did: the plots, the plants' icons and the banner went blank. Both hillsides were then empty while the seasons counted on, with no message. No work was lost.
+
+**5. With a doubled slash in the page's address, a link is followed at every reload.**
+
+- Input: open the site's address with `//#AwgAAADAAABgdAAAFoNUd28gU3RlcA774378a4` as its path and code, on a server that serves the page there, as Python's `http.server` does. Remove Two Step, and reload.
+- Right answer: Cinder Flat, with no shared burn. README.md says that a link "is followed once, and then leaves the address bar".
+- What it did: the code stayed in the address, and the reload opened Two Step again. The link that the page offers has the doubled slash too.
+
+### For the owner to decide
+
+- **On a phone, a trial's result is out of sight.** At 390 × 664, "One season later" is wholly below the screen after "Advance one season", and the page doesn't scroll to it. The button bar then takes a quarter of the screen.
+- **A double click on "Clue" costs two moves,** and holding Enter on it buys every clue. Neither can be undone.
+- **Starting over gives three stars for nothing.** Cinder Flat, started over and given the same cards, was "Solved in 0 moves". The rules allow it, so stars needn't show how a burn was first worked out.
+- **"Your theory matches the truth" stays after the cards are changed to wrong ones.** A failed verdict says "The theory that you last submitted" in that case, but a passed one doesn't.
+- **130 of the 993 wild burns fail the generator's own test for a lively hillside,** and the first, Wild Burn 7, is one. README.md accepts dull burns, but doesn't say how many.
+- **The released site works only at the top of a host.** Served from a folder, it says just "This page did not load fully." README.md doesn't say so.
