@@ -1,0 +1,52 @@
+// A press does what it was aimed at, and no more.
+import test_tabs { BrowserTab, css, open_blank_tab, wait }
+import ./helpers { cell_point, read_plot }
+
+with test_tabs
+
+type Pointer = mouse | finger
+
+fn open_window(pointer: Pointer, width: Int, height: Int) -> BrowserTab {
+  tab = open_blank_tab()
+  if pointer == :finger { tab.add_touch_screen() }
+  tab.resize(width, height)
+  tab.visit("/")
+  tab.set_frame_rate(4)
+  tab
+}
+
+// A hand aims at a place on the page, and doesn't follow the plot if that moves.
+fn aim_at(tab: BrowserTab, column: Int, row: Int) -> (F64, F64) {
+  (plot, page) = (tab.bounding_box(css("#planting")), tab.bounding_box(css("body")))
+  (x, y) = cell_point(tab, "#planting", column, row)
+  (plot.x - page.x + x, plot.y - page.y + y)
+}
+
+fn tap_at(tab: BrowserTab, point: (F64, F64)) {
+  tab.finger_down(css("body"), point.0, point.1)
+  tab.finger_up()
+}
+
+fn lowest_row_in_view(tab: BrowserTab) -> Int {
+  bar = tab.bounding_box(css(".actions"))
+  [0, 1, 2, 3, 4, 5, 6].last_where(row => aim_at(tab, 0, row).1 < bar.y) else panic("no row shows")
+}
+
+fn score(tab: BrowserTab) -> Text { tab.texts(css("#scoreline"))[0].split_text(" · ").list()[1] }
+
+test "taps that bring back a trial's planting don't also plant what grew" {
+  set_time_limit(2m)
+  (width, height) = each((390, 664), (390, 800), (412, 780))
+  tab = open_window(:finger, width, height)
+  tab.tap("Advance one season")
+  top = aim_at(tab, 0, 0)
+  tap_at(tab, top)
+  lowest = aim_at(tab, 0, lowest_row_in_view(tab))
+  for point in [lowest, top, lowest] { tap_at(tab, point) }
+  expect tab.attribute("Trial 1", "aria-pressed") == "true" and score(tab) == "1 move"
+  wait(1s)
+  tab.tap("Plant what grew")
+  wait(1s)
+  expect read_plot(tab, "#planting")
+    == ["..f...", ".ff...", "..f...", "....b.", ".f...b", ".f..p.", "..f..."]
+}
