@@ -50,3 +50,29 @@ test "taps that bring back a trial's planting don't also plant what grew" {
   expect read_plot(tab, "#planting")
     == ["..f...", ".ff...", "..f...", "....b.", ".f...b", ".f..p.", "..f..."]
 }
+
+test "whatever comes under a finger that's on the plot, lifting it presses nothing" {
+  set_time_limit(2m)
+  (width, height) = each((390, 800), (768, 1024))
+  tab = open_window(:finger, width, height)
+  for row in 0..=lowest_row_in_view(tab) {
+    (x, y) = aim_at(tab, 3, row)
+    tab.finger_down(css("body"), x, y)
+
+    // The list's buttons cover the plot.
+    tab.press_in("Burns", "enter")
+    before = tab.screen()
+    tab.finger_up()
+    expect tab.screen() == before
+    tab.press("escape")
+  }
+}
+
+test "after a tap on the plot, the keys plant there too" {
+  tab = open_window(:finger, 768, 1024)
+  tab.tap("Emberbell")
+  tap_at(tab, aim_at(tab, 0, 0))
+  for key in ["right", "space"] { tab.press(key) }
+  wait(1s)
+  expect read_plot(tab, "#planting", rows: 1) == ["bb...."]
+}
