@@ -41,6 +41,10 @@ A *situation* is what a cell holds, and how many of each plant are among its six
 - A negative score is damage. It costs only the score, so the burn is unsolved, with the rest of its work.
 - A burn's laws and par never change, since saves rely on them. That goes for dull wild burns too, so more variety has to come as new burns.
 
+### Presses
+
+- A tap or a stroke on the plot changes only the cells that it touches. It presses nothing else, even a button that has come under the finger.
+
 ### Making and sharing a burn
 
 - "Make a burn", in the list of burns, opens the workshop, which has your one draft: a name and rule cards. It's saved as you work, and has no findings, clues or moves. One hillside grows by its cards from the usual sowing, and changing them rewinds it. A tab that's reloaded in the workshop stays there.

@@ -68,10 +68,12 @@ test "whatever comes under a finger that's on the plot, lifting it presses nothi
   }
 }
 
-test "after a tap on the plot, the keys plant there too" {
-  tab = open_window(:finger, 768, 1024)
+test "a tap gives the plot the keys, and doesn't scroll to it" {
+  tab = open_window(:finger, 390, 664)
   tab.tap("Emberbell")
+  before = tab.bounding_box(css("#planting"))
   tap_at(tab, aim_at(tab, 0, 0))
+  expect tab.bounding_box(css("#planting")) == before
   for key in ["right", "space"] { tab.press(key) }
   wait(1s)
   expect read_plot(tab, "#planting", rows: 1) == ["bb...."]

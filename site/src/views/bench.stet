@@ -1,4 +1,5 @@
 // The test plot and its tools.
+import browser
 import icons { Icon }
 import ../notebook
 import ../paint/bed { Bed }
@@ -69,6 +70,12 @@ view Seedling(cell: Cell, shortcut: Int, children: view()) {
   </button>
 }
 
+fn focus_plot() {
+  if document.get_element_by_id("planting") is some(plot) {
+    plot.focus(prevent_scroll: true, focus_visible: false)
+  }
+}
+
 view Planting() {
   live situation_count = study.situations_in(notebook.planting).size
 
@@ -97,6 +104,9 @@ view Planting() {
       on.pointerup={trowel.lift(event)}
       on.pointercancel={trowel.lift(event)}
       on.pointerleave={trowel.leave(event)}
+      // A tap would end in a click on whatever is under the finger by then, so it's given none.
+      // That click is also what would have focused the plot.
+      on.touchend.prevent={focus_plot()}
       on.keydown={trowel.move_cursor(event)}
       on.keydown.space.prevent={trowel.plant_at_cursor()}
     />
