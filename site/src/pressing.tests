@@ -78,3 +78,39 @@ test "a tap gives the plot the keys, and doesn't scroll to it" {
   wait(1s)
   expect read_plot(tab, "#planting", rows: 1) == ["bb...."]
 }
+
+fn stroke(tab: BrowserTab, pointer: Pointer, from: (F64, F64), to: (F64, F64)) {
+  match pointer {
+    :mouse => {
+      tab.point_at(css("body"), from.0, from.1)
+      tab.pointer_down()
+      tab.point_at(css("body"), to.0, to.1)
+      tab.pointer_up()
+    }
+    :finger => {
+      tab.finger_down(css("body"), from.0, from.1)
+      tab.finger_move(css("body"), to.0, to.1)
+      tab.finger_up()
+    }
+  }
+}
+
+test "after a trial, a stroke across one row plants just that row" {
+  set_time_limit(2m)
+  (pointer, width, height) = each(
+    (Pointer.finger, 768, 1024),
+    (Pointer.finger, 1133, 744),
+    (Pointer.mouse, 700, 900),
+    (Pointer.mouse, 1080, 800),
+    (Pointer.mouse, 1366, 768),
+  )
+  tab = open_window(pointer, width, height)
+  tab.click("Advance one season")
+  before = tab.bounding_box(css("#planting"))
+  ((left, middle), (right, _)) = (aim_at(tab, 0, 2), aim_at(tab, 5, 2))
+  stroke(tab, pointer, (left, middle + 3.0), (right, middle + 3.0))
+  wait(1s)
+  expect read_plot(tab, "#planting")
+    == ["......", ".ff..p", "ffffff", "....b.", ".f...b", "....p.", "..f..."]
+  expect tab.bounding_box(css("#planting")) == before
+}
