@@ -1,6 +1,6 @@
 // A press does what it was aimed at, and no more.
-import test_tabs { BrowserTab, css, open_blank_tab, wait }
-import ./helpers { cell_point, read_plot }
+import test_tabs { BoundingBox, BrowserTab, css, open_blank_tab, wait }
+import ./helpers { add_card, cell_point, read_plot }
 
 with test_tabs
 
@@ -113,4 +113,35 @@ test "after a trial, a stroke across one row plants just that row" {
   expect read_plot(tab, "#planting")
     == ["......", ".ff..p", "ffffff", "....b.", ".f...b", "....p.", "..f..."]
   expect tab.bounding_box(css("#planting")) == before
+}
+
+// The page's height counts too. If it shrinks while it's scrolled to its end, everything moves.
+fn layout_at_each_width(tab: BrowserTab) -> List<(Int, List<BoundingBox>)> {
+  widths = List.filled_by(24, step => 360 + 36 * step) + [601, 981, 1280, 1920]
+  widths.map(width => {
+    tab.resize(width, 1200)
+    (width, tab.bounding_boxes(css("body, .plot, .actions")))
+  })
+}
+
+test "at any width, nothing that's planted or pointed at moves the plots or the bar below them" {
+  set_time_limit(5m)
+  tab = open_window(each(Pointer.mouse, Pointer.finger), 1920, 1200)
+
+  // This card gets most cells wrong, which makes for long captions and readings.
+  add_card(tab, "Smokepuff sprouts", "bells", ["0 bells", "1 bell", "2 bells"])
+  tab.click("Advance one season")
+  tab.point_at(css("body"), 1.0, 1.0)
+  after_trial = layout_at_each_width(tab)
+  for (label, keys, reading) in [
+    ("Clear plot", "", "A cell's fate depends on"),
+    ("Trial 1", "right", "Bare ground beside no plants"),
+    ("Trial 1", "right right right 2 space right 3 space down left", "1 fern, 1 bell and 1 puff"),
+  ] {
+    tab.press_in(label, "enter")
+    tab.focus(css("#planting"))
+    for key in keys.words() { tab.press(key) }
+    for at, layout in layout_at_each_width(tab) { expect layout == after_trial[at] }
+    expect tab.has_text(css("#reading"), reading)
+  }
 }
