@@ -145,3 +145,21 @@ test "at any width, nothing that's planted or pointed at moves the plots or the 
     expect tab.has_text(css("#reading"), reading)
   }
 }
+
+fn press(tab: BrowserTab, pointer: Pointer, label: Str) {
+  if pointer == :finger { tab.tap(label) } else { tab.click(label) }
+}
+
+test "a double click or tap on Clue buys one, and a press a second later buys another" {
+  (pointer, width, height) = each((Pointer.mouse, 1280, 800), (Pointer.finger, 390, 664))
+  tab = open_window(pointer, width, height)
+  match pointer {
+    :mouse => tab.double_click("Clue")
+    :finger => for _ in 0..2 { tab.tap("Clue") }
+  }
+
+  expect tab.count(css(".clues p")) == 1 and score(tab) == "1 move"
+  wait(1s)
+  press(tab, pointer, "Clue")
+  expect tab.count(css(".clues p")) == 2 and score(tab) == "2 moves"
+}
