@@ -163,3 +163,20 @@ test "a double click or tap on Clue buys one, and a press a second later buys an
   press(tab, pointer, "Clue")
   expect tab.count(css(".clues p")) == 2 and score(tab) == "2 moves"
 }
+
+test "a burst of presses on anything that costs a move costs just one" {
+  set_time_limit(2m)
+  label = each("Clue", "Advance one season", "Submit and grow the hillside")
+  (count, gap) = each((2, 0ms), (2, 450ms), (5, 200ms))
+  tab = open_window(:mouse, 1280, 800)
+  add_card(tab, "Ashfern sprouts", "ferns", ["2 ferns"])
+  button = tab.bounding_box(label)
+  tab.point_at(css("body"), button.x + 10.0, button.y + 10.0)
+  for _ in 0..count {
+    tab.pointer_down()
+    tab.pointer_up()
+    wait(gap)
+  }
+
+  expect score(tab) == "1 move"
+}
