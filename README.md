@@ -45,6 +45,7 @@ A *situation* is what a cell holds, and how many of each plant are among its six
 
 - A tap or a stroke on the plot changes only the cells that it touches. It presses nothing else, even a button that has come under the finger.
 - The plot stays still while you plant, at every width from 360 px up. The bar of buttons below it is always one line, so it never grows over the plot.
+- A double click or tap on "Clue" buys one clue. A press there does nothing if it comes within 0.6 seconds of the one before.
 
 ### Making and sharing a burn
 

@@ -1,5 +1,5 @@
 // Steps and questions that the page tests share.
-import test_tabs { BrowserTab, css, open_blank_tab }
+import test_tabs { BrowserTab, css, open_blank_tab, wait }
 import ./rules/cards { Card }
 import ./rules/link
 import ./rules/sharing { SharedBurn }
@@ -87,6 +87,12 @@ pub fn add_card(tab: BrowserTab, change: Str, counted: Str, counts: [Str]) {
   tab.type("What happens", change)
   tab.type("What condition 1 counts", counted)
   for count in counts { tab.click(count) }
+}
+
+// A press that came straight after another would be the rest of a double click.
+pub fn take_clue(tab: BrowserTab) {
+  wait(1s)
+  tab.click("Clue")
 }
 
 pub fn submit_cards(tab: BrowserTab) { tab.click("Submit and grow the hillside") }

@@ -54,7 +54,7 @@ test "a link is followed once, finds its work again, and is another burn in anot
   set_time_limit(2m)
   tab = open_tab(address_of(two_step()))
   expect tab.address() == "/"
-  for _ in 0..2 { tab.click("Clue") }
+  for _ in 0..2 { helpers.take_clue(tab) }
   expect tab.texts(css(".clues p"))[1] == "Smokepuff sprouts. Count the bells and ferns."
   go_to(tab, "Whorl Ridge")
   tab.reload()

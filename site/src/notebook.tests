@@ -191,7 +191,7 @@ fn take_step(tab: BrowserTab, step: Step, place: Site, edit tally: Tally) {
       tally.trials += 1
     }
     :clue => if tally.clues < place.laws {
-      tab.click("Clue")
+      helpers.take_clue(tab)
       tally.clues += 1
     }
     :wrong_theory | :other_wrong_theory => {
@@ -476,7 +476,7 @@ test "the damaged text is kept even if the first save finds the storage full" wi
   tab = open_saved(text)
   for is_full in [true, false] {
     tab.set_storage_full(is_full)
-    tab.click("Clue")
+    helpers.take_clue(tab)
   }
 
   expect tab.stored(:local, "notebook.unread") == text
@@ -511,7 +511,7 @@ test "a save that isn't read as it stands is reported once, and a copy is kept" 
 
   for has_no_room in [is_full, false] {
     tab.set_storage_full(has_no_room)
-    tab.click("Clue")
+    helpers.take_clue(tab)
   }
 
   expect tab.count(css(".toasts > *"), showing: damage_notice) == notices

@@ -1,5 +1,5 @@
 import test_tabs { css, open_blank_tab, open_tab }
-import ../helpers { add_card, add_right_cards, go_to, open_saved, submit_cards }
+import ../helpers { add_card, add_right_cards, go_to, open_saved, submit_cards, take_clue }
 
 with test_tabs
 
@@ -15,7 +15,7 @@ test "a trial, a clue and a wrong theory each cost a move" {
   }
 
   expect tab.texts(css("#scoreline")) == ["Find 3 secret laws · 3 moves · par 5"]
-  for _ in 0..2 { tab.click("Clue") }
+  for _ in 0..2 { take_clue(tab) }
   expect tab.is_disabled("Clue")
 }
 
@@ -27,7 +27,7 @@ test "each burn keeps its own work" {
   submit_cards(tab)
   tab.click("Next burn")
   expect tab.is_disabled("Undo planting") and tab.count(css(".sentence")) == 0
-  for _ in 0..2 { tab.click("Clue") }
+  for _ in 0..2 { take_clue(tab) }
   tab.reload()
   expect tab.texts(css("#scoreline")) == ["Find 4 secret laws · 2 moves · par 6"]
   tab.click("Burns")

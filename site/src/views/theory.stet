@@ -8,7 +8,14 @@ import ../rules/wording { amount }
 import ../screens
 import ./card_stack { CardStack, new_card }
 
-fn take_clue() {
+// This goes by the time, since not every browser counts a double tap's clicks.
+const double_press_ms = 600.0
+var clue_pressed_at: F64? = none
+
+fn take_clue(event: PointerEvent) {
+  is_repeat = @clue_pressed_at is some(last) and event.time_stamp - last < double_press_ms
+  @clue_pressed_at = event.time_stamp
+  if is_repeat { return }
   notebook.take_clue()
   Window.scroll_into_view("clues")
 }
@@ -30,7 +37,7 @@ pub view TheoryPanel() {
         class="ghost"
         data-tip={if @is_solved { "Free, now that this burn is solved" } else { "Costs a move" }}
         disabled={notebook.progress.clues >= notebook.burn.laws.cards.size}
-        on.click={take_clue()}
+        on.click={take_clue(event)}
       >
         <Icon name={icons.lightbulb}/>"Clue"
       </button>

@@ -83,7 +83,8 @@ test "going over par loses a star" {
   tab = open_tab("/")
   for column in 0..3 {
     click_cell(tab, column, 0)
-    for label in ["Advance one season", "Clue"] { tab.click(label) }
+    tab.click("Advance one season")
+    helpers.take_clue(tab)
   }
 
   add_right_cards(tab)
