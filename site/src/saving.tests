@@ -1,4 +1,5 @@
 // Work is saved whenever there's room, and the player is told of any that isn't.
+import random
 import test_tabs { BrowserTab, css, open_tab }
 import ./helpers { add_card, add_right_cards, heading, submit_cards, take_clue }
 
@@ -61,4 +62,52 @@ test "the page says that changes aren't being saved for as long as they aren't" 
 
   tab.reload()
   expect sentences(tab) == [2, 3, 4, 5].map(count => "Ashfern dies beside exactly {count} ferns.")
+}
+
+type Step = write(tab: Int) | fill | free | reload(tab: Int)
+
+// Each tab writes cards of its own, so that one's work can't pass for the other's.
+fn sentence_of(writer: Int) -> Text { "Ashfern sprouts beside exactly {writer + 2} ferns." }
+
+// The model is written from the README's rules. A run takes too long to make the seed a parameter.
+test "whatever two tabs do as the room comes and goes, no work is unsaved or lost without a word" {
+  set_time_limit(5m)
+  var rng = random.new(each(1..=3))
+  tabs = [open_still(), open_still()]
+  var saved = List<Text>(), pending = List.filled(2, List<Text>()), is_full = false, losses = 0
+  steps: List<Step> = [
+    :write(0), :write(0), :write(1), :write(1), :fill, :fill, :free, :reload(rng.below(2)),
+  ]
+  for step in rng.sample(steps + steps + steps, 3 * steps.size) {
+    var loser: Int? = none
+    match step {
+      :write(at) => {
+        for label in ["New card", "{at + 2} ferns"] { tabs[at].click(label) }
+        pending[at].push(sentence_of(at))
+        if not is_full {
+          saved += pending[at]
+          if not pending[1 - at].is_empty() { (loser, losses) = (1 - at, losses + 1) }
+          pending = [[], []]
+        }
+      }
+      :fill | :free => {
+        is_full = step == :fill
+        for tab in tabs { tab.set_storage_full(is_full) }
+      }
+      :reload(at) => {
+        tabs[at].reload()
+        tabs[at].set_storage_full(is_full)
+        pending[at] = []
+      }
+    }
+
+    for at, tab in tabs {
+      expect sentences(tab) == saved + pending[at]
+      expect tab.is_visible(unsaved) == not pending[at].is_empty()
+      expect tab.is_visible(lost) == (loser == at)
+      dismiss_notices(tab)
+    }
+  }
+
+  expect losses > 0
 }
