@@ -47,6 +47,11 @@ A *situation* is what a cell holds, and how many of each plant are among its six
 - The plot stays still while you plant, at every width from 360 px up. The bar of buttons below it is always one line, so it never grows over the plot.
 - A double click or tap on "Clue" buys one clue. A press there does nothing if it comes within 0.6 seconds of the one before.
 
+### When work can't be saved
+
+- While a tab's changes aren't being saved, as when the storage is full, a line across the top of the window says so. It can't be dismissed. Once there's room, the tab's next change saves them all. Closing or reloading the tab before then loses them.
+- **Saved work outranks unsaved work.** If another tab saves meanwhile, this tab takes that save, says that its own unsaved work was lost, and goes on saving. The two are never merged, so it loses every change since its saves began to fail, even if the other tab was on another burn, or only went to one.
+
 ### Making and sharing a burn
 
 - "Make a burn", in the list of burns, opens the workshop, which has your one draft: a name and rule cards. It's saved as you work, and has no findings, clues or moves. One hillside grows by its cards from the usual sowing, and changing them rewinds it. A tab that's reloaded in the workshop stays there.

@@ -32,6 +32,9 @@ bdi { white-space: pre-wrap }
 
 .toasts { --toasts-inset: auto auto 1rem 1rem }
 
+/* This lies over the page, since making room for it would move the plot in a stroke. */
+.unsaved { position: fixed; inset: 0 0 auto; z-index: 10; max-width: none; margin: 0; background: var(--wrong); color: var(--soil); font-size: 0.85rem; font-weight: 600; text-align: center }
+
 .tab-bar { display: flex; flex-wrap: wrap-reverse; gap: 0 1rem; align-items: center; justify-content: space-between }
 [role="tabpanel"] { padding-top: 0.75rem }
 .desk { display: grid; grid-template-columns: minmax(0, 1fr) 24rem; gap: 1rem }

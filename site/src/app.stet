@@ -35,6 +35,14 @@ view Page() {
     toasts.show(notice, kind: :warning, duration: 0s)
   }
 
+  task report_loss {
+    restart on notebook.losses
+
+    if notebook.losses == 0 { return }
+    notice = "Another tab has saved, so the work that this tab couldn't save was lost."
+    toasts.show(notice, kind: :warning, duration: 0s)
+  }
+
   task follow_link {
     restart on router.fragment()
 
@@ -44,6 +52,9 @@ view Page() {
   <div
     on.keydown={if @listener.press(event, keys.commands) is some(shortcut) { keys.run(shortcut) }}
   >
+    if notebook.is_unsaved {
+      <p class="unsaved" role="alert">"Your changes aren't being saved on this device."</p>
+    }
     <Masthead/>
     <main>
       if screens.current == :workshop { <Workshop/> } else { <Fieldwork/> }

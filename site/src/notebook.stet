@@ -66,6 +66,9 @@ fn read_notebook(text: Str) -> Notebook? {
   Notebook.salvage(Remains { text })
 }
 
+// Damaged text stays as it is until the player's next change, which keeps a copy.
+fn text_of(book: Notebook) -> Text { book.salvaged_from else json.encode(book) }
+
 fn Notebook.is_sound(self) -> Bool {
   if @shared_burn is some(current) and not @work_by_shared_burn.has(current) { return false }
   @work_by_burn.all((_, it) => it.deck.has_sound_ids())
@@ -227,12 +230,27 @@ fn Notebook.start_draft(edit self, from: Place, may_replace: Bool) fails Refusal
   @draft.start_from(from.burn())
 }
 
+const save_key = "notebook"
+
 live saved = storage.slot(
-  "notebook",
+  save_key,
   Notebook {},
   from_text: read_notebook,
+  to_text: text_of,
+  shows_notice: false,
   on.outside_change: @history.clear(),
 )
+
+// The slot doesn't listen to other tabs while its saves are failing.
+live other_tabs = storage.watch(save_key, on.outside_change: give_way())
+
+// What the storage held when a save last failed.
+var text_at_failure: Text? = none
+
+pub live is_unsaved = @saved.has_failed
+
+// How often this tab's unsaved work has given way to another's save.
+pub var losses = 0
 
 var history = undo.History<Plot>.new()
 var piles = Map<Stack, Pile>()
@@ -276,15 +294,41 @@ pub live can_redo = @history.can_redo()
 
 // Nothing is saved if the change fails.
 fn save<E>(make_change: pure fn(edit Notebook) fails E) fails E {
+  // A tab that was frozen may not have heard of another's save.
+  give_way()
   replaced = @saved.change(it => {
     make_change(edit it)
     it.salvaged_from.take()
   })
 
+  note_failure()
   if replaced is not none { (@replaced_text, @owes_copy) = (replaced, true) }
   if @owes_copy {
     @owes_copy = not Storage.set(:local, "notebook.unread", @replaced_text)
   }
+}
+
+fn note_failure() {
+  if @saved.has_failed { @text_at_failure = Storage.get(:local, save_key) }
+}
+
+// Another tab's saved work outranks this one's unsaved work. Until the slot has been set to it,
+// every change fails, so as not to erase it.
+fn give_way() {
+  if not @saved.has_failed { return }
+  stored = Storage.get(:local, save_key)
+  if stored == @text_at_failure { return }
+
+  // If the storage was emptied, there's nothing to give way to.
+  var kept = copy @saved.value
+  if stored is some(text) and read_notebook(text) is some(theirs) and theirs != kept {
+    kept = theirs
+    @losses += 1
+    @history.clear()
+  }
+
+  @saved.set(kept)
+  note_failure()
 }
 
 fn change(make_change: pure fn(edit Work)) { change_at(@place, make_change) }

@@ -64,6 +64,51 @@ test "the page says that changes aren't being saved for as long as they aren't" 
   expect sentences(tab) == [2, 3, 4, 5].map(count => "Ashfern dies beside exactly {count} ferns.")
 }
 
+test "a tab gives way to a save that it hasn't heard of, or that's older in form, or damaged" {
+  set_time_limit(2m)
+  (text, is_heard) = each(
+    (`{"work_by_burn":[[1,{"study":{"clues":2}}]]}`, false),
+    (`{"work_by_burn":[[1,{"study":{"clues":2}}]]}`, true),
+    (`{"work_by_burn":[[1,{"study":{"clues":2},"par":"ash"}]]}`, true),
+  )
+  is_damaged = text.contains("ash")
+  tab = open_still()
+  tab.set_storage_full(true)
+  for label in ["Clear plot", "New card"] { tab.click(label) }
+  tab.store(:local, "notebook", text, is_heard: is_heard)
+  tab.set_storage_full(false)
+  tab.press("a")
+  expect tab.count(css(".toasts > *"), showing: lost) == 1 and not tab.is_visible(unsaved)
+  expect tab.is_visible(helpers.damage_notice) == is_damaged and tab.is_disabled("Undo planting")
+  tab.reload()
+  expect heading(tab)[1] == "Find 3 secret laws · 3 moves · par 5" and sentences(tab) == []
+  expect tab.stored(:local, "notebook.unread") == (if is_damaged { some(text) } else { none })
+}
+
+test "making room by emptying the storage loses none of a tab's work" {
+  tab = open_still()
+  tab.press("a")
+  tab.set_storage_full(true)
+  take_clue(tab)
+  tab.store(:local, "notebook", none, is_heard: each(true, false))
+  tab.set_storage_full(false)
+  take_clue(tab)
+  expect not tab.is_visible(lost) and not tab.is_visible(unsaved)
+  tab.reload()
+  expect heading(tab)[1] == "Find 3 secret laws · 3 moves · par 5"
+}
+
+test "the warning doesn't move the plot, and stays in view" {
+  tab = open_still()
+  tab.resize(360, 800)
+  before = tab.bounding_box(css("#planting"))
+  tab.set_storage_full(true)
+  helpers.click_cell(tab, 0, 0)
+  expect tab.bounding_box(css("#planting")) == before
+  tab.click("New card")
+  expect tab.bounding_box(css("#planting")).y < 0.0 and tab.bounding_box(css(".unsaved")).y == 0.0
+}
+
 type Step = write(tab: Int) | fill | free | reload(tab: Int)
 
 // Each tab writes cards of its own, so that one's work can't pass for the other's.
