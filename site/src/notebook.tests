@@ -709,3 +709,25 @@ test "Undo still works in a replaced draft whose deck was damaged" {
     expect found.deck.entries.has(entry)
   }
 }
+
+test "a damaged name gets the notice and the copy, and costs only its own part" with test_tabs {
+  set_time_limit(2m)
+  (name, damaged, moves, card_count) = each(
+    ("deck", "dack", "2 moves", 0),
+    ("trials", "trails", "1 move", 1),
+    ("study", "stud", "0 moves", 1),
+    ("work_by_burn", "work_by_burm", "0 moves", 0),
+  )
+  tab = open_tab("/")
+  for label in ["Clue", "Advance one season"] { tab.click(label) }
+  helpers.add_card(tab, "Ashfern sprouts", "ferns", ["2 ferns"])
+  sound = tab.stored(:local, "notebook") else panic("nothing is saved")
+  (before, some(after)) = sound.cut_text("\"{name}\"") else panic("the name isn't there")
+  text = "{before}\"{damaged}\"{after}"
+  tab.store(:local, "notebook", text, is_heard: false)
+  tab.reload()
+  expect heading(tab)[1] == "Find 3 secret laws · {moves} · par 5"
+  expect tab.count(css(".sentence")) == card_count and tab.is_visible(damage_notice)
+  tab.click("Clue")
+  expect tab.stored(:local, "notebook.unread") == text
+}
