@@ -589,21 +589,22 @@ test "a negative score is damage that costs only that score, and a score of 0 is
   expect burn_rows(tab)[0] == "1 Cinder Flat Solved in 3 moves ★★★"
 }
 
-// The path of each number in a save, as `steps_of` reads them.
-fn paths_of_numbers(saved: Remains, path: Str) -> List<Text> {
-  if saved.if_sound<Int>() is not none { return [path[1..]] }
-  var paths = List<Text>()
+// Each value in a save, with its path as `steps_of` reads them.
+fn parts_of(saved: Remains, path: Str) -> List<(Text, Remains)> {
+  var parts = List<(Text, Remains)>()
+  if not path.is_empty() { parts.push((path[1..], saved)) }
   for name, _ in saved.if_sound<Map<Text, json.RawJson>>() else Map() {
-    paths += paths_of_numbers(saved.field(name), "{path}/{name}")
+    parts += parts_of(saved.field(name), "{path}/{name}")
   }
 
-  for at, item in saved.items() { paths += paths_of_numbers(item, "{path}/{at}") }
-  paths
+  for at, item in saved.items() { parts += parts_of(item, "{path}/{at}") }
+  parts
 }
 
 // This finds the numbers for itself, so it covers a field that's added later.
 test "any negative number in a save is damage, just as a word would be in its place" {
-  paths = paths_of_numbers(Remains { text: json.encode(full_notebook()) }, "")
+  parts = parts_of(Remains { text: json.encode(full_notebook()) }, "")
+  paths = parts.filter(it => it.1.if_sound<Int>() is not none).map(it => it.0)
   expect paths.has("work_by_burn/1/1/study/solved_in")
   negative = each("-1", "-4", "{Int.min_value()}")
 
@@ -730,4 +731,27 @@ test "a damaged name gets the notice and the copy, and costs only its own part" 
   expect tab.count(css(".sentence")) == card_count and tab.is_visible(damage_notice)
   tab.click("Clue")
   expect tab.stored(:local, "notebook.unread") == text
+}
+
+// This finds the names for itself, so it covers a field that's added later.
+test "any damaged name in a save is damage, and costs just what damage to its value would" {
+  set_time_limit(2m)
+  sound = json.encode(Notebook { ..full_notebook(), shared_burn: meadow() })
+  fields = parts_of(Remains { text: sound }, "").filter(it => not it.0[it.0.size - 1].is_digit())
+  expect fields.any(it => it.0 == "work_by_shared_burn/1/1/study/patches/1/ferns")
+  for (path, value) in fields {
+    var misnamed = json.parse(sound).tree(), spoiled = json.parse(sound).tree()
+    expect misnamed.remove_at(steps_of(path)) is not none
+    expect misnamed.put_at(steps_of("{path}x"), json.parse(value.text).tree())
+    expect spoiled.put_at(steps_of(path), json.parse("0.5").tree())
+    rest = read_notebook(spoiled.json()) else panic("nothing was read")
+    is_as_damaged = read_notebook(misnamed.json())
+      == Notebook { ..rest, salvaged_from: misnamed.json() }
+    expect (path, is_as_damaged) == (path, true)
+  }
+}
+
+test "whatever the draft is named, its save is sound" (name: Text) {
+  named = Notebook { draft: Draft { name } }
+  expect read_notebook(json.encode(named)) == named
 }
