@@ -37,6 +37,7 @@ A *situation* is what a cell holds, and how many of each plant are among its six
 - A theory with no cards, or with an unfinished one, can't be submitted.
 - Undo puts a discarded card back just under the lowest card that it used to be under, even if the burn has been started over since. Discards that were made in one tab can be undone in any order. Those from different tabs needn't come back in order.
 - Damage to a save costs only the part that it's in, such as one planting, trial or card. But a field or a burn that's written twice may cost the whole record that it's in. A save that isn't JSON at all gives a fresh start. Either way, the player is told, and the browser keeps the latest damaged text under `notebook.unread`, if it has room. Damage that still reads as a valid value, such as a score changed from 6 to 3, is taken as it stands.
+- A name that a save shouldn't have is damage, wherever it is, and costs just what damage to its value would. A field that's merely missing, as in an earlier version's save, isn't damage.
 - A saved burn number outside 1 to 999 is damage. Work under it is dropped, and if it's the current burn, the page opens at Cinder Flat.
 - A negative score is damage. It costs only the score, so the burn is unsolved, with the rest of its work.
 - A burn's laws and par never change, since saves rely on them. That goes for dull wild burns too, so more variety has to come as new burns.

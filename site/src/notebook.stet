@@ -62,8 +62,9 @@ Draft is Json
 Notebook is Json { skip salvaged_from }
 
 fn read_notebook(text: Str) -> Notebook? {
-  if json.try_decode<Notebook>(text) is some(whole) and whole.is_sound() { return whole }
-  Notebook.salvage(Remains { text })
+  remains = Remains { text }
+  if remains.if_sound<Notebook>() is some(whole) and whole.is_sound() { return whole }
+  Notebook.salvage(remains)
 }
 
 // Damaged text stays as it is until the player's next change, which keeps a copy.

@@ -13,7 +13,10 @@ pub fn Remains.items(self) -> List<Remains> {
   (json.try_decode<List<RawJson>>(@text) else []).map(item => Remains { text: item.text() })
 }
 
-pub fn Remains.if_sound<T: Json>(self) -> T? { json.try_decode<T>(@text) }
+// A name that T doesn't have is damage, since what's under it would go unread.
+pub fn Remains.if_sound<T: Json + Owned>(self) -> T? {
+  json.decode_strict<T>(@text) catch _ { return none }
+}
 
 pub fn Remains.sound_items<T: Json + Owned>(self) -> List<T> {
   @items().filter_map(item => item.if_sound<T>())
