@@ -755,3 +755,14 @@ test "whatever the draft is named, its save is sound" (name: Text) {
   named = Notebook { draft: Draft { name } }
   expect read_notebook(json.encode(named)) == named
 }
+
+test "a save with more clues than laws is damaged, and opens with one for each law" with test_tabs {
+  set_time_limit(2m)
+  (clues, shown) = each((99, 3), (3, 3), (2, 2))
+  text = `{"work_by_burn":[[1,{"study":{"clues":` + "{clues}" + `}}]]}`
+  tab = open_saved(text)
+  expect heading(tab)[1] == "Find 3 secret laws · {shown} moves · par 5"
+  expect tab.count(css(".clues p")) == shown and tab.is_visible(damage_notice) == (clues == 99)
+  tab.click("Advance one season")
+  expect tab.stored(:local, "notebook.unread") == (if clues == 99 { some(text) } else { none })
+}
