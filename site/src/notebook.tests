@@ -766,3 +766,35 @@ test "a save with more clues than laws is damaged, and opens with one for each l
   tab.click("Advance one season")
   expect tab.stored(:local, "notebook.unread") == (if clues == 99 { some(text) } else { none })
 }
+
+// Wild Burn 7 has five laws, and Wild Burn 16 has four.
+test "on any kind of burn, a save counts at most one clue for each law, and loses nothing else" {
+  set_time_limit(2m)
+  at: Place = each(
+    Place.numbered(1),
+    Place.numbered(6),
+    Place.numbered(7),
+    Place.numbered(16),
+    Place.shared(two_step()),
+    Place.shared(meadow()),
+  )
+  law_count = at.burn().laws.cards.size
+  for clues in [0, 1, 2, 3, 4, 5, 6, 7, 99, 1 << 56] {
+    text = text_with_clues(at, clues)
+    rest = json.decode<Notebook>(text_with_clues(at, min(clues, law_count)))
+    found = read_notebook(text) else panic("nothing was read")
+    expect found.work_at(at)?.study.clues == min(clues, law_count)
+    expect found == Notebook { ..rest, salvaged_from: if clues > law_count { text } else { none } }
+  }
+}
+
+fn text_with_clues(at: Place, clues: Int) -> Text {
+  var book = full_notebook()
+  marked = json.decode<Work>(json.encode(full_work()).replace(`"clues":1`, `"clues":` + "{clues}"))
+  match at {
+    :numbered(number) => book.work_by_burn[number] = marked
+    :shared(shared) => book.work_by_shared_burn[shared] = marked
+  }
+
+  json.encode(book)
+}
