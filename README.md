@@ -40,6 +40,7 @@ A *situation* is what a cell holds, and how many of each plant are among its six
 - A name that a save shouldn't have is damage, wherever it is, and costs just what damage to its value would. A field that's merely missing, as in an earlier version's save, isn't damage.
 - A saved burn number outside 1 to 999 is damage. Work under it is dropped, and if it's the current burn, the page opens at Cinder Flat.
 - A negative score is damage. It costs only the score, so the burn is unsolved, with the rest of its work.
+- More clues than the burn has laws is damage too. The burn opens with one clue for each law, and the rest of its work, including any score.
 - A burn's laws and par never change, since saves rely on them. That goes for dull wild burns too, so more variety has to come as new burns.
 
 ### Presses

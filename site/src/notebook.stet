@@ -72,17 +72,21 @@ fn text_of(book: Notebook) -> Text { book.salvaged_from else json.encode(book) }
 
 fn Notebook.is_sound(self) -> Bool {
   if @shared_burn is some(current) and not @work_by_shared_burn.has(current) { return false }
-  @work_by_burn.all((_, it) => it.deck.has_sound_ids())
-    and @work_by_shared_burn.all((_, it) => it.deck.has_sound_ids())
+  @work_by_burn.all((number, it) => it.is_sound(burns.law_count(number)))
+    and @work_by_shared_burn.all((shared, it) => it.is_sound(shared.laws.cards.size))
     and @draft.deck.has_sound_ids()
 }
 
+fn Work.is_sound(self, law_count: Size) -> Bool {
+  @deck.has_sound_ids() and @study.clues <= law_count
+}
+
 fn Notebook.salvage(saved: Remains) -> Notebook {
-  shared = salvage_by_burn<SharedBurn>(saved.field("work_by_shared_burn"))
+  shared = salvage_by_burn<SharedBurn>(saved.field("work_by_shared_burn"), it => it.laws.cards.size)
   current = saved.field("shared_burn").if_sound<SharedBurn>()
   Notebook {
     burn_number: saved.field("burn_number").if_sound<BurnNumber>() else 1,
-    work_by_burn: salvage_by_burn<BurnNumber>(saved.field("work_by_burn")),
+    work_by_burn: salvage_by_burn<BurnNumber>(saved.field("work_by_burn"), burns.law_count),
     work_by_shared_burn: shared,
     shared_burn: if current is some(found) and shared.has(found) { current } else { none },
     draft: Draft.salvage(saved.field("draft")),
@@ -90,20 +94,25 @@ fn Notebook.salvage(saved: Remains) -> Notebook {
   }
 }
 
-fn salvage_by_burn<K: Json + Key + Copy + Owned>(saved: Remains) -> Map<K, Work> {
+fn salvage_by_burn<K: Json + Key + Copy + Owned>(
+  saved: Remains,
+  law_count: pure fn(K) -> Size,
+) -> Map<K, Work> {
   var work_by_burn = Map<K, Work>()
   for pair in saved.items() {
     [key, value] = pair.items() else continue
-    if key.if_sound<K>() is some(found) { work_by_burn[found] = Work.salvage(value) }
+    if key.if_sound<K>() is some(found) {
+      work_by_burn[found] = Work.salvage(value, law_count(found))
+    }
   }
 
   work_by_burn
 }
 
-fn Work.salvage(saved: Remains) -> Work {
+fn Work.salvage(saved: Remains, law_count: Size) -> Work {
   Work {
     planting: saved.field("planting").if_sound<Plot>() else first_planting,
-    study: Study.salvage(saved.field("study")),
+    study: Study.salvage(saved.field("study"), law_count),
     deck: Deck.salvage(saved.field("deck")),
     par: saved.field("par").if_sound<Size>(),
   }

@@ -95,10 +95,10 @@ test "an old notebook keeps its scores, and a visit gives a wild burn its stars"
 
 test "an old save opens with the moves that it had, and keeps them when it's saved again" (
   patches: List<Situation>,
-  clues: u8,
   last_judged: Theory?,
   score: u8?,
 ) {
+  clues = each(0..=3)
   solved_in = score.map(it => Int(it))
   played = OldStudy { trials: [first_planting], patches, clues, last_judged, solved_in }
   work_by_burn: List<(Int, OldWork)> = [(1, OldWork { study: played, deck: Deck {} })]
@@ -281,7 +281,7 @@ fn replaced_draft() -> Draft {
 test "salvaging sound work loses none of it" (written: List<Card>, discarded: u8, par: Size?) {
   var whole = Work { ..full_work(), deck: deck_of(written), par }
   whole.deck.discard(discarded)
-  expect Work.salvage(Remains { text: json.encode(whole) }) == whole
+  expect Work.salvage(Remains { text: json.encode(whole) }, 3) == whole
 }
 
 // A new field stops this from compiling. Add it to its type's `salvage`, and to `full_work`.
@@ -394,7 +394,7 @@ fn crowded_notebook(is_right: Bool) -> Notebook {
   for counted in Counted.all[..3] { wordy = wordy.beside([0, 1, 2, 3, 4, 6], counted) }
   played.submit(if is_right { laws } else { Theory { cards: [wordy] } }, laws)
   crowded = Work { planting: plot, study: played, deck: deck_of(List.filled(12, wordy)) }
-  Notebook { burn_number: 6, work_by_burn: Map.of([6, 100], number => (number, crowded)) }
+  Notebook { burn_number: 6, work_by_burn: Map.of([(6, crowded), (100, full_work())], it => it) }
 }
 
 test "however much is in the notebook, nothing outgrows its part of the screen" with test_tabs {

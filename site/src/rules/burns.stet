@@ -44,6 +44,19 @@ pub fn name_of(number: BurnNumber) -> Text {
   if number <= charted.size { charted[number - 1].name } else { "Wild Burn {number}" }
 }
 
+// So is this, which is asked of every burn in a save each time that it's read.
+pub fn law_count(number: BurnNumber) -> Size {
+  if number <= charted.size { return charted[number - 1].laws.cards.size }
+  if wild_with_four_laws.has(number) { 4 } else { 5 }
+}
+
+const wild_with_four_laws: List<Int> = [
+  16, 38, 76, 78, 146, 158, 223, 254, 268, 273, 275, 282, 290, 303, 310, 325, 336, 343, 348, 371,
+  385, 395, 430, 435, 441, 443, 472, 490, 496, 505, 520, 522, 540, 543, 551, 562, 563, 597, 627,
+  647, 664, 667, 668, 693, 700, 709, 727, 735, 768, 790, 837, 840, 863, 864, 868, 877, 883, 895,
+  898, 910, 924, 955, 978,
+]
+
 // Each of these brings in one new idea.
 pub const charted: List<Burn> = [
   chart("Cinder Flat", "The ash is still warm, and the ferns are first to stir.", [

@@ -26,6 +26,12 @@ test "wild burns keep their laws, since saved studies rely on them" {
   ]
 }
 
+test "every burn has as many laws as it's said to" {
+  set_time_limit(10m)
+  number = each(1..=999)
+  expect law_count(number) == numbered(number).laws.cards.size
+}
+
 // Players' saves have findings, scores and pars that were earned by these laws. If the test below
 // fails, put the laws back, and leave the file as it is.
 const shipped_laws: [u8] = embed "shipped_laws.txt"

@@ -51,11 +51,11 @@ pub fn Study.new() -> Study {
   Study {}
 }
 
-pub fn Study.salvage(saved: Remains) -> Study {
+pub fn Study.salvage(saved: Remains, law_count: Size) -> Study {
   Study {
     trials: saved.field("trials").sound_items<Plot>(),
     patches: saved.field("patches").sound_items<Situation>(),
-    clues: saved.field("clues").if_sound<Size>() else 0,
+    clues: min(saved.field("clues").if_sound<Size>() else 0, law_count),
     last_judged: saved.field("last_judged").if_sound<Theory>(),
     judged_earlier: saved.field("judged_earlier").sound_items<Theory>(),
     guesses_paid: saved.field("guesses_paid").if_sound<Size>(),
