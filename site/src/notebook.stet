@@ -62,9 +62,17 @@ Draft is Json
 Notebook is Json { skip salvaged_from }
 
 fn read_notebook(text: Str) -> Notebook? {
+  // Whatever the text is, it opens, and nobody is charged for more clues than there are laws.
+  claim result is some(book) and has_no_spare_clues(book)
+
   remains = Remains { text }
   if remains.if_sound<Notebook>() is some(whole) and whole.is_sound() { return whole }
   Notebook.salvage(remains)
+}
+
+spec fn has_no_spare_clues(book: Notebook) -> Bool {
+  (every number, it in book.work_by_burn { it.study.clues <= burns.law_count(number) })
+    and every shared, it in book.work_by_shared_burn { it.study.clues <= shared.laws.cards.size }
 }
 
 // Damaged text stays as it is until the player's next change, which keeps a copy.
@@ -82,6 +90,8 @@ fn Work.is_sound(self, law_count: Size) -> Bool {
 }
 
 fn Notebook.salvage(saved: Remains) -> Notebook {
+  claim has_no_spare_clues(result)
+
   shared = salvage_by_burn<SharedBurn>(saved.field("work_by_shared_burn"), it => it.laws.cards.size)
   current = saved.field("shared_burn").if_sound<SharedBurn>()
   Notebook {
@@ -98,8 +108,12 @@ fn salvage_by_burn<K: Json + Key + Copy + Owned>(
   saved: Remains,
   law_count: pure fn(K) -> Size,
 ) -> Map<K, Work> {
+  claim every burn_key, it in result { it.study.clues <= law_count(burn_key) }
+
   var work_by_burn = Map<K, Work>()
   for pair in saved.items() {
+    invariant every burn_key, it in work_by_burn { it.study.clues <= law_count(burn_key) }
+
     [key, value] = pair.items() else continue
     if key.if_sound<K>() is some(found) {
       work_by_burn[found] = Work.salvage(value, law_count(found))
