@@ -15,10 +15,6 @@ It's written in Stet, whose pages are experimental. It has been tried only in Ch
     stet prove          # proves the claims
     stet release        # writes the site to site/dist
 
-## An open question
-
-Should "Start a draft from this burn" be offered on a burn that's unsolved? Its ticket says "the burn that I'm on", but the draft would show that burn's secret laws for free, which making a burn must never do. So it's offered only once the burn is solved. That goes for a burn of your own too, since a link doesn't say who made it. Submitting its laws solves it at no cost.
-
 ## The rules
 
 A *situation* is what a cell holds, and how many of each plant are among its six neighbors. There are 336.
@@ -71,7 +67,7 @@ A *situation* is what a cell holds, and how many of each plant are among its six
 
 ### Starting a draft from a burn
 
-- The list of burns offers "Start a draft from this burn" for the burn that you're on, whether it's charted, wild or shared, **once you've solved it.** It isn't offered on an unsolved burn, even one that you've solved and started over, or in the workshop.
+- The list of burns offers "Start a draft from this burn" for the burn that you're on, whether it's charted, wild or shared, **once you've solved it.** It isn't offered on an unsolved burn, even one that you made, or have solved and started over, or in the workshop.
 - It puts the burn's name and laws in your draft, in their own order and wording, closes the list, and opens the workshop at season 0. It costs no move, and "Back to the plot" returns to the burn. From then on it's a draft like any other, and stays even if the burn is started over or removed.
 - A draft with work in it is replaced only after you've said yes. Work is any card, or a name that's more than spaces.
 - The question is about the burn that you were on. If another tab starts that burn over or removes it before you say yes, you're told, and the draft is kept.
