@@ -33,7 +33,7 @@ A *situation* is what a cell holds, and how many of each plant are among its six
 - A theory with no cards, or with an unfinished one, can't be submitted.
 - Undo puts a discarded card back just under the lowest card that it used to be under, even if the burn has been started over since. Discards that were made in one tab can be undone in any order. Those from different tabs needn't come back in order.
 - Damage to a save costs only the part that it's in, such as one planting, trial or card. But a field or a burn that's written twice may cost the whole record that it's in. A save that isn't JSON at all gives a fresh start. Either way, the player is told, and the browser keeps the latest damaged text under `notebook.unread`, if it has room. Damage that still reads as a valid value, such as a score changed from 6 to 3, is taken as it stands.
-- A name that a save shouldn't have is damage, wherever it is, and costs just what damage to its value would. A field that's merely missing, as in an earlier version's save, isn't damage.
+- A name that a save shouldn't have is damage, wherever it is, and costs just what damage to its value would. A field that's merely missing, as in an earlier version's save, isn't damage. So a later version's save, if it has new fields, reads as damaged.
 - A saved burn number outside 1 to 999 is damage. Work under it is dropped, and if it's the current burn, the page opens at Cinder Flat.
 - A negative score is damage. It costs only the score, so the burn is unsolved, with the rest of its work.
 - More clues than the burn has laws is damage too. The burn opens with one clue for each law, and the rest of its work, including any score.
@@ -103,6 +103,7 @@ The proofs cover the game's rules, which are in site/src/rules and site/src/note
 - Submitting records the theory as the last one judged, and records the patch that the judge gave it. A trial, a clue or a submission loses no earlier trial, clue or patch.
 - Submitting solves a burn just when the theory is right. From then on its count of moves is the one that it was solved in, which no later trial, clue or submission changes.
 - A burn's moves are never negative.
+- Whatever a save says, no burn opens with more clues than it has laws. A wild burn's count of laws comes from a list, which is only tested, against all 999 burns. That a sound count of clues is kept is only tested too.
 - Par earns three stars, twice par earns two, and fewer moves never earn fewer stars.
 - The situations that you've seen are just those of your trials and patches, once each. Each untested situation in a planting gets one ✦, and nothing else does.
 
@@ -135,7 +136,7 @@ This is the one proof about the page itself, and it relies on Stet's experimenta
 
 ## What's checked as it runs
 
-A save is checked as it's read: that each burn number is from 1 to 999, that no score is negative, that each plot is 6 by 7, that counts are from 0 to 6, that no situation has more than six neighbors, that each card changes something, and that each has its own id. If the ids are damaged, the cards are given new ones. A shared burn's code is checked there as it is in a link: the burn in it has to pass the four checks, and give that very code when it's written again.
+A save is checked as it's read: that it has no unknown names, that each burn number is from 1 to 999, that no score is negative, that each plot is 6 by 7, that counts are from 0 to 6, that no situation has more than six neighbors, that each card changes something, and that each has its own id. If the ids are damaged, the cards are given new ones. A shared burn's code is checked there as it is in a link: the burn in it has to pass the four checks, and give that very code when it's written again.
 
 ## What's only tested
 
@@ -145,7 +146,10 @@ A save is checked as it's read: that each burn number is from 1 to 999, that no 
 - That moves and submitted theories last through a reload, and that a save from before theories were charged for opens with its moves.
 - That burns keep their laws and par. Those of the first hundred are pinned in rules/shipped_laws.txt, and four wild burns' are read back from the page.
 - That the price by the Submit button is the right one, and that the list and the verdict stop at the last burn.
-- That a damaged save keeps its sound parts, and is reported and copied.
+- That a damaged save keeps its sound parts, and is reported and copied. Every name in a full save is damaged in turn.
+- That the plot stays still, at 28 widths from 360 to 1,920 px, and that a tap on it presses nothing else. Touch is emulated, and no real device has been tried.
+- That a burst of presses on Clue, Advance or Submit costs one move.
+- That work is saved once there's room, and that the player is told of any that's unsaved or lost. Two tabs are compared with a model, as the storage fills and empties at random.
 - That a card's sentence says what the card does. Every choice of counts is read back from its words.
 - The numbers in each card's evidence, reordering cards, and the place that a discarded one comes back to.
 - That the plot gives nothing away before a trial, and that the patch changes nothing else in a hillside's sowing.
