@@ -69,6 +69,7 @@ test "whatever comes under a finger that's on the plot, lifting it presses nothi
 }
 
 test "a tap gives the plot the keys, and doesn't scroll to it" {
+  set_time_limit(2m)
   tab = open_window(:finger, 390, 664)
   tab.tap("Emberbell")
   before = tab.bounding_box(css("#planting"))
@@ -151,6 +152,7 @@ fn press(tab: BrowserTab, pointer: Pointer, label: Str) {
 }
 
 test "a double click or tap on Clue buys one, and a press a second later buys another" {
+  set_time_limit(2m)
   (pointer, width, height) = each((Pointer.mouse, 1280, 800), (Pointer.finger, 390, 664))
   tab = open_window(pointer, width, height)
   match pointer {

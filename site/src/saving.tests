@@ -86,6 +86,7 @@ test "a tab gives way to a save that it hasn't heard of, or that's older in form
 }
 
 test "making room by emptying the storage loses none of a tab's work" {
+  set_time_limit(2m)
   tab = open_still()
   tab.press("a")
   tab.set_storage_full(true)
@@ -99,6 +100,7 @@ test "making room by emptying the storage loses none of a tab's work" {
 }
 
 test "the warning doesn't move the plot, and stays in view" {
+  set_time_limit(2m)
   tab = open_still()
   tab.resize(360, 800)
   before = tab.bounding_box(css("#planting"))

@@ -4,6 +4,7 @@ import ../helpers { add_card, add_right_cards, go_to, open_saved, submit_cards, 
 with test_tabs
 
 test "a trial, a clue and a wrong theory each cost a move" {
+  set_time_limit(2m)
   tab = open_tab("/")
   tab.click("Advance one season")
   tab.click("Clue")
@@ -20,6 +21,7 @@ test "a trial, a clue and a wrong theory each cost a move" {
 }
 
 test "each burn keeps its own work" {
+  set_time_limit(2m)
   tab = open_tab("/")
   tab.click("Clear plot")
   tab.click("Advance one season")

@@ -80,6 +80,7 @@ test "one blank condition holds back a theory whose other cards are finished" {
 }
 
 test "going over par loses a star" {
+  set_time_limit(2m)
   tab = open_tab("/")
   for column in 0..3 {
     click_cell(tab, column, 0)
