@@ -1,6 +1,6 @@
 import test_tabs { css, open_tab, wait }
-import ./helpers { add_card, read_plot, submit_cards }
-import ./rules/examples { two_step }
+import ./helpers { add_card, read_plot, submit_cards, write_card }
+import ./rules/examples { card_f, card_p, two_step }
 
 with test_tabs
 
@@ -9,6 +9,27 @@ test "the first plot is already planted" {
   wait(1s)
   expect read_plot(tab, "#planting")
     == ["......", ".ff..p", "......", "....b.", ".f...b", "....p.", "..f..."]
+}
+
+// README.md walks a new player through these steps.
+test "a first trial, two cards that fit it, and a verdict that finds what it didn't show" {
+  set_time_limit(2m)
+  tab = open_tab("/")
+  tab.click("Advance one season")
+  expect tab.texts(css("#summary")) == ["4 changes · 4 unexplained"]
+  for card in [card_f, card_p] { write_card(tab, card) }
+  expect tab.texts(css(".sentence"))
+    == ["Ashfern sprouts beside exactly 2 ferns.", "Smokepuff dies beside no plants."]
+  expect tab.texts(css("#summary")) == ["4 changes · all explained"]
+  expect tab.texts(css("#reading")) == [
+    "Your theory fits all that you've seen. Change the planting to test it somewhere new, or submit it.",
+  ]
+
+  submit_cards(tab)
+  expect tab.texts(css("#verdict h2")) == ["Not quite"]
+  expect tab.has_text(css("#verdict"), "Your theory goes wrong in 20 of the 336 situations.")
+  expect tab.texts(css("#verdict figcaption"))[0] == "The middle cell Bare ground beside 3 ferns"
+  expect tab.texts(css("#scoreline")) == ["Find 3 secret laws · 2 moves · par 5"]
 }
 
 test "the guide opens and closes, and the plot's keys do nothing behind it" {

@@ -85,6 +85,20 @@ test "a tab gives way to a save that it hasn't heard of, or that's older in form
   expect tab.stored(:local, "notebook.unread") == (if is_damaged { some(text) } else { none })
 }
 
+test "a draft that couldn't be saved gives way too, and its tab stays in the workshop" {
+  set_time_limit(2m)
+  maker = open_still()
+  helpers.open_workshop(maker)
+  maker.set_storage_full(true)
+  add_card(maker, "Ashfern sprouts", "ferns", ["2 ferns"])
+  expect maker.is_visible(unsaved) and sentences(maker).size == 1
+
+  maker.set_storage_full(false)
+  open_still().click("Advance one season")
+  expect maker.has_text(css("#story"), "The workshop.") and sentences(maker) == []
+  expect maker.is_visible(lost) and not maker.is_visible(unsaved)
+}
+
 test "making room by emptying the storage loses none of a tab's work" {
   set_time_limit(2m)
   tab = open_still()

@@ -1,9 +1,14 @@
-import test_tabs { BrowserTab, css, open_tab }
+import test_tabs { BrowserTab, css, open_tab, wait }
 import ./helpers { cell_point, click_cell, point_at_cell, read_plot }
 
 with test_tabs
 
 fn top_row(tab: BrowserTab) -> Text { read_plot(tab, "#planting", rows: 1)[0] }
+
+fn settled_plot(tab: BrowserTab) -> List<Text> {
+  wait(1s)
+  read_plot(tab, "#planting")
+}
 
 test "a click plants the chosen seedling, and a second pulls it up" {
   tab = open_tab("/")
@@ -29,6 +34,22 @@ test "a quick stroke misses no cell, and is undone as one step" {
   expect top_row(tab) == "......" and tab.is_disabled("Undo planting")
   tab.click("Redo planting")
   expect top_row(tab) == "fffff."
+}
+
+test "a stroke that starts on the chosen plant digs up all that it crosses, and 4 digs too" {
+  set_time_limit(2m)
+  tab = open_tab("/")
+  tab.set_reduced_motion(true)
+  point_at_cell(tab, 1, 1)
+  tab.pointer_down()
+  point_at_cell(tab, 5, 1)
+  tab.pointer_up()
+  expect settled_plot(tab) == ["......", "......", "......", "....b.", ".f...b", "....p.", "..f..."]
+  tab.click("Undo planting")
+  expect settled_plot(tab) == ["......", ".ff..p", "......", "....b.", ".f...b", "....p.", "..f..."]
+  tab.press("4")
+  click_cell(tab, 4, 3)
+  expect settled_plot(tab) == ["......", ".ff..p", "......", "......", ".f...b", "....p.", "..f..."]
 }
 
 test "an interrupted touch stops planting" {

@@ -1,5 +1,8 @@
-import test_tabs { css, open_tab }
-import ../helpers { add_card, add_right_cards, burn_rows, click_cell, submit_cards }
+import test_tabs { BrowserTab, TestColor, css, open_tab }
+import ../helpers {
+  add_card, add_right_cards, address_of, burn_rows, click_cell, go_to, submit_cards, write_card,
+}
+import ../rules/examples { two_step }
 
 with test_tabs
 
@@ -56,4 +59,31 @@ test "a clue isn't said to cost a move once it's free" {
   submit_cards(tab)
   tab.click("Test plot")
   expect tab.attribute("Clue", "data-tip") == "Free, now that this burn is solved"
+}
+
+// The colors along the banner's foreground, where its shoots come up.
+fn read_banner(tab: BrowserTab) -> List<TestColor> {
+  banner = css("header > canvas")
+  box = tab.bounding_box(banner)
+  List.filled_by(
+    200,
+    step => tab.color_at(banner, box.width * F64(step) / 200.0, box.height * 0.88),
+  )
+}
+
+test "the banner greens while a numbered burn is solved, and not for a shared one" {
+  set_time_limit(3m)
+  tab = open_tab(address_of(two_step()))
+  tab.set_reduced_motion(true)
+  at_first = read_banner(tab)
+  for law in two_step().laws.cards { write_card(tab, law) }
+  submit_cards(tab)
+  expect tab.is_visible(css("#score")) and read_banner(tab) == at_first
+
+  go_to(tab, "Cinder Flat")
+  add_right_cards(tab)
+  submit_cards(tab)
+  expect read_banner(tab) != at_first
+  for label in ["Burns", "Start this burn over", "Erase"] { tab.click(label) }
+  expect read_banner(tab) == at_first
 }
