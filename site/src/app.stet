@@ -11,9 +11,12 @@ import ./views/masthead { Masthead, Scoreline }
 import ./views/notes { FieldNotes }
 import ./views/theory { TheoryPanel }
 import ./views/workshop { Workshop }
+import ./copying { BrowserCopier, Copier }
 import ./keys
 import ./links
 import ./notebook
+
+with Copier = BrowserCopier {}
 
 // A burn is never started over or removed unless the player has just agreed to it.
 claim before notebook.start_over(_) { dialog.confirm returned true }

@@ -1,6 +1,7 @@
 // A shared burn's link, ready to copy.
 import icons { Icon }
 import widgets/toasts
+import ../copying { Copier }
 import ../links
 import ../rules/sharing { SharedBurn }
 
@@ -10,7 +11,7 @@ pub view LinkField(shared: SharedBurn) {
   action copy_link() {
     skip if running
 
-    if await Clipboard.write(@address) {
+    if await Copier.write(@address) is :copied {
       toasts.show("Link copied", kind: :success)
     } else {
       toasts.show(
