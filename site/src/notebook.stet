@@ -1,258 +1,18 @@
 // The player's work, which is saved in the browser after every change.
-import json { Json }
 import storage
-import unicode
 import extra/sortable
 import extra/undo
-import ./rules/burns { Burn, BurnNumber }
+import ./rules/burns { Burn }
 import ./rules/cards { Card, Theory }
 import ./rules/deck { Deck, Discard, Pile }
 import ./rules/evidence { Finding }
-import ./rules/remains { Remains }
+import ./rules/salvage { read_notebook, text_of }
+import ./rules/saved_work { Notebook, Place, Refusal, Work }
 import ./rules/sharing { SharedBurn }
-import ./rules/study { Plot, Study, first_planting }
-
-data Work {
-  planting: Plot = first_planting,
-  study: Study = Study(),
-  deck: Deck = Deck {},
-  // This is noted as the player leaves the burn, since a wild burn's laws are slow to invent.
-  par: Size? = none,
-}
-
-// The burn that the player is making.
-data Draft {
-  name: Text = "",
-  deck: Deck = Deck {},
-  // Cards with lower ids were an earlier draft's. This is saved, since any tab may offer their
-  // Undo.
-  first_id: Int = 1,
-}
-
-// Which burn is meant.
-pub type Place = numbered(BurnNumber) | shared(SharedBurn)
-
-fn Place.burn(self) -> Burn {
-  match self {
-    :numbered(number) => burns.numbered(number)
-    :shared(shared) => shared.burn()
-  }
-}
-
-// Why a draft wasn't started from a burn.
-pub type Refusal = unsolved | draft_has_work
+import ./rules/study { Plot, Study }
 
 // Which cards are meant.
 pub type Stack = theory(Place) | draft
-
-data Notebook {
-  burn_number: BurnNumber = 1,
-  work_by_burn: Map<BurnNumber, Work> = Map(),
-  // These are in the order that they were first opened.
-  work_by_shared_burn: Map<SharedBurn, Work> = Map(),
-  // While the player is on one of those, `burn_number` is 1, which is where they land if it goes.
-  shared_burn: SharedBurn? = none,
-  draft: Draft = Draft {},
-  // The damaged text that this was read from, until a save replaces it.
-  salvaged_from: Text? = none,
-}
-
-Work is Json
-Draft is Json
-Notebook is Json { skip salvaged_from }
-
-fn read_notebook(text: Str) -> Notebook? {
-  // Whatever the text is, it opens, and nobody is charged for more clues than there are laws.
-  claim result is some(book) and has_no_spare_clues(book)
-
-  remains = Remains { text }
-  if remains.if_sound<Notebook>() is some(whole) and whole.is_sound() { return whole }
-  Notebook.salvage(remains)
-}
-
-spec fn has_no_spare_clues(book: Notebook) -> Bool {
-  (every number, it in book.work_by_burn { it.study.clues <= burns.law_count(number) })
-    and every shared, it in book.work_by_shared_burn { it.study.clues <= shared.laws.cards.size }
-}
-
-// Damaged text stays as it is until the player's next change, which keeps a copy.
-fn text_of(book: Notebook) -> Text { book.salvaged_from else json.encode(book) }
-
-fn Notebook.is_sound(self) -> Bool {
-  if @shared_burn is some(current) and not @work_by_shared_burn.has(current) { return false }
-  @work_by_burn.all((number, it) => it.is_sound(burns.law_count(number)))
-    and @work_by_shared_burn.all((shared, it) => it.is_sound(shared.laws.cards.size))
-    and @draft.deck.has_sound_ids()
-}
-
-fn Work.is_sound(self, law_count: Size) -> Bool {
-  @deck.has_sound_ids() and @study.clues <= law_count
-}
-
-fn Notebook.salvage(saved: Remains) -> Notebook {
-  claim has_no_spare_clues(result)
-
-  shared = salvage_by_burn<SharedBurn>(saved.field("work_by_shared_burn"), it => it.laws.cards.size)
-  current = saved.field("shared_burn").if_sound<SharedBurn>()
-  Notebook {
-    burn_number: saved.field("burn_number").if_sound<BurnNumber>() else 1,
-    work_by_burn: salvage_by_burn<BurnNumber>(saved.field("work_by_burn"), burns.law_count),
-    work_by_shared_burn: shared,
-    shared_burn: if current is some(found) and shared.has(found) { current } else { none },
-    draft: Draft.salvage(saved.field("draft")),
-    salvaged_from: saved.text,
-  }
-}
-
-fn salvage_by_burn<K: Json + Key + Copy + Owned>(
-  saved: Remains,
-  law_count: pure fn(K) -> Size,
-) -> Map<K, Work> {
-  claim every burn_key, it in result { it.study.clues <= law_count(burn_key) }
-
-  var work_by_burn = Map<K, Work>()
-  for pair in saved.items() {
-    invariant every burn_key, it in work_by_burn { it.study.clues <= law_count(burn_key) }
-
-    [key, value] = pair.items() else continue
-    if key.if_sound<K>() is some(found) {
-      work_by_burn[found] = Work.salvage(value, law_count(found))
-    }
-  }
-
-  work_by_burn
-}
-
-fn Work.salvage(saved: Remains, law_count: Size) -> Work {
-  Work {
-    planting: saved.field("planting").if_sound<Plot>() else first_planting,
-    study: Study.salvage(saved.field("study"), law_count),
-    deck: Deck.salvage(saved.field("deck")),
-    par: saved.field("par").if_sound<Size>(),
-  }
-}
-
-fn Draft.salvage(saved: Remains) -> Draft {
-  found = Deck.salvage(saved.field("deck"))
-
-  // A damaged deck may count from 1 again, and its cards are still this draft's own.
-  lowest_id = found.entries.map(entry => entry.id).min() else found.next_id
-  Draft {
-    name: saved.field("name").if_sound<Text>() else "",
-    deck: found,
-    first_id: min(saved.field("first_id").if_sound<Int>() else 1, lowest_id),
-  }
-}
-
-fn Draft.has_work(self) -> Bool {
-  not @deck.entries.is_empty() or not unicode.trim(@name).is_empty()
-}
-
-fn Draft.start_from(edit self, source: Burn) {
-  claim @name == source.name and @deck.theory() == source.laws
-
-  // Every id that the old draft handed out is an earlier draft's now, and no new card's is.
-  claim @first_id == old @deck.next_id and every it in @deck.entries { it.id >= @first_id }
-
-  (@name, @first_id) = (source.name, @deck.next_id)
-  @deck.clear()
-  for at, law in source.laws.cards {
-    invariant @deck.entries.size == at and @deck.next_id >= @first_id
-
-    @deck.add(law)
-  }
-}
-
-fn Draft.restore(edit self, discard: Discard) {
-  claim if discard.entry.id < old @first_id {
-    identical(self, old self)
-  } else {
-    any it in @deck.entries { it.id == discard.entry.id }
-  }
-
-  if discard.entry.id >= @first_id { @deck.restore(discard) }
-}
-
-fn Notebook.place(self) -> Place {
-  if @shared_burn is some(current) { :shared(current) } else { :numbered(@burn_number) }
-}
-
-fn Notebook.work_at(self, at: Place) -> read Work? {
-  match at {
-    :numbered(number) => @work_by_burn.get(number)
-    :shared(shared) => @work_by_shared_burn.get(shared)
-  }
-}
-
-fn Notebook.go_to(edit self, to: Place) {
-  claim @place() == to
-
-  // No work changes, and a shared burn that's new joins the end of the list with none.
-  claim identical(@work_by_burn, old @work_by_burn) and @draft == old @draft
-  claim every shared, was in old @work_by_shared_burn { @work_by_shared_burn.get(shared) == was }
-  claim if to is :shared(opened) and not (old @work_by_shared_burn).has(opened) {
-    @work_by_shared_burn.keys() == (old @work_by_shared_burn).keys() + [opened]
-      and @work_by_shared_burn.get(opened) == Work {}
-  } else {
-    identical(@work_by_shared_burn, old @work_by_shared_burn)
-  }
-
-  match to {
-    :numbered(number) => (@burn_number, @shared_burn) = (number, none)
-    :shared(shared) => {
-      if not @work_by_shared_burn.has(shared) { @work_by_shared_burn[shared] = Work {} }
-      (@burn_number, @shared_burn) = (1, shared)
-    }
-  }
-}
-
-fn Notebook.remove(edit self, removed: SharedBurn) {
-  claim not @work_by_shared_burn.has(removed) and @shared_burn != removed
-
-  // Nothing else goes with it.
-  claim identical(@work_by_burn, old @work_by_burn) and @draft == old @draft
-  claim every other: SharedBurn {
-    other == removed or @work_by_shared_burn.get(other) == (old @work_by_shared_burn).get(other)
-  }
-
-  @work_by_shared_burn.retain((shared, _) => shared != removed)
-  if @shared_burn == removed { @shared_burn = none }
-}
-
-fn Notebook.start_draft(edit self, from: Place, may_replace: Bool) fails Refusal {
-  spec is_solved = match from {
-    :numbered(number) => (old @work_by_burn).get(number)?.study.solved_in is not none
-    :shared(shared) => (old @work_by_shared_burn).get(shared)?.study.solved_in is not none
-  }
-
-  spec is_empty = old @draft.deck.entries.size == 0 and unicode.trim(old @draft.name) == ""
-  claim succeeds == (is_solved and (is_empty or may_replace))
-  claim (fails :unsolved) == not is_solved
-  claim if succeeds and from is :numbered(number) {
-    @draft.name == burns.numbered(number).name
-      and @draft.deck.theory() == burns.numbered(number).laws
-  }
-
-  // Sharing the new draft gives the very burn that it came from, and so that burn's link.
-  claim if succeeds and from is :shared(shared) {
-    @draft.name == shared.name
-      and @draft.deck.theory() == shared.laws
-      and sharing.share(@draft.name, @draft.deck.theory()) returns again
-      and again == shared
-  }
-
-  // No secret law is given away, no draft is lost unasked, and nothing but the draft ever changes.
-  claim if not is_solved or not (is_empty or may_replace) { identical(self, old self) }
-  claim identical(self, Notebook { ..old self, draft: @draft })
-
-  if from is :shared(shared) {
-    proof sharing.a_burn_can_be_shared_again(shared)
-  }
-
-  if @work_at(from)?.study.solved_in is none { fail Refusal.unsolved }
-  if @draft.has_work() and not may_replace { fail Refusal.draft_has_work }
-  @draft.start_from(from.burn())
-}
 
 const save_key = "notebook"
 

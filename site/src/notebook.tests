@@ -1,57 +1,19 @@
+import json
 import random
 import test_tabs { BrowserTab, css, open_tab }
 import ./helpers {
   address_of, heading, burn_rows, click_cell, damage_notice, go_to, open_saved, submit_cards,
 }
 import ./rules/cards { Counted }
-import ./rules/deck { Entry }
+import ./rules/example_saves {
+  OldNotebook, OldWork, deck_of, full_notebook, full_work, old_work, steps_of, text_with_ids,
+}
 import ./rules/examples { meadow, two_step }
 import ./rules/ground { Ground }
 import ./rules/link
 import ./rules/study { bare_plot }
 import ./rules/wording
-import ./rules/situation { Situation }
-
-// The notebook as the page first saved it, which has to go on opening.
-data OldStudy {
-  trials: List<Plot>,
-  patches: List<Situation> = [],
-  clues: Int = 0,
-  last_judged: Theory?,
-  solved_in: Int?,
-}
-
-data OldWork { study: OldStudy, deck: Deck }
-data OldNotebook { burn_number: Int, work_by_burn: List<(Int, OldWork)> }
-
-OldStudy is Json
-OldWork is Json
-OldNotebook is Json
-
-// The right cards are written, and each move was a trial of one bell.
-fn old_work(number: BurnNumber, moves: Size, is_solved: Bool = false) -> (Int, OldWork) {
-  laws = burns.numbered(number).laws
-  var trials = List<Plot>()
-  for spot in bare_plot.spots()[..moves] {
-    var plot: Ground = copy bare_plot
-    plot.plant(spot, :bell)
-    trials.push(plot)
-  }
-
-  saved_study = OldStudy {
-    trials,
-    last_judged: if is_solved { laws } else { none },
-    solved_in: if is_solved { moves } else { none },
-  }
-
-  (number, OldWork { study: saved_study, deck: deck_of(laws.cards) })
-}
-
-fn deck_of(written: [Card]) -> Deck {
-  var made = Deck {}
-  for card in written { made.add(card) }
-  made
-}
+import ./rules/situation
 
 fn open_old_notebook(on_burn: Int, work_by_burn: List<(Int, OldWork)>) -> BrowserTab {
   open_saved(json.encode(OldNotebook { burn_number: on_burn, work_by_burn }))
@@ -90,26 +52,6 @@ test "an old notebook keeps its scores, and a visit gives a wild burn its stars"
       "8 Wild Burn 8 Solved in 15 moves",
       "16 Wild Burn 16 Solved in 7 moves ★★☆",
     ]
-  }
-}
-
-test "an old save opens with the moves that it had, and keeps them when it's saved again" (
-  patches: List<Situation>,
-  last_judged: Theory?,
-  score: u8?,
-) {
-  clues = each(0..=3)
-  solved_in = score.map(it => Int(it))
-  played = OldStudy { trials: [first_planting], patches, clues, last_judged, solved_in }
-  work_by_burn: List<(Int, OldWork)> = [(1, OldWork { study: played, deck: Deck {} })]
-  var text = json.encode(OldNotebook { burn_number: 1, work_by_burn })
-  for _ in 0..2 {
-    var found = read_notebook(text) else panic("nothing was read")
-    expect found.salvaged_from is none
-    edit reopened = found.work_by_burn.get(1) else panic("the burn was lost")
-    expect reopened.study.moves() == (solved_in else (1 + patches.size + clues))
-    if last_judged is some(paid_for) { reopened.study.submit(paid_for, burns.charted[0].laws) }
-    text = json.encode(found)
   }
 }
 
@@ -250,117 +192,6 @@ test "a damaged burn costs no other burn its score, even after the next save" wi
   expect tab.stored(:local, "notebook.unread") == text
 }
 
-// No field of this has its default, so the loss of any would show.
-fn full_work() -> Work {
-  laws = burns.charted[0].laws
-  var played = Study()
-  for plot in [bare_plot, first_planting] { played.run_trial(plot) }
-  played.take_clue(laws)
-  for written in [0, 2, 3] {
-    played.submit(Theory { cards: laws.cards[3 - written..] }, laws)
-  }
-
-  Work { planting: bare_plot, study: played, deck: deck_of(laws.cards), par: 5 }
-}
-
-fn full_notebook() -> Notebook {
-  Notebook {
-    burn_number: 7,
-    work_by_burn: Map.of([1, 2, 7], number => (number, full_work())),
-    work_by_shared_burn: Map.of([two_step(), meadow()], shared => (shared, full_work())),
-    draft: Draft { name: "Ash", deck: full_work().deck },
-  }
-}
-
-fn replaced_draft() -> Draft {
-  var replaced = copy full_notebook().draft
-  replaced.start_from(two_step().burn())
-  replaced
-}
-
-test "salvaging sound work loses none of it" (written: List<Card>, discarded: u8, par: Size?) {
-  var whole = Work { ..full_work(), deck: deck_of(written), par }
-  whole.deck.discard(discarded)
-  expect Work.salvage(Remains { text: json.encode(whole) }, 3) == whole
-}
-
-// A new field stops this from compiling. Add it to its type's `salvage`, and to `full_work`.
-test "every saved field is salvaged" {
-  whole = Notebook { ..full_notebook(), shared_burn: meadow(), draft: replaced_draft() }
-  found = Notebook.salvage(Remains { text: json.encode(whole) })
-  Notebook {
-    burn_number: 7,
-    work_by_burn,
-    work_by_shared_burn,
-    shared_burn,
-    draft,
-    salvaged_from: _,
-  } = found else panic("the wrong burn")
-
-  expect work_by_burn == whole.work_by_burn
-  expect work_by_shared_burn == whole.work_by_shared_burn
-  expect work_by_shared_burn.keys() == [two_step(), meadow()] and shared_burn == meadow()
-  expect draft
-    is Draft { name: "Two Step", deck: Deck { entries: [_, _, _], next_id: 7 }, first_id: 4 }
-  expect work_by_burn.get(2) is some(Work {
-    planting: _,
-    study: Study {
-      trials: [_, _],
-      patches: [_, _],
-      clues: 1,
-      last_judged: some(_),
-      judged_earlier: [_, _],
-      guesses_paid: some(2),
-      solved_in: some(5),
-    },
-    deck: Deck { entries: [_, _, _], next_id: 4 },
-    par: some(5),
-  })
-}
-
-// A path such as "work_by_burn/1/1/par" leads to the second burn's par.
-fn steps_of(path: Str) -> List<Str> { path.split('/').list() }
-
-fn saved_tree() -> json.Tree { json.parse(json.encode(full_notebook())).tree() }
-
-test "damage costs only the part that it's in" {
-  (part, inside) = each(
-    ("burn_number", ""),
-    ("work_by_burn/1", ""),
-    ("work_by_burn/1", "/0"),
-    ("work_by_burn/1/1/par", ""),
-    ("work_by_burn/1/1/planting", "/rows"),
-    ("work_by_burn/1/1/planting", "/rows/6/5"),
-    ("work_by_burn/1/1/study", ""),
-    ("work_by_burn/1/1/study/trials/0", "/rows/2"),
-    ("work_by_burn/1/1/study/patches/0", "/ferns"),
-    ("work_by_burn/1/1/study/clues", ""),
-    ("work_by_burn/1/1/study/last_judged", "/cards/1/change"),
-    ("work_by_burn/1/1/study/judged_earlier", ""),
-    ("work_by_burn/1/1/study/judged_earlier/1", "/cards/1/change"),
-    ("work_by_burn/1/1/study/guesses_paid", ""),
-    ("work_by_burn/1/1/study/solved_in", ""),
-    ("work_by_burn/1/1/deck", ""),
-    ("work_by_burn/1/1/deck/entries/1", "/card/conditions/0/counts/0"),
-    ("work_by_shared_burn", ""),
-    ("work_by_shared_burn/0", ""),
-    ("work_by_shared_burn/0", "/0"),
-    ("work_by_shared_burn/0/1/planting", "/rows"),
-    ("work_by_shared_burn/0/1/study/trials/0", "/rows/2"),
-    ("work_by_shared_burn/0/1/study/solved_in", ""),
-    ("work_by_shared_burn/0/1/deck/entries/1", "/card/conditions/0/counts/0"),
-    ("draft", ""),
-    ("draft/first_id", ""),
-    ("draft/deck", ""),
-    ("draft/deck/entries/1", "/card/conditions/0/counts/0"),
-  )
-  var damaged = saved_tree(), without_part = saved_tree()
-  expect damaged.put_at(steps_of(part + inside), json.parse(each(`"ash"`, "[[]]", "0.5")).tree())
-  expect without_part.remove_at(steps_of(part)) is not none
-  rest = json.decode<Notebook>(without_part.json())
-  expect read_notebook(damaged.json()) == Notebook { ..rest, salvaged_from: damaged.json() }
-}
-
 test "a tab that hasn't heard of the damage saves over none of the sound work" with test_tabs {
   tab = open_saved(json.encode(Notebook {}))
   text = `{"work_by_burn":[[2,{"study":{"solved_in":4},"planting":{"rows":[]}}]]}`
@@ -422,17 +253,6 @@ test "however much is in the notebook, nothing outgrows its part of the screen" 
   }
 }
 
-// The first burn's deck has a different card for each of these ids.
-fn text_with_ids(ids: [Int], next_id: Int) -> Text {
-  written = List.filled_by(ids.size, at => Entry { id: ids[at], card: card_numbered(at) })
-  first = Work { deck: Deck { entries: written, next_id } }
-  json.encode(Notebook { work_by_burn: Map.of([(1, first), (2, full_work())], pair => pair) })
-}
-
-fn card_numbered(number: Size) -> Card {
-  cards.dies(:fern).beside(List.filled(number + 1, 0), :ferns)
-}
-
 test "two saved cards with one id aren't discarded together" with test_tabs {
   tab = open_saved(text_with_ids([1, 1], 2))
   tab.click(css("li:last-child .face > button:last-child"))
@@ -443,27 +263,6 @@ test "a card's id that's too large to count on from doesn't cost the whole page"
   tab = open_saved(text_with_ids([Int.max_value()], 2).replace(`"par":5`, `"par":"ash"`))
   tab.click("New card")
   expect tab.count(css(".sentence")) == 2
-}
-
-test "whatever ids a save has, each card is read, and can be discarded and put back alone" (
-  ids: List<Int>,
-  next_id: Int,
-) {
-  damaged = text_with_ids(ids, next_id).replace(`"par":5`, each(`"par":5`, `"par":"ash"`))
-  found = read_notebook(damaged) else panic("nothing was read")
-  expect found.work_by_burn.get(2)?.deck == full_work().deck
-  cards_read = found.work_by_burn.get(1)?.deck else panic("the burn was lost")
-  written = List.filled_by(ids.size, card_numbered)
-  expect cards_read.theory().cards == written
-  for at in 0..ids.size {
-    var edited = copy cards_read, pile = Pile {}
-    discard = pile.add(edited, edited.entries[at].id) else panic("the card is in the deck")
-    edited.discard(discard.entry.id)
-    expect edited.theory().cards == written[..at] + written[at + 1..]
-    edited.add(cards.dies(:puff))
-    edited.restore(discard)
-    expect edited.theory().cards == written + [cards.dies(:puff)]
-  }
 }
 
 test "a player whose score was lost to damage is told" with test_tabs {
@@ -536,26 +335,6 @@ test "a save that names a burn that doesn't exist opens at the first, with a sho
   expect tab.stored(:local, "notebook.unread") == text
 }
 
-test "whatever burns a save names, just those from 1 to 999 are kept, and the rest are damage" (
-  current: Int,
-  others: List<Int>,
-) {
-  (opened_at, worked_on) = each((current, 1), (999, 999), (1000, 1), (1, 1000), (1, 0))
-  var numbers: List<Int> = [worked_on]
-  for it in others {
-    if not numbers.has(it) { numbers.push(it) }
-  }
-
-  work_by_burn = numbers.map(number => (number, old_work(1, 2).1))
-  text = json.encode(OldNotebook { burn_number: opened_at, work_by_burn })
-  found = read_notebook(text) else panic("nothing was read")
-  expect found.burn_number == (if 1 <= opened_at <= 999 { opened_at } else { 1 })
-  expect found.work_by_burn.keys().map(it => Int(it)) == numbers.filter(it => 1 <= it <= 999)
-  expect found.work_by_burn.all((_, it) => it.study.moves() == 2)
-  is_sound = (numbers + [opened_at]).all(it => 1 <= it <= 999)
-  expect found.salvaged_from == (if is_sound { none } else { some(text) })
-}
-
 test "the list stops at the last burn" with test_tabs {
   set_time_limit(3m)
   (number, row_count) = each((997, 998), (998, 999), (999, 999))
@@ -587,37 +366,6 @@ test "a negative score is damage that costs only that score, and a score of 0 is
   expect tab.texts(css("#scoreline")) == [line]
   expect tab.is_visible(damage_notice) == (score == "-4")
   expect burn_rows(tab)[0] == "1 Cinder Flat Solved in 3 moves ★★★"
-}
-
-// Each value in a save, with its path as `steps_of` reads them.
-fn parts_of(saved: Remains, path: Str) -> List<(Text, Remains)> {
-  var parts = List<(Text, Remains)>()
-  if not path.is_empty() { parts.push((path[1..], saved)) }
-  for name, _ in saved.if_sound<Map<Text, json.RawJson>>() else Map() {
-    parts += parts_of(saved.field(name), "{path}/{name}")
-  }
-
-  for at, item in saved.items() { parts += parts_of(item, "{path}/{at}") }
-  parts
-}
-
-// This finds the numbers for itself, so it covers a field that's added later.
-test "any negative number in a save is damage, just as a word would be in its place" {
-  parts = parts_of(Remains { text: json.encode(full_notebook()) }, "")
-  paths = parts.filter(it => it.1.if_sound<Int>() is not none).map(it => it.0)
-  expect paths.has("work_by_burn/1/1/study/solved_in")
-  negative = each("-1", "-4", "{Int.min_value()}")
-
-  // A card's id only has to differ from the others, and is never shown.
-  for path in paths.filter(it => not it.ends_with("id")) {
-    var damaged = saved_tree(), worded = saved_tree()
-    expect damaged.put_at(steps_of(path), json.parse(negative).tree())
-    expect worded.put_at(steps_of(path), json.parse(`"ash"`).tree())
-    rest = read_notebook(worded.json()) else panic("nothing was read")
-    is_as_damaged = read_notebook(damaged.json())
-      == Notebook { ..rest, salvaged_from: damaged.json() }
-    expect (path, is_as_damaged) == (path, true)
-  }
 }
 
 // Cinder Flat is solved, the meadow has had a clue, and Two Step, which is current, a trial.
@@ -673,44 +421,6 @@ test "a link that's opened over a damaged save still gets the notice and the cop
   expect tab.stored(:local, "notebook.unread") == text
 }
 
-test "a shared burn's cards, and the draft's, are numbered afresh if their ids are damaged" {
-  var twins = deck_of([card_numbered(0), card_numbered(1)])
-  twins.entries[1].id = 1
-  apart = deck_of(twins.theory().cards)
-  for (damaged, mended) in [
-    (with_shared_deck(twins), with_shared_deck(apart)),
-    (with_draft_deck(twins), with_draft_deck(apart)),
-  ] {
-    text = json.encode(damaged)
-    expect read_notebook(text) == Notebook { ..mended, salvaged_from: text }
-  }
-}
-
-fn with_shared_deck(written: Deck) -> Notebook {
-  Notebook { work_by_shared_burn: Map.of([two_step()], it => (it, Work { deck: written })) }
-}
-
-fn with_draft_deck(written: Deck) -> Notebook { Notebook { draft: Draft { deck: written } } }
-
-test "damage to the draft's name costs only the name" {
-  text = json.encode(full_notebook()).replace(`"Ash"`, each("[[]]", "0.5"))
-  unnamed = Draft { deck: full_work().deck }
-  expect read_notebook(text) == Notebook { ..full_notebook(), draft: unnamed, salvaged_from: text }
-}
-
-test "Undo still works in a replaced draft whose deck was damaged" {
-  var tree = json.parse(json.encode(Notebook { draft: replaced_draft() })).tree()
-  part = each("draft/deck", "draft/deck/next_id", "draft/first_id")
-  expect tree.put_at(steps_of(part), json.parse(`"ash"`).tree())
-  var found = copy read_notebook(tree.json())?.draft else panic("nothing was read")
-  found.deck.add(card_numbered(0))
-  for entry in copy found.deck.entries {
-    found.deck.discard(entry.id)
-    found.restore(Discard { entry, above: [] })
-    expect found.deck.entries.has(entry)
-  }
-}
-
 test "a damaged name gets the notice and the copy, and costs only its own part" with test_tabs {
   set_time_limit(2m)
   (name, damaged, moves, card_count) = each(
@@ -733,29 +443,6 @@ test "a damaged name gets the notice and the copy, and costs only its own part" 
   expect tab.stored(:local, "notebook.unread") == text
 }
 
-// This finds the names for itself, so it covers a field that's added later.
-test "any damaged name in a save is damage, and costs just what damage to its value would" {
-  set_time_limit(2m)
-  sound = json.encode(Notebook { ..full_notebook(), shared_burn: meadow() })
-  fields = parts_of(Remains { text: sound }, "").filter(it => not it.0[it.0.size - 1].is_digit())
-  expect fields.any(it => it.0 == "work_by_shared_burn/1/1/study/patches/1/ferns")
-  for (path, value) in fields {
-    var misnamed = json.parse(sound).tree(), spoiled = json.parse(sound).tree()
-    expect misnamed.remove_at(steps_of(path)) is not none
-    expect misnamed.put_at(steps_of("{path}x"), json.parse(value.text).tree())
-    expect spoiled.put_at(steps_of(path), json.parse("0.5").tree())
-    rest = read_notebook(spoiled.json()) else panic("nothing was read")
-    is_as_damaged = read_notebook(misnamed.json())
-      == Notebook { ..rest, salvaged_from: misnamed.json() }
-    expect (path, is_as_damaged) == (path, true)
-  }
-}
-
-test "whatever the draft is named, its save is sound" (name: Text) {
-  named = Notebook { draft: Draft { name } }
-  expect read_notebook(json.encode(named)) == named
-}
-
 test "a save with more clues than laws is damaged, and opens with one for each law" with test_tabs {
   set_time_limit(2m)
   (clues, shown) = each((99, 3), (3, 3), (2, 2))
@@ -765,36 +452,4 @@ test "a save with more clues than laws is damaged, and opens with one for each l
   expect tab.count(css(".clues p")) == shown and tab.is_visible(damage_notice) == (clues == 99)
   tab.click("Advance one season")
   expect tab.stored(:local, "notebook.unread") == (if clues == 99 { some(text) } else { none })
-}
-
-// Wild Burn 7 has five laws, and Wild Burn 16 has four.
-test "on any kind of burn, a save counts at most one clue for each law, and loses nothing else" {
-  set_time_limit(2m)
-  at: Place = each(
-    Place.numbered(1),
-    Place.numbered(6),
-    Place.numbered(7),
-    Place.numbered(16),
-    Place.shared(two_step()),
-    Place.shared(meadow()),
-  )
-  law_count = at.burn().laws.cards.size
-  for clues in [0, 1, 2, 3, 4, 5, 6, 7, 99, 1 << 56] {
-    text = text_with_clues(at, clues)
-    rest = json.decode<Notebook>(text_with_clues(at, min(clues, law_count)))
-    found = read_notebook(text) else panic("nothing was read")
-    expect found.work_at(at)?.study.clues == min(clues, law_count)
-    expect found == Notebook { ..rest, salvaged_from: if clues > law_count { text } else { none } }
-  }
-}
-
-fn text_with_clues(at: Place, clues: Int) -> Text {
-  var book = full_notebook()
-  marked = json.decode<Work>(json.encode(full_work()).replace(`"clues":1`, `"clues":` + "{clues}"))
-  match at {
-    :numbered(number) => book.work_by_burn[number] = marked
-    :shared(shared) => book.work_by_shared_burn[shared] = marked
-  }
-
-  json.encode(book)
 }

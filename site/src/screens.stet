@@ -1,5 +1,6 @@
 // Which part of the page is showing.
-import ./notebook { Place }
+import ./notebook
+import ./rules/saved_work { Place }
 
 pub table Screen | label: Str {
   plot           | "Test plot"

@@ -2,9 +2,10 @@
 import icons { Icon }
 import widgets/dialog
 import widgets/toasts
-import ../notebook { Place }
+import ../notebook
 import ../rules/burns { BurnNumber, charted, last_burn }
 import ../rules/link
+import ../rules/saved_work { Place }
 import ../rules/sharing { SharedBurn }
 import ../rules/wording { amount }
 import ../screens
