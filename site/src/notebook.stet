@@ -1,49 +1,27 @@
-// The player's work, which is saved in the browser after every change.
-import storage
+// The player's work as the page shows it, and all that the page can do to it. Each change is saved.
 import extra/sortable
 import extra/undo
 import ./rules/burns { Burn }
 import ./rules/cards { Card, Theory }
 import ./rules/deck { Deck, Discard, Pile }
 import ./rules/evidence { Finding }
-import ./rules/salvage { read_notebook, text_of }
-import ./rules/saved_work { Notebook, Place, Refusal, Work }
+import ./rules/saved_work { Place, Refusal, Work }
 import ./rules/sharing { SharedBurn }
 import ./rules/study { Plot, Study }
+import ./saving { shared_save }
 
 // Which cards are meant.
 pub type Stack = theory(Place) | draft
 
-const save_key = "notebook"
+live saved = shared_save(on.outside_change: @history.clear())
 
-live saved = storage.slot(
-  save_key,
-  Notebook {},
-  from_text: read_notebook,
-  to_text: text_of,
-  shows_notice: false,
-  on.outside_change: @history.clear(),
-)
+pub live is_unsaved = @saved.is_unsaved
+pub live losses = @saved.losses
+pub live damaged_text = @saved.damaged_text
 
-// The slot doesn't listen to other tabs while its saves are failing.
-live other_tabs = storage.watch(save_key, on.outside_change: give_way())
-
-// What the storage held when a save last failed.
-var text_at_failure: Text? = none
-
-pub live is_unsaved = @saved.has_failed
-
-// How often this tab's unsaved work has given way to another's save.
-pub var losses = 0
-
+// What Undo can bring back. These belong to one tab, and aren't saved.
 var history = undo.History<Plot>.new()
 var piles = Map<Stack, Pile>()
-
-// The last damaged text that was saved over, and whether it's still waiting for room to be copied.
-var replaced_text: Text? = none
-var owes_copy = false
-
-pub live damaged_text: Text? = @saved.value.salvaged_from else @replaced_text
 
 pub live place: Place = @saved.value.place()
 pub live shared_burns = @saved.value.work_by_shared_burn.keys()
@@ -76,49 +54,10 @@ pub live draft_laws: Theory = @saved.value.draft.deck.theory()
 pub live can_undo = @history.can_undo()
 pub live can_redo = @history.can_redo()
 
-// Nothing is saved if the change fails.
-fn save<E>(make_change: pure fn(edit Notebook) fails E) fails E {
-  // A tab that was frozen may not have heard of another's save.
-  give_way()
-  replaced = @saved.change(it => {
-    make_change(edit it)
-    it.salvaged_from.take()
-  })
-
-  note_failure()
-  if replaced is not none { (@replaced_text, @owes_copy) = (replaced, true) }
-  if @owes_copy {
-    @owes_copy = not Storage.set(:local, "notebook.unread", @replaced_text)
-  }
-}
-
-fn note_failure() {
-  if @saved.has_failed { @text_at_failure = Storage.get(:local, save_key) }
-}
-
-// Another tab's saved work outranks this one's unsaved work. Until the slot has been set to it,
-// every change fails, so as not to erase it.
-fn give_way() {
-  if not @saved.has_failed { return }
-  stored = Storage.get(:local, save_key)
-  if stored == @text_at_failure { return }
-
-  // If the storage was emptied, there's nothing to give way to.
-  var kept = copy @saved.value
-  if stored is some(text) and read_notebook(text) is some(theirs) and theirs != kept {
-    kept = theirs
-    @losses += 1
-    @history.clear()
-  }
-
-  @saved.set(kept)
-  note_failure()
-}
-
 fn change(make_change: pure fn(edit Work)) { change_at(@place, make_change) }
 
 fn change_at(at: Place, make_change: pure fn(edit Work)) {
-  save(it => match at {
+  @saved.change(it => match at {
     :numbered(number) => make_change(edit it.work_by_burn.get_or_insert(number, Work {}))
     // A late change mustn't bring back a burn that has been removed.
     :shared(shared) => if edit it.work_by_shared_burn.get(shared) is some(found) {
@@ -143,7 +82,7 @@ pub fn go_to_burn(to: Place) {
   if to == @place { return }
   @history.clear()
   (leaving, par) = (@place, @burn.par())
-  save(it => {
+  @saved.change(it => {
     if leaving is :numbered(number) and edit it.work_by_burn.get(number) is some(left) {
       left.par = par
     }
@@ -163,7 +102,7 @@ pub fn start_over(at: Place) {
 pub fn remove_burn(shared: SharedBurn) {
   go_to_burn(:numbered(1))
   _ = @piles.swap_remove(:theory(:shared(shared)))
-  save(it => it.remove(shared))
+  @saved.change(it => it.remove(shared))
 }
 
 // A stroke of the trowel calls this for each cell, and is undone as one step.
@@ -202,10 +141,10 @@ pub fn take_clue() {
 
 // This goes by the newest save, where another tab may have written a draft or started a burn over.
 pub fn start_draft(from: Place, may_replace: Bool) fails Refusal {
-  save(it => it.start_draft(from, may_replace))
+  @saved.change(it => it.start_draft(from, may_replace))
 }
 
-pub fn name_draft(name: Str) { save(it => it.draft.name = name) }
+pub fn name_draft(name: Str) { @saved.change(it => it.draft.name = name) }
 
 pub fn deck_in(stack: Stack) -> Deck {
   match stack {
@@ -217,7 +156,7 @@ pub fn deck_in(stack: Stack) -> Deck {
 fn change_deck(stack: Stack, make_change: pure fn(edit Deck)) {
   match stack {
     :theory(at) => change_at(at, it => make_change(edit it.deck))
-    :draft => save(it => make_change(edit it.draft.deck))
+    :draft => @saved.change(it => make_change(edit it.draft.deck))
   }
 }
 
@@ -228,7 +167,8 @@ pub fn rewrite_card(stack: Stack, id: Int, card: Card) {
 }
 
 pub fn discard_card(stack: Stack, id: Int) -> Discard? {
-  discard = try @piles.get_or_insert(stack, Pile {}).add(deck_in(stack), id)
+  before = deck_in(stack)
+  discard = try @piles.get_or_insert(stack, Pile {}).add(before, id)
   change_deck(stack, it => it.discard(id))
   discard
 }
@@ -239,7 +179,7 @@ pub fn restore_card(stack: Stack, discard: Discard) {
   if @piles.get(stack) is some(pile) and pile.discards.has(discard) {
     match stack {
       :theory(at) => change_at(at, it => it.deck.restore(discard))
-      :draft => save(it => it.draft.restore(discard))
+      :draft => @saved.change(it => it.draft.restore(discard))
     }
   }
 }

@@ -11,6 +11,7 @@ import ./rules/example_saves {
 import ./rules/examples { meadow, two_step }
 import ./rules/ground { Ground }
 import ./rules/link
+import ./rules/saved_work { Notebook }
 import ./rules/study { bare_plot }
 import ./rules/wording
 import ./rules/situation
