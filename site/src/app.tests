@@ -1,6 +1,6 @@
 import test_tabs { css, open_tab, wait }
 import ./helpers { add_card, read_plot, submit_cards, write_card }
-import ./rules/examples { card_f, card_p, two_step }
+import ./rules/examples { fern_sprouts, puff_dies, two_step }
 
 with test_tabs
 
@@ -17,7 +17,7 @@ test "a first trial, two cards that fit it, and a verdict that finds what it did
   tab = open_tab("/")
   tab.click("Advance one season")
   expect tab.texts(css("#summary")) == ["4 changes · 4 unexplained"]
-  for card in [card_f, card_p] { write_card(tab, card) }
+  for card in [fern_sprouts, puff_dies] { write_card(tab, card) }
   expect tab.texts(css(".sentence"))
     == ["Ashfern sprouts beside exactly 2 ferns.", "Smokepuff dies beside no plants."]
   expect tab.texts(css("#summary")) == ["4 changes · all explained"]

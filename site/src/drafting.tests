@@ -1,4 +1,4 @@
-// Starting a draft from a burn. The cases are those of the ticket "Start my draft from a burn".
+// Starting a draft from a burn.
 import json
 import test_tabs { BrowserTab, css, open_tab }
 import ./helpers {
@@ -7,7 +7,7 @@ import ./helpers {
 }
 import ./rules/burns
 import ./rules/cards { Card }
-import ./rules/examples { card_a, card_f, shared, two_step }
+import ./rules/examples { fern_sprouts, puff_sprouts, shared, two_step }
 
 with test_tabs
 
@@ -64,7 +64,6 @@ fn readiness(tab: BrowserTab) -> Text { tab.texts(css("#readiness")).join("") }
 
 fn link_in(tab: BrowserTab) -> Text { helpers.without_origin(tab.value("Link")) }
 
-// This is case 1.
 test "a draft gets the burn's own laws, whatever the theory says, and leaves the theory alone" {
   set_time_limit(2m)
   tab = open_still("/")
@@ -84,7 +83,6 @@ test "a draft gets the burn's own laws, whatever the theory says, and leaves the
   ]
 }
 
-// This is case 2.
 test "a shared burn's draft has its link until it's changed, and is then another burn" {
   set_time_limit(3m)
   address = "/#AwgAAADAAABgdAAAFoNUd28gU3RlcA774378a4"
@@ -106,13 +104,12 @@ test "a shared burn's draft has its link until it's changed, and is then another
   expect tab.texts(css(".laws li"))[2] == "Ashfern dies beside at least 3 ferns."
 }
 
-// This is case 3.
 test "a draft with work in it is replaced only after a yes" {
   set_time_limit(3m)
   tab = open_still("/")
   open_workshop(tab)
   tab.type("Name", "Mine")
-  write_card(tab, card_f)
+  write_card(tab, fern_sprouts)
   go_to(tab, "Whorl Ridge")
   solve(tab, burns.numbered(2).laws.cards)
   saved = tab.stored(:local, "notebook")
@@ -134,7 +131,6 @@ test "a draft with work in it is replaced only after a yes" {
   }
 }
 
-// This is case 4.
 test "any card is work, and so is a name that's more than spaces" {
   set_time_limit(2m)
   (name, has_card, is_asked) = each(
@@ -154,7 +150,6 @@ test "any card is work, and so is a name that's more than spaces" {
   expect draft_in(tab) == ("Whorl Ridge", whorl_ridge)
 }
 
-// This is case 5.
 test "a wild burn's draft is shared as a burn of its own, and the workshop has no such offer" {
   set_time_limit(3m)
   tab = open_still("/")
@@ -185,7 +180,7 @@ test "it isn't offered on an unsolved burn, whose laws it would give away" {
   }
 
   tab.visit(address_of(two_step()))
-  solve(tab, [card_f])
+  solve(tab, [fern_sprouts])
   expect not is_offered(tab)
   go_to(tab, "Cinder Flat")
   for label in ["Burns", "Start this burn over", "Erase"] { tab.click(label) }
@@ -195,11 +190,10 @@ test "it isn't offered on an unsolved burn, whose laws it would give away" {
 // Leaves the draft with one card, and Undo on offer for another.
 fn discard_from_draft(tab: BrowserTab) {
   open_workshop(tab)
-  for card in [card_a, card_f] { write_card(tab, card) }
+  for card in [puff_sprouts, fern_sprouts] { write_card(tab, card) }
   tab.click("Discard: Smokepuff sprouts beside exactly 1 bell and no ferns.")
 }
 
-// This is case 6.
 test "Undo brings back the new draft's cards, and none of the old one's" {
   set_time_limit(2m)
   tab = open_solved(1)
@@ -235,7 +229,7 @@ test "Undo still brings back the draft's card after a cancel, and a theory's car
   expect sentences(tab).size == 2
 
   tab.click("Back to the plot")
-  write_card(tab, card_f)
+  write_card(tab, fern_sprouts)
   tab.click("Discard: {cinder_flat[0]}")
   start_draft(tab)
   for label in ["Replace", "Undo", "Back to the plot"] { tab.click(label) }
@@ -279,8 +273,8 @@ test "a yes never copies the unsolved burn that another tab has gone to meanwhil
 
 test "a yes keeps the draft if another tab has started the burn over or removed it meanwhile" {
   set_time_limit(3m)
-  first = open_still(address_of(shared("Ash", [card_f])))
-  solve(first, [card_f])
+  first = open_still(address_of(shared("Ash", [fern_sprouts])))
+  solve(first, [fern_sprouts])
   name_draft(first, "Mine")
   start_draft(first)
   second = open_still("/")
@@ -339,9 +333,9 @@ test "a draft can be started, kept and replaced by keyboard" {
 
 test "the offer and its question fit a phone" {
   set_time_limit(2m)
-  tab = open_still(address_of(shared("W".repeat(40), [card_f])))
+  tab = open_still(address_of(shared("W".repeat(40), [fern_sprouts])))
   tab.resize(360, 740)
-  solve(tab, [card_f])
+  solve(tab, [fern_sprouts])
   name_draft(tab, "Mine")
   tab.click("Burns")
   list = tab.bounding_box(css("dialog[open]"))

@@ -1,6 +1,8 @@
 import test_tabs { BrowserTab, css, open_tab, wait }
 import ./helpers { address_of, burn_rows, go_to, heading, read_plot, submit_cards, write_card }
-import ./rules/examples { card_a, card_d, card_f, meadow, odd_name, shared, two_step }
+import ./rules/examples {
+  fern_dies, fern_sprouts, meadow, odd_name, puff_sprouts, shared, two_step,
+}
 import ./rules/link
 
 with test_tabs
@@ -8,7 +10,6 @@ with test_tabs
 const story = "Two Step. Somebody made this burn."
 const damaged = "That link is damaged."
 
-// This is the ticket's case 1, from the link on.
 test "a shared burn is played as any other is, but has no next burn" {
   set_time_limit(3m)
   tab = open_tab(address_of(two_step()))
@@ -21,7 +22,7 @@ test "a shared burn is played as any other is, but has no next burn" {
   expect sprouted.sorted().join("") == "fffpppp"
   expect tab.has_text(css("#fit"), "of your 14 findings")
 
-  for card in [card_f, card_a] { write_card(tab, card) }
+  for card in [fern_sprouts, puff_sprouts] { write_card(tab, card) }
   expect tab.texts(css("#price")) == ["Costs a move if it's wrong"]
   submit_cards(tab)
   expect tab.has_text(css("#verdict"), "goes wrong in 20 of the 336 situations")
@@ -31,7 +32,7 @@ test "a shared burn is played as any other is, but has no next burn" {
   expect tab.has_text(css("#fit"), "of your 15 findings")
 
   for _ in 0..2 { tab.click(css("li:last-child .face > button:last-child")) }
-  for card in [card_d, card_a, card_f] { write_card(tab, card) }
+  for card in [fern_dies, puff_sprouts, fern_sprouts] { write_card(tab, card) }
   submit_cards(tab)
   expect tab.texts(css("#score")) == ["★★★ Solved in 2 moves. Par is 6."]
   expect tab.texts(css(".laws li")) == [
@@ -49,7 +50,6 @@ test "a shared burn is played as any other is, but has no next burn" {
   expect heading(tab) == [story, "Find 3 secret laws · 0 moves · par 6"]
 }
 
-// This is the first half of case 5.
 test "a link is followed once, finds its work again, and is another burn in another order" {
   set_time_limit(2m)
   tab = open_tab(address_of(two_step()))
@@ -63,7 +63,7 @@ test "a link is followed once, finds its work again, and is another burn in anot
   tab.visit(address_of(two_step()))
   expect heading(tab) == [story, "Find 3 secret laws · 2 moves · par 6"]
   expect burn_rows(tab)[..2] == ["Two Step 2 moves so far", "1 Cinder Flat"]
-  tab.visit(address_of(shared("Two Step", [card_d, card_a, card_f])))
+  tab.visit(address_of(shared("Two Step", [fern_dies, puff_sprouts, fern_sprouts])))
   expect heading(tab) == [story, "Find 3 secret laws · 0 moves · par 6"]
   tab.visit(address_of(two_step()))
   tab.reload()
@@ -71,7 +71,6 @@ test "a link is followed once, finds its work again, and is another burn in anot
   expect burn_rows(tab)[..3] == ["Two Step 2 moves so far", "Two Step", "1 Cinder Flat"]
 }
 
-// This is case 6, from the link on.
 test "a name is shown as it was typed, and fits a phone" {
   set_time_limit(2m)
   burn = each(meadow(), shared("W".repeat(40), meadow().laws.cards))
@@ -94,7 +93,7 @@ test "a name is shown as it was typed, and fits a phone" {
   }
 }
 
-// This is case 7. rules/link.tests tries every cut, and every character in every place.
+// rules/link.tests tries every cut, and every character in every place.
 test "a damaged link gets a notice, and changes nothing else" {
   set_time_limit(2m)
   code = link.code_for(two_step())
@@ -135,12 +134,13 @@ fn remove_burn(tab: BrowserTab) {
   for label in ["Burns", "Remove this burn", "Remove"] { tab.click(label) }
 }
 
-// This is the second half of case 5.
 test "the list offers the current shared burn's link, and removes it only after a yes" {
   set_time_limit(2m)
   tab = open_tab("/?from=mail#{link.code_for(two_step())}")
   tab.click("Clue")
-  tab.visit("/?from=mail#{link.code_for(shared("Two Step", [card_d, card_a, card_f]))}")
+  tab.visit(
+    "/?from=mail#{link.code_for(shared("Two Step", [fern_dies, puff_sprouts, fern_sprouts]))}"
+  )
   tab.click("Burns")
   tab.click(css(".burn", showing: "1 move"))
   for label in ["Burns", "Copy link"] { tab.click(label) }
@@ -166,7 +166,7 @@ test "a discarded card goes back to its shared burn, but not once that has been 
   set_time_limit(2m)
   (is_removed, is_reopened) = each((false, false), (true, false), (true, true))
   tab = open_tab(address_of(two_step()))
-  write_card(tab, card_f)
+  write_card(tab, fern_sprouts)
   tab.click("Discard: Ashfern sprouts beside exactly 2 ferns.")
   if is_removed { remove_burn(tab) } else { go_to(tab, "Cinder Flat") }
   if is_reopened { tab.visit(address_of(two_step())) }

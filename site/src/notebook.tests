@@ -382,7 +382,7 @@ fn save_with_shared_burns() -> Text {
   text
 }
 
-// This is the ticket's case 8. Law A is in the code's 9th to 14th characters.
+// The second law is in the code's 9th to 14th characters.
 test "a shared burn whose law is damaged is dropped, and its link opens it afresh" with test_tabs {
   set_time_limit(2m)
   code = link.code_for(two_step())

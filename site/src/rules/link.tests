@@ -1,5 +1,5 @@
 import random
-import ./examples { card_b, card_f, card_g, meadow, shared, two_step }
+import ./examples { bell_sprouts, eager_fern_sprouts, fern_sprouts, meadow, shared, two_step }
 
 const alphabet = "ABCDEFGHIJKLMNOPQRSTUVWXYZabcdefghijklmnopqrstuvwxyz0123456789-_"
 
@@ -40,7 +40,11 @@ test "every change, and every condition in each place on a card, comes back from
       condition = Condition { counted, counts: all_counts.filter(it => (chosen >> it) % 2 == 1) }
       for change in all_changes {
         for before in 0..3 {
-          law = Card { change, conditions: List.filled(before, card_g.conditions[0]) + [condition] }
+          law = Card {
+            change,
+            conditions: List.filled(before, eager_fern_sprouts.conditions[0]) + [condition],
+          }
+
           expect law_from(number_for(law)) == law
         }
       }
@@ -50,7 +54,7 @@ test "every change, and every condition in each place on a card, comes back from
 
 // Few random cards all make a difference, so this keeps just those that leave the burn sound.
 fn random_burn(name: Str, seed: Int) -> SharedBurn {
-  var rng = random.new(seed), burn = shared(name, [card_f])
+  var rng = random.new(seed), burn = shared(name, [fern_sprouts])
   for _ in 0..rng.below(16) {
     var card = Card { change: all_changes[rng.below(all_changes.size)], conditions: [] }
     for _ in 0..=rng.below(3) {
@@ -95,15 +99,19 @@ fn forged(name: [u8], laws: [Card]) -> Text {
 }
 
 test "a code that holds a draft that couldn't be shared opens nothing" {
-  expect burn_in(forged("Ash", [card_b, card_g])) == shared("Ash", [card_b, card_g])
-  for name in ["", " ", " Ash", "W".repeat(41)] { expect burn_in(forged(name, [card_f])) is none }
-  expect burn_in(forged([0xff], [card_f])) is none
+  expect burn_in(forged("Ash", [bell_sprouts, eager_fern_sprouts]))
+    == shared("Ash", [bell_sprouts, eager_fern_sprouts])
+  for name in ["", " ", " Ash", "W".repeat(41)] {
+    expect burn_in(forged(name, [fern_sprouts])) is none
+  }
+
+  expect burn_in(forged([0xff], [fern_sprouts])) is none
   laws: List<Card> = each(
     [],
-    [card_f] + largest().laws.cards,
+    [fern_sprouts] + largest().laws.cards,
     [cards.sprouts(:fern)],
-    [card_f.beside([], :bells)],
-    [card_f, card_g],
+    [fern_sprouts.beside([], :bells)],
+    [fern_sprouts, eager_fern_sprouts],
   )
   expect burn_in(forged("Ash", laws)) is none
 }

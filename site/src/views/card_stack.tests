@@ -1,7 +1,7 @@
 import test_tabs { css, open_tab }
 import ../helpers { write_card }
 import ../rules/cards { sprouts }
-import ../rules/examples { card_f }
+import ../rules/examples { fern_sprouts }
 
 with test_tabs
 
@@ -10,7 +10,7 @@ test "a card is marked if it's untested, overruled, impossible or missing a coun
   tab = open_tab("/")
   overruled = sprouts(:bell).beside([2], :ferns)
   impossible = sprouts(:puff).beside([4], :ferns).beside([3], :bells)
-  for card in [card_f, overruled, impossible] { write_card(tab, card) }
+  for card in [fern_sprouts, overruled, impossible] { write_card(tab, card) }
   expect tab.texts(css(".standing")) == [
     "No finding tests this yet",
     "A higher card always decides first",

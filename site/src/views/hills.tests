@@ -1,7 +1,7 @@
 import test_tabs { BrowserTab, css, open_tab, wait }
 import ../helpers { add_card, add_right_cards, open_workshop, submit_cards, write_card }
 import ../paint/hill
-import ../rules/examples { card_b, card_f, card_p }
+import ../rules/examples { bell_sprouts, fern_sprouts, puff_dies }
 import ../rules/ground { Spot }
 import ../rules/hillside
 
@@ -224,11 +224,10 @@ fn make_cinder_flat() -> BrowserTab {
   tab.set_reduced_motion(true)
   helpers.go_to(tab, "Whorl Ridge")
   open_workshop(tab)
-  for card in [card_f, card_b, card_p] { write_card(tab, card) }
+  for card in [fern_sprouts, bell_sprouts, puff_dies] { write_card(tab, card) }
   tab
 }
 
-// This is the hillside's part of the ticket's case 4.
 test "the workshop's hillside grows from the usual sowing, just as the same laws do on a burn" {
   set_time_limit(5m)
   tab = make_cinder_flat()

@@ -2,7 +2,8 @@ import test_tabs { BrowserTab, css, open_tab }
 import ../helpers { address_of, burn_rows, heading, open_workshop, write_card }
 import ../rules/cards { Card, sprouts }
 import ../rules/examples {
-  card_a, card_b, card_d, card_f, card_g, card_p, meadow, odd_name, shared, two_step,
+  bell_sprouts, eager_fern_sprouts, fern_dies, fern_sprouts, meadow, odd_name, puff_dies,
+  puff_sprouts, shared, two_step,
 }
 
 with test_tabs
@@ -26,10 +27,9 @@ fn link_in(tab: BrowserTab) -> Text { helpers.without_origin(tab.value("Link")) 
 
 fn sentences(tab: BrowserTab) -> List<Text> { tab.texts(css(".sentence")) }
 
-// This is the start of the ticket's case 1, and the draft's part in case 5.
 test "a draft's link opens it in another browser, and follows the order of its cards" {
   set_time_limit(2m)
-  tab = make("  Two Step ", [card_f, card_a, card_d])
+  tab = make("  Two Step ", [fern_sprouts, puff_sprouts, fern_dies])
   expect readiness(tab) == "Ready to share · par 6" and link_in(tab) == address_of(two_step())
   tab.click("Copy link")
   expect tab.copied() == tab.value("Link") and tab.is_visible("Link copied")
@@ -40,10 +40,9 @@ test "a draft's link opens it in another browser, and follows the order of its c
   for key in ["space", "up", "up", "space"] { tab.press(key) }
   tab.focus(css(".draft li:last-child > button"))
   for key in ["space", "up", "space"] { tab.press(key) }
-  expect link_in(tab) == address_of(shared("Two Step", [card_d, card_a, card_f]))
+  expect link_in(tab) == address_of(shared("Two Step", [fern_dies, puff_sprouts, fern_sprouts]))
 }
 
-// This is case 2.
 test "the first check that a draft fails is told" {
   set_time_limit(3m)
   tab = make("", [])
@@ -62,23 +61,22 @@ test "the first check that a draft fails is told" {
   expect tab.texts(css(".standing")) == ["Choose a count to finish this card"]
   tab.click("0 ferns")
   for count in 1..=6 { write_card(tab, sprouts(:fern).beside([count], :ferns)) }
-  write_card(tab, card_d)
+  write_card(tab, fern_dies)
   expect readiness(tab) == "Ready to share · par 10"
-  write_card(tab, card_p)
+  write_card(tab, puff_dies)
   expect readiness(tab) == "A burn has 1 to 8 laws"
 }
 
 const impossible = sprouts(:bell).beside([4], :ferns).beside([3], :bells)
 
-// This is case 3.
 test "just the cards that could each be taken out alone are marked" {
   set_time_limit(3m)
   (laws, marks): (List<Card>, List<Bool>) = each(
-    ([card_f, card_g], [true, false]),
-    ([card_f, card_f], [true, true]),
-    ([card_f, card_b, card_g], [true, false, true]),
-    ([card_f, impossible], [false, true]),
-    ([card_b, card_g], [false, false]),
+    ([fern_sprouts, eager_fern_sprouts], [true, false]),
+    ([fern_sprouts, fern_sprouts], [true, true]),
+    ([fern_sprouts, bell_sprouts, eager_fern_sprouts], [true, false, true]),
+    ([fern_sprouts, impossible], [false, true]),
+    ([bell_sprouts, eager_fern_sprouts], [false, false]),
   )
   tab = make("Ash", laws)
   expect tab.texts(css(".rule")).map(it => it.contains("Makes no difference")) == marks
@@ -90,16 +88,15 @@ test "just the cards that could each be taken out alone are marked" {
     })
 }
 
-// This is case 4, apart from the hillside.
 test "the draft is kept apart from every burn's work, and shows no evidence" {
   set_time_limit(3m)
   tab = open_tab("/")
   tab.set_reduced_motion(true)
   tab.click("Advance one season")
-  write_card(tab, card_f)
+  write_card(tab, fern_sprouts)
   open_workshop(tab)
   expect sentences(tab) == []
-  for card in [card_f, card_b, card_p] { write_card(tab, card) }
+  for card in [fern_sprouts, bell_sprouts, puff_dies] { write_card(tab, card) }
   expect tab.count(css(".standing, .tally")) == 0 and not tab.screen().contains("finding")
   expect not tab.is_visible("Clue") and not tab.is_visible(css("#scoreline"))
 
@@ -122,10 +119,9 @@ test "the draft is kept apart from every burn's work, and shows no evidence" {
   expect burn_rows(tab)[..2] == ["Cinder Flat", "1 Cinder Flat 1 move so far"]
 }
 
-// This is case 6, up to the link.
 test "a link doesn't depend on the order that counts were pressed in, and the workshop fits a phone" {
   set_time_limit(2m)
-  tab = make(odd_name, [card_b, sprouts(:fern).beside(each([2, 3], [3, 2]), :ferns)])
+  tab = make(odd_name, [bell_sprouts, sprouts(:fern).beside(each([2, 3], [3, 2]), :ferns)])
   expect link_in(tab) == address_of(meadow()) and readiness(tab) == "Ready to share · par 4"
   tab.type("Name", "W".repeat(40))
   for width in [320, 360, 601, 981, 1280] {
@@ -168,10 +164,10 @@ test "a burn can be made and its link copied by keyboard" {
 
 test "two tabs share the draft, and one can play while the other makes" {
   set_time_limit(2m)
-  maker = make("Ash", [card_f])
+  maker = make("Ash", [fern_sprouts])
   player = open_tab(link_in(maker))
   player.click("Clue")
-  write_card(maker, card_d)
+  write_card(maker, fern_dies)
   expect heading(player) == ["Ash. Somebody made this burn.", "Find 1 secret law · 1 move · par 3"]
   open_workshop(player)
   expect sentences(player) == sentences(maker) and link_in(player) == link_in(maker)
