@@ -1,5 +1,8 @@
 import test_tabs { css, open_tab, wait }
-import ./helpers { add_card, read_plot, submit_cards, write_card }
+import ./helpers {
+  add_card, address_of, open_with_few_frames, open_workshop, read_plot, sentences, submit_cards,
+  write_card,
+}
 import ./rules/examples { fern_sprouts, puff_dies, two_step }
 
 with test_tabs
@@ -18,7 +21,7 @@ test "a first trial, two cards that fit it, and a verdict that finds what it did
   tab.click("Advance one season")
   expect tab.texts(css("#summary")) == ["4 changes · 4 unexplained"]
   for card in [fern_sprouts, puff_dies] { write_card(tab, card) }
-  expect tab.texts(css(".sentence"))
+  expect sentences(tab)
     == ["Ashfern sprouts beside exactly 2 ferns.", "Smokepuff dies beside no plants."]
   expect tab.texts(css("#summary")) == ["4 changes · all explained"]
   expect tab.texts(css("#reading")) == [
@@ -61,17 +64,15 @@ test "every screen fits a phone" {
 
 test "random use breaks nothing" {
   set_time_limit(5m)
-  tab = open_tab("/")
-  tab.set_frame_rate(4)
+  tab = open_with_few_frames("/")
   tab.run_random_steps(60)
 }
 
 test "random use of the workshop and a shared burn breaks nothing" {
   set_time_limit(5m)
-  tab = open_tab(helpers.address_of(two_step()))
-  tab.set_frame_rate(4)
-  helpers.open_workshop(tab)
+  tab = open_with_few_frames(address_of(two_step()))
+  open_workshop(tab)
   tab.type("Name", "Ash")
-  for card in two_step().laws.cards { helpers.write_card(tab, card) }
+  for card in two_step().laws.cards { write_card(tab, card) }
   tab.run_random_steps(40)
 }

@@ -2,8 +2,8 @@
 import json
 import test_tabs { BrowserTab, css, open_tab }
 import ./helpers {
-  add_right_cards, address_of, burn_rows, go_to, heading, open_saved, open_workshop, submit_cards,
-  write_card,
+  add_right_cards, address_of, burn_rows, go_to, heading, link_in, open_saved, open_still,
+  open_workshop, readiness, remove_burn, sentences, start_over, submit_cards, write_card,
 }
 import ./rules/burns
 import ./rules/cards { Card }
@@ -26,12 +26,6 @@ const whorl_ridge: List<Text> = [
   "Smokepuff spreads over a bell beside at least 2 puffs.",
   "Ashfern spreads over a puff beside at least 2 ferns.",
 ]
-
-fn open_still(address: Str) -> BrowserTab {
-  tab = open_tab(address)
-  tab.set_reduced_motion(true)
-  tab
-}
 
 fn open_solved(number: Int) -> BrowserTab {
   work = `{"study":{"solved_in":2}}`
@@ -56,13 +50,7 @@ fn is_offered(tab: BrowserTab) -> Bool {
   is_there
 }
 
-fn sentences(tab: BrowserTab) -> List<Text> { tab.texts(css(".sentence")) }
-
 fn draft_in(tab: BrowserTab) -> (Text, List<Text>) { (tab.value("Name"), sentences(tab)) }
-
-fn readiness(tab: BrowserTab) -> Text { tab.texts(css("#readiness")).join("") }
-
-fn link_in(tab: BrowserTab) -> Text { helpers.without_origin(tab.value("Link")) }
 
 test "a draft gets the burn's own laws, whatever the theory says, and leaves the theory alone" {
   set_time_limit(2m)
@@ -183,7 +171,7 @@ test "it isn't offered on an unsolved burn, whose laws it would give away" {
   solve(tab, [fern_sprouts])
   expect not is_offered(tab)
   go_to(tab, "Cinder Flat")
-  for label in ["Burns", "Start this burn over", "Erase"] { tab.click(label) }
+  start_over(tab)
   expect not is_offered(tab)
 }
 
@@ -278,11 +266,7 @@ test "a yes keeps the draft if another tab has started the burn over or removed 
   name_draft(first, "Mine")
   start_draft(first)
   second = open_still("/")
-  second.click("Burns")
-  for label in each(["Start this burn over", "Erase"], ["Remove this burn", "Remove"]) {
-    second.click(label)
-  }
-
+  if each(true, false) { start_over(second) } else { remove_burn(second) }
   first.click("Replace")
   expect first.is_visible("That burn is no longer solved, so your draft was kept.")
   first.click("Make a burn")

@@ -1,6 +1,6 @@
 // What it costs to submit a theory. These are all on Cinder Flat.
 import test_tabs { BrowserTab, css, open_tab }
-import ./helpers { add_card, damage_notice, open_saved, submit_cards }
+import ./helpers { add_card, damage_notice, open_saved, sentences, start_over, submit_cards }
 
 with test_tabs
 
@@ -110,8 +110,8 @@ fn raise_last_card(tab: BrowserTab) {
   for key in ["space", "up", "space"] { tab.press(key) }
 }
 
-fn submit_repeat(tab: BrowserTab, sentences: List<Text>) {
-  expect tab.texts(css(".sentence")) == sentences
+fn submit_repeat(tab: BrowserTab, written: List<Text>) {
+  expect sentences(tab) == written
   expect_price(tab, free_as_repeat)
   submit_and_expect(tab, "2 moves")
 }
@@ -169,7 +169,7 @@ test "a right theory is priced like a wrong one, and all are free until a solved
   submit_cards(tab)
   expect tab.texts(css("#scoreline")) == ["Solved · 1 move · par 5"]
 
-  for label in ["Burns", "Start this burn over", "Erase"] { tab.click(label) }
+  start_over(tab)
   for guess in [Guess.fern, :bell] { write(tab, guess) }
   expect_price(tab, costs_a_move)
   submit_and_expect(tab, "1 move")

@@ -1,11 +1,25 @@
 // Steps and questions that the page tests share.
-import test_tabs { BrowserTab, css, open_blank_tab, wait }
+import test_tabs { BrowserTab, css, open_blank_tab, open_tab, wait }
 import ./rules/cards { Card }
 import ./rules/link
 import ./rules/sharing { SharedBurn }
 import ./rules/wording
 
 pub const damage_notice = "Your saved work was damaged, and some of it may be missing."
+
+// Plants are drawn fully grown at once, and a hillside waits to be played.
+pub fn open_still(address: Str) -> BrowserTab {
+  tab = open_tab(address)
+  tab.set_reduced_motion(true)
+  tab
+}
+
+// Everything still moves, but a wait has fewer frames to draw.
+pub fn open_with_few_frames(address: Str) -> BrowserTab {
+  tab = open_tab(address)
+  tab.set_frame_rate(4)
+  tab
+}
 
 pub fn open_saved(text: Str) -> BrowserTab {
   tab = open_blank_tab()
@@ -119,6 +133,16 @@ pub fn go_to(tab: BrowserTab, name: Str) {
   tab.click(css(".burn", showing: name))
 }
 
+pub fn start_over(tab: BrowserTab) {
+  for label in ["Burns", "Start this burn over", "Erase"] { tab.click(label) }
+}
+
+pub fn remove_burn(tab: BrowserTab) {
+  for label in ["Burns", "Remove this burn", "Remove"] { tab.click(label) }
+}
+
+pub fn sentences(tab: BrowserTab) -> List<Text> { tab.texts(css(".sentence")) }
+
 // Writes any card, by the editor's controls.
 pub fn write_card(tab: BrowserTab, card: Card) {
   tab.click("New card")
@@ -140,3 +164,12 @@ pub fn heading(tab: BrowserTab) -> List<Text> { tab.texts(css("#story, #scorelin
 pub fn open_workshop(tab: BrowserTab) {
   for label in ["Burns", "Make a burn"] { tab.click(label) }
 }
+
+// What the workshop says of its draft. It has to offer the link just when that's ready to share.
+pub fn readiness(tab: BrowserTab) -> Text {
+  said = tab.texts(css("#readiness")).join("")
+  expect tab.is_visible("Copy link") == said.starts_with("Ready")
+  said
+}
+
+pub fn link_in(tab: BrowserTab) -> Text { without_origin(tab.value("Link")) }

@@ -1,5 +1,8 @@
 import test_tabs { BrowserTab, css, open_tab, wait }
-import ./helpers { address_of, burn_rows, go_to, heading, read_plot, submit_cards, write_card }
+import ./helpers {
+  address_of, burn_rows, go_to, heading, open_saved, open_with_few_frames, read_plot, remove_burn,
+  start_over, submit_cards, take_clue, without_origin, write_card,
+}
 import ./rules/examples {
   fern_dies, fern_sprouts, meadow, odd_name, puff_sprouts, shared, two_step,
 }
@@ -12,8 +15,7 @@ const damaged = "That link is damaged."
 
 test "a shared burn is played as any other is, but has no next burn" {
   set_time_limit(3m)
-  tab = open_tab(address_of(two_step()))
-  tab.set_frame_rate(4)
+  tab = open_with_few_frames(address_of(two_step()))
   expect heading(tab) == [story, "Find 3 secret laws · 0 moves · par 6"]
   tab.click("Advance one season")
   wait(2s)
@@ -46,7 +48,7 @@ test "a shared burn is played as any other is, but has no next burn" {
   rows = burn_rows(tab)
   expect rows.size == 8 and rows[..2] == ["Two Step Solved in 2 moves ★★★", "1 Cinder Flat"]
   go_to(tab, "Two Step")
-  for label in ["Burns", "Start this burn over", "Erase"] { tab.click(label) }
+  start_over(tab)
   expect heading(tab) == [story, "Find 3 secret laws · 0 moves · par 6"]
 }
 
@@ -54,7 +56,7 @@ test "a link is followed once, finds its work again, and is another burn in anot
   set_time_limit(2m)
   tab = open_tab(address_of(two_step()))
   expect tab.address() == "/"
-  for _ in 0..2 { helpers.take_clue(tab) }
+  for _ in 0..2 { take_clue(tab) }
   expect tab.texts(css(".clues p"))[1] == "Smokepuff sprouts. Count the bells and ferns."
   go_to(tab, "Whorl Ridge")
   tab.reload()
@@ -123,15 +125,11 @@ test "a damaged link gets a notice, and changes nothing else" {
 
 test "opening a link leaves a wild burn its stars, and brings nothing along from it" {
   set_time_limit(2m)
-  tab = helpers.open_saved(`{"burn_number":7,"work_by_burn":[[7,{"study":{"solved_in":8}}]]}`)
+  tab = open_saved(`{"burn_number":7,"work_by_burn":[[7,{"study":{"solved_in":8}}]]}`)
   for label in ["Clear plot", "Clue", "Hillside"] { tab.click(label) }
   tab.visit(address_of(two_step()))
   expect tab.is_disabled("Undo planting") and tab.count(css(".clues p")) == 0
   expect burn_rows(tab)[7..] == ["7 Wild Burn 7 Solved in 8 moves ★★☆", "8 Wild Burn 8"]
-}
-
-fn remove_burn(tab: BrowserTab) {
-  for label in ["Burns", "Remove this burn", "Remove"] { tab.click(label) }
 }
 
 test "the list offers the current shared burn's link, and removes it only after a yes" {
@@ -144,7 +142,7 @@ test "the list offers the current shared burn's link, and removes it only after 
   tab.click("Burns")
   tab.click(css(".burn", showing: "1 move"))
   for label in ["Burns", "Copy link"] { tab.click(label) }
-  expect helpers.without_origin(tab.copied() else "") == address_of(two_step())
+  expect without_origin(tab.copied() else "") == address_of(two_step())
 
   saved = tab.stored(:local, "notebook")
   for label in ["Remove this burn", "Cancel"] { tab.click(label) }

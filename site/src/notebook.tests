@@ -2,7 +2,7 @@ import json
 import random
 import test_tabs { BrowserTab, css, open_tab }
 import ./helpers {
-  address_of, heading, burn_rows, click_cell, damage_notice, go_to, open_saved, submit_cards,
+  address_of, burn_rows, click_cell, damage_notice, go_to, heading, open_saved, submit_cards,
 }
 import ./rules/cards { Counted }
 import ./rules/example_saves {
@@ -114,8 +114,9 @@ fn stars(place: Site, moves: Int) -> Text {
   if moves > place.par * 2 { "★☆☆" } else if moves > place.par { "★★☆" } else { "★★★" }
 }
 
-// This is quicker than the editor. The page hears it as another tab's work.
-fn write_cards(tab: BrowserTab, written: [Card]) {
+// Replaces the theory in the save, which is quicker than the editor. The page hears it as another
+// tab's work.
+fn store_cards(tab: BrowserTab, written: [Card]) {
   var book = json.decode<Notebook>(tab.stored(:local, "notebook") else panic("nothing is saved"))
   book.work_by_burn.get_or_insert(book.burn_number, Work {}).deck = deck_of(written)
   tab.store(:local, "notebook", json.encode(book))
@@ -139,18 +140,18 @@ fn take_step(tab: BrowserTab, step: Step, place: Site, edit tally: Tally) {
     }
     :wrong_theory | :other_wrong_theory => {
       laws_known = if step == :wrong_theory { 1 } else { 2 }
-      write_cards(tab, burns.numbered(place.number).laws.cards[..laws_known])
+      store_cards(tab, burns.numbered(place.number).laws.cards[..laws_known])
       submit_cards(tab)
       tally.guesses.add(step)
     }
     :right_theory => {
-      write_cards(tab, burns.numbered(place.number).laws.cards)
+      store_cards(tab, burns.numbered(place.number).laws.cards)
       submit_cards(tab)
       expect tab.is_visible(css("#score"))
       if tally.earned is none { tally.earned = tally.spent() }
     }
     :start_over => {
-      for label in ["Burns", "Start this burn over", "Erase"] { tab.click(label) }
+      helpers.start_over(tab)
       tally = Tally {}
     }
     :reload => tab.reload()

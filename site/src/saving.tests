@@ -1,35 +1,30 @@
 // Work is saved whenever there's room, and the player is told of any that isn't.
 import random
 import test_tabs { BrowserTab, css, open_tab }
-import ./helpers { add_card, add_right_cards, heading, submit_cards, take_clue }
+import ./helpers {
+  add_card, add_right_cards, click_cell, damage_notice, heading, open_with_few_frames,
+  open_workshop, sentences, submit_cards, take_clue,
+}
 
 with test_tabs
 
 const unsaved = "Your changes aren't being saved on this device."
 const lost = "Another tab has saved, so the work that this tab couldn't save was lost."
 
-fn open_still() -> BrowserTab {
-  tab = open_tab("/")
-  tab.set_frame_rate(4)
-  tab
-}
-
 fn dismiss_notices(tab: BrowserTab) {
   while tab.is_visible("Dismiss") { tab.click("Dismiss") }
 }
 
-fn sentences(tab: BrowserTab) -> List<Text> { tab.texts(css(".sentence")) }
-
 test "a tab that found no room saves again once there is, even if another has saved meanwhile" {
   set_time_limit(2m)
   has_other_tab = each(true, false)
-  tab = open_still()
+  tab = open_with_few_frames("/")
   add_right_cards(tab)
   tab.set_storage_full(true)
   submit_cards(tab)
   tab.set_storage_full(false)
   if has_other_tab {
-    other = open_still()
+    other = open_with_few_frames("/")
     take_clue(other)
     other.close()
   }
@@ -52,7 +47,7 @@ test "a tab that found no room saves again once there is, even if another has sa
 
 test "the page says that changes aren't being saved for as long as they aren't" {
   set_time_limit(2m)
-  tab = open_still()
+  tab = open_with_few_frames("/")
   for (count, is_full) in [(2, false), (3, true), (4, true), (5, false)] {
     dismiss_notices(tab)
     tab.set_storage_full(is_full)
@@ -72,14 +67,14 @@ test "a tab gives way to a save that it hasn't heard of, or that's older in form
     (`{"work_by_burn":[[1,{"study":{"clues":2},"par":"ash"}]]}`, true),
   )
   is_damaged = text.contains("ash")
-  tab = open_still()
+  tab = open_with_few_frames("/")
   tab.set_storage_full(true)
   for label in ["Clear plot", "New card"] { tab.click(label) }
   tab.store(:local, "notebook", text, is_heard: is_heard)
   tab.set_storage_full(false)
   tab.press("a")
   expect tab.count(css(".toasts > *"), showing: lost) == 1 and not tab.is_visible(unsaved)
-  expect tab.is_visible(helpers.damage_notice) == is_damaged and tab.is_disabled("Undo planting")
+  expect tab.is_visible(damage_notice) == is_damaged and tab.is_disabled("Undo planting")
   tab.reload()
   expect heading(tab)[1] == "Find 3 secret laws · 3 moves · par 5" and sentences(tab) == []
   expect tab.stored(:local, "notebook.unread") == (if is_damaged { some(text) } else { none })
@@ -87,21 +82,21 @@ test "a tab gives way to a save that it hasn't heard of, or that's older in form
 
 test "a draft that couldn't be saved gives way too, and its tab stays in the workshop" {
   set_time_limit(2m)
-  maker = open_still()
-  helpers.open_workshop(maker)
+  maker = open_with_few_frames("/")
+  open_workshop(maker)
   maker.set_storage_full(true)
   add_card(maker, "Ashfern sprouts", "ferns", ["2 ferns"])
   expect maker.is_visible(unsaved) and sentences(maker).size == 1
 
   maker.set_storage_full(false)
-  open_still().click("Advance one season")
+  open_with_few_frames("/").click("Advance one season")
   expect maker.has_text(css("#story"), "The workshop.") and sentences(maker) == []
   expect maker.is_visible(lost) and not maker.is_visible(unsaved)
 }
 
 test "making room by emptying the storage loses none of a tab's work" {
   set_time_limit(2m)
-  tab = open_still()
+  tab = open_with_few_frames("/")
   tab.press("a")
   tab.set_storage_full(true)
   take_clue(tab)
@@ -115,11 +110,11 @@ test "making room by emptying the storage loses none of a tab's work" {
 
 test "the warning doesn't move the plot, and stays in view" {
   set_time_limit(2m)
-  tab = open_still()
+  tab = open_with_few_frames("/")
   tab.resize(360, 800)
   before = tab.bounding_box(css("#planting"))
   tab.set_storage_full(true)
-  helpers.click_cell(tab, 0, 0)
+  click_cell(tab, 0, 0)
   expect tab.bounding_box(css("#planting")) == before
   tab.click("New card")
   expect tab.bounding_box(css("#planting")).y < 0.0 and tab.bounding_box(css(".unsaved")).y == 0.0
@@ -134,7 +129,7 @@ fn sentence_of(writer: Int) -> Text { "Ashfern sprouts beside exactly {writer + 
 test "whatever two tabs do as the room comes and goes, no work is unsaved or lost without a word" {
   set_time_limit(5m)
   var rng = random.new(each(1..=3))
-  tabs = [open_still(), open_still()]
+  tabs = [open_with_few_frames("/"), open_with_few_frames("/")]
   var saved = List<Text>(), pending = List.filled(2, List<Text>()), is_full = false, losses = 0
   steps: List<Step> = [
     :write(0), :write(0), :write(1), :write(1), :fill, :fill, :free, :reload(rng.below(2)),

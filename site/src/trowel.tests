@@ -1,5 +1,7 @@
 import test_tabs { BrowserTab, css, open_tab, wait }
-import ./helpers { cell_point, click_cell, point_at_cell, read_plot }
+import ./helpers {
+  cell_point, click_cell, open_still, open_with_few_frames, point_at_cell, read_plot,
+}
 
 with test_tabs
 
@@ -38,8 +40,7 @@ test "a quick stroke misses no cell, and is undone as one step" {
 
 test "a stroke that starts on the chosen plant digs up all that it crosses, and 4 digs too" {
   set_time_limit(2m)
-  tab = open_tab("/")
-  tab.set_reduced_motion(true)
+  tab = open_still("/")
   point_at_cell(tab, 1, 1)
   tab.pointer_down()
   point_at_cell(tab, 5, 1)
@@ -108,8 +109,7 @@ test "a stroke that goes on after an undo can be undone too" {
 
 test "whatever is pressed during a stroke, the history runs from the first plot to the last" {
   set_time_limit(2m)
-  tab = open_tab("/")
-  tab.set_frame_rate(4)
+  tab = open_with_few_frames("/")
   click_cell(tab, 5, 0)
   point_at_cell(tab, 0, 0)
   tab.pointer_down()

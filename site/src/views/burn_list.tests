@@ -1,5 +1,7 @@
 import test_tabs { css, open_blank_tab, open_tab }
-import ../helpers { add_card, add_right_cards, go_to, open_saved, submit_cards, take_clue }
+import ../helpers {
+  add_card, add_right_cards, go_to, open_saved, sentences, submit_cards, take_clue,
+}
 
 with test_tabs
 
@@ -45,7 +47,7 @@ test "a discarded card goes back to its own burn" {
   tab.click("Undo")
   expect tab.count(css(".sentence")) == 0
   go_to(tab, "Cinder Flat")
-  expect tab.texts(css(".sentence")) == ["Ashfern dies beside no puffs."]
+  expect sentences(tab) == ["Ashfern dies beside no puffs."]
 }
 
 test "each wild burn leads on to another" {

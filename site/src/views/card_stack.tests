@@ -1,5 +1,5 @@
 import test_tabs { css, open_tab }
-import ../helpers { write_card }
+import ../helpers { sentences, write_card }
 import ../rules/cards { sprouts }
 import ../rules/examples { fern_sprouts }
 
@@ -18,7 +18,7 @@ test "a card is marked if it's untested, overruled, impossible or missing a coun
   ]
 
   tab.click("Add a condition")
-  expect tab.texts(css(".sentence"))[2]
+  expect sentences(tab)[2]
     == "Smokepuff sprouts beside exactly 4 ferns and exactly 3 bells and … puffs."
   expect tab.texts(css(".standing"))[2] == "Choose a count to finish this card"
   expect not tab.is_visible("Add a condition")

@@ -1,5 +1,8 @@
 import test_tabs { BrowserTab, css, open_tab, wait }
-import ../helpers { add_card, add_right_cards, open_workshop, submit_cards, write_card }
+import ../helpers {
+  add_card, add_right_cards, go_to, open_still, open_workshop, soil_letter, submit_cards,
+  write_card,
+}
 import ../paint/hill
 import ../rules/examples { bell_sprouts, fern_sprouts, puff_dies }
 import ../rules/ground { Spot }
@@ -50,8 +53,8 @@ test "a wrong theory grows its own hillside, and its differences are marked and 
     == ["Season 1 · different in {first_differences(1)} of 1,320 cells"]
   expect color_at_patch(tab, "#by-theory") == test_tabs.TestColor { r: 255, g: 111, b: 145, a: 255 }
   tab.click("Mark differences")
-  expect helpers.soil_letter(color_at_patch(tab, "#by-theory")) == "p"
-  expect helpers.soil_letter(color_at_patch(tab, "#by-truth")) == "."
+  expect soil_letter(color_at_patch(tab, "#by-theory")) == "p"
+  expect soil_letter(color_at_patch(tab, "#by-truth")) == "."
 
   for label in ["Sow afresh", "Step"] { tab.click(label) }
   expect first_differences(2) != first_differences(1)
@@ -60,8 +63,7 @@ test "a wrong theory grows its own hillside, and its differences are marked and 
 }
 
 test "the hillsides wait while the tab is hidden, or if the player prefers no motion" {
-  tab = open_tab("/")
-  tab.set_reduced_motion(true)
+  tab = open_still("/")
   add_card(tab, "Ashfern sprouts", "ferns", ["2 ferns"])
   submit_cards(tab)
   wait(1s)
@@ -154,7 +156,7 @@ fn expect_letters(found: Letters, wanted: Letters) {
 }
 
 fn expect_plants(tab: BrowserTab, canvas: Str, wanted: Letters) {
-  expect_letters(read_hill(tab, canvas, 2.0, color => helpers.soil_letter(color)), wanted)
+  expect_letters(read_hill(tab, canvas, 2.0, color => soil_letter(color)), wanted)
 }
 
 test "every cell of both hillsides is drawn as it grew, and just the differences are crossed" {
@@ -220,9 +222,8 @@ test "two tabs pay once for each move, and a hillside follows the other tab's su
 
 // The workshop has Cinder Flat's laws, and the burn that was left has others.
 fn make_cinder_flat() -> BrowserTab {
-  tab = open_tab("/")
-  tab.set_reduced_motion(true)
-  helpers.go_to(tab, "Whorl Ridge")
+  tab = open_still("/")
+  go_to(tab, "Whorl Ridge")
   open_workshop(tab)
   for card in [fern_sprouts, bell_sprouts, puff_dies] { write_card(tab, card) }
   tab
@@ -242,7 +243,7 @@ test "the workshop's hillside grows from the usual sowing, just as the same laws
     if season is 0 | 1 | 10 { expect_plants(tab, "#by-draft", expected) }
   }
 
-  helpers.go_to(tab, "Cinder Flat")
+  go_to(tab, "Cinder Flat")
   add_right_cards(tab)
   submit_cards(tab)
   for _ in 0..10 { tab.click("Step") }

@@ -1,5 +1,5 @@
 import test_tabs { open_tab }
-import ../helpers { without_origin }
+import ../helpers { link_in }
 
 type RefusingCopier {}
 
@@ -14,5 +14,5 @@ test "if the browser won't copy a link, the player is told, and can still select
   for label in ["Burns", "Copy link"] { tab.click(label) }
   expect tab.is_visible("This browser wouldn't copy it. Select the link, and copy it yourself.")
   expect not tab.is_visible("Link copied")
-  expect tab.is_visible("Link") and without_origin(tab.value("Link")) == address
+  expect tab.is_visible("Link") and link_in(tab) == address
 }

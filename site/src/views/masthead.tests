@@ -1,6 +1,7 @@
 import test_tabs { BrowserTab, TestColor, css, open_tab }
 import ../helpers {
-  add_card, add_right_cards, address_of, burn_rows, click_cell, go_to, submit_cards, write_card,
+  add_card, add_right_cards, address_of, burn_rows, click_cell, go_to, open_still, start_over,
+  submit_cards, write_card,
 }
 import ../rules/examples { two_step }
 
@@ -45,7 +46,7 @@ test "the score line stands still from the solving of a burn until it's started 
   tab.click("Field notes")
   expect tab.texts(css("tbody tr")).has("Bare ground 6 0 0 6 Emberbell sprouts Unexplained")
 
-  for label in ["Burns", "Start this burn over", "Erase"] { tab.click(label) }
+  start_over(tab)
   expect tab.texts(css("#scoreline")) == ["Find 3 secret laws · 0 moves · par 5"]
   expect burn_rows(tab)[0] == "1 Cinder Flat"
   for label in ["Advance one season", "Clue"] { tab.click(label) }
@@ -73,8 +74,7 @@ fn read_banner(tab: BrowserTab) -> List<TestColor> {
 
 test "the banner greens while a numbered burn is solved, and not for a shared one" {
   set_time_limit(3m)
-  tab = open_tab(address_of(two_step()))
-  tab.set_reduced_motion(true)
+  tab = open_still(address_of(two_step()))
   at_first = read_banner(tab)
   for law in two_step().laws.cards { write_card(tab, law) }
   submit_cards(tab)
@@ -84,6 +84,6 @@ test "the banner greens while a numbered burn is solved, and not for a shared on
   add_right_cards(tab)
   submit_cards(tab)
   expect read_banner(tab) != at_first
-  for label in ["Burns", "Start this burn over", "Erase"] { tab.click(label) }
+  start_over(tab)
   expect read_banner(tab) == at_first
 }

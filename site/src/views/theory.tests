@@ -1,9 +1,7 @@
 import test_tabs { BrowserTab, css, open_tab, wait }
-import ../helpers { add_card, marked_cells, read_plot }
+import ../helpers { add_card, marked_cells, read_plot, sentences, start_over }
 
 with test_tabs
-
-fn sentences(tab: BrowserTab) -> List<Text> { tab.texts(css(".sentence")) }
 
 test "a card's sentence follows its controls, and is kept" {
   tab = open_tab("/")
@@ -97,7 +95,7 @@ test "Undo brings a card back even if the burn has been started over since" {
   tab = open_tab("/")
   add_card(tab, "Ashfern dies", "puffs", ["0 puffs"])
   tab.click("Discard: Ashfern dies beside no puffs.")
-  for label in ["Burns", "Start this burn over", "Erase"] { tab.click(label) }
+  start_over(tab)
   add_card(tab, "Smokepuff dies", "ferns", ["6 ferns"])
   tab.click("Undo")
   expect sentences(tab)

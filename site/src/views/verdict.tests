@@ -1,5 +1,5 @@
 import test_tabs { BrowserTab, css, open_tab }
-import ../helpers { add_card, add_right_cards, click_cell, soil_letter, submit_cards }
+import ../helpers { add_card, add_right_cards, click_cell, soil_letter, submit_cards, take_clue }
 
 with test_tabs
 
@@ -85,7 +85,7 @@ test "going over par loses a star" {
   for column in 0..3 {
     click_cell(tab, column, 0)
     tab.click("Advance one season")
-    helpers.take_clue(tab)
+    take_clue(tab)
   }
 
   add_right_cards(tab)

@@ -1,5 +1,8 @@
 import test_tabs { BrowserTab, css, open_tab }
-import ../helpers { address_of, burn_rows, heading, open_workshop, write_card }
+import ../helpers {
+  address_of, burn_rows, heading, link_in, open_still, open_workshop, readiness, sentences,
+  without_origin, write_card,
+}
 import ../rules/cards { Card, sprouts }
 import ../rules/examples {
   bell_sprouts, eager_fern_sprouts, fern_dies, fern_sprouts, meadow, odd_name, puff_dies,
@@ -9,23 +12,12 @@ import ../rules/examples {
 with test_tabs
 
 fn make(name: Str, laws: [Card]) -> BrowserTab {
-  tab = open_tab("/")
-  tab.set_reduced_motion(true)
+  tab = open_still("/")
   open_workshop(tab)
   tab.type("Name", name)
   for card in laws { write_card(tab, card) }
   tab
 }
-
-fn readiness(tab: BrowserTab) -> Text {
-  said = tab.texts(css("#readiness")).join("")
-  expect tab.is_visible("Copy link") == said.starts_with("Ready")
-  said
-}
-
-fn link_in(tab: BrowserTab) -> Text { helpers.without_origin(tab.value("Link")) }
-
-fn sentences(tab: BrowserTab) -> List<Text> { tab.texts(css(".sentence")) }
 
 test "a draft's link opens it in another browser, and follows the order of its cards" {
   set_time_limit(2m)
@@ -90,8 +82,7 @@ test "just the cards that could each be taken out alone are marked" {
 
 test "the draft is kept apart from every burn's work, and shows no evidence" {
   set_time_limit(3m)
-  tab = open_tab("/")
-  tab.set_reduced_motion(true)
+  tab = open_still("/")
   tab.click("Advance one season")
   write_card(tab, fern_sprouts)
   open_workshop(tab)
@@ -158,7 +149,7 @@ test "a burn can be made and its link copied by keyboard" {
   expect sentences(tab) == ["Ashfern sprouts beside no ferns."]
   for _ in 0..9 { tab.press("tab") }
   tab.press("enter")
-  expect helpers.without_origin(tab.copied() else "")
+  expect without_origin(tab.copied() else "")
     == address_of(shared("a1", [sprouts(:fern).beside([0], :ferns)]))
 }
 
