@@ -1,8 +1,8 @@
 import test_tabs { css, open_tab, wait }
 import ./helpers {
-  add_card, address_of, open_with_few_frames, open_workshop, read_plot, sentences, submit_cards,
-  write_card,
+  address_of, open_with_few_frames, open_workshop, read_plot, sentences, submit_cards, write_card,
 }
+import ./rules/cards { Change, spreads_over }
 import ./rules/examples { fern_sprouts, puff_dies, two_step }
 
 with test_tabs
@@ -54,7 +54,7 @@ test "every screen fits a phone" {
   tab = open_tab("/")
   tab.resize(360, 740)
   tab.click("Advance one season")
-  add_card(tab, "Smokepuff spreads over a fern", "plants of any kind", ["2 plants"])
+  write_card(tab, spreads_over(:puff, :fern).beside([2], :plants))
   expect not tab.overflows_horizontally(css("html"))
   tab.click("Field notes")
   expect not tab.overflows_horizontally(css("html"))

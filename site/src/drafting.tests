@@ -2,8 +2,8 @@
 import json
 import test_tabs { BrowserTab, css, open_tab }
 import ./helpers {
-  add_right_cards, address_of, burn_rows, go_to, heading, link_in, open_saved, open_still,
-  open_workshop, readiness, remove_burn, sentences, start_over, submit_cards, write_card,
+  address_of, burn_rows, go_to, heading, link_in, open_saved, open_still, open_workshop, readiness,
+  remove_burn, sentences, start_over, submit_cards, write_card, write_right_cards,
 }
 import ./rules/burns
 import ./rules/cards { Card }
@@ -55,7 +55,7 @@ fn draft_in(tab: BrowserTab) -> (Text, List<Text>) { (tab.value("Name"), sentenc
 test "a draft gets the burn's own laws, whatever the theory says, and leaves the theory alone" {
   set_time_limit(2m)
   tab = open_still("/")
-  add_right_cards(tab)
+  write_right_cards(tab)
   submit_cards(tab)
   start_draft(tab)
   expect tab.count(css("dialog")) == 0 and draft_in(tab) == ("Cinder Flat", cinder_flat)

@@ -1,21 +1,13 @@
 // What it costs to submit a theory. These are all on Cinder Flat.
 import test_tabs { BrowserTab, css, open_tab }
-import ./helpers { add_card, damage_notice, open_saved, sentences, start_over, submit_cards }
+import ./helpers { damage_notice, open_saved, sentences, start_over, submit_cards, write_card }
+import ./rules/cards { sprouts }
+import ./rules/examples { bell_sprouts, fern_sprouts, puff_dies }
 
 with test_tabs
 
-// The last three are the right theory.
-type Guess = lone_fern | fern | bell | puff
-
-fn write(tab: BrowserTab, guess: Guess) {
-  match guess {
-    :lone_fern => add_card(tab, "Ashfern sprouts", "plants of any kind", ["0 plants"])
-    :fern => add_card(tab, "Ashfern sprouts", "ferns", ["2 ferns"])
-    :bell =>
-      add_card(tab, "Emberbell sprouts", "ferns", ["3 ferns", "4 ferns", "5 ferns", "6 ferns"])
-    :puff => add_card(tab, "Smokepuff dies", "plants of any kind", ["0 plants"])
-  }
-}
+// This card is wrong. The three that come from `examples` are the burn's laws.
+const lone_fern_sprouts = sprouts(:fern).beside([0], :plants)
 
 fn expect_unsolved_after(tab: BrowserTab, moves: Str) {
   expect tab.texts(css("#scoreline")) == ["Find 3 secret laws · {moves} · par 5"]
@@ -24,13 +16,13 @@ fn expect_unsolved_after(tab: BrowserTab, moves: Str) {
 test "each wrong theory costs a move, though they're all shown the same patch" {
   set_time_limit(2m)
   tab = open_tab("/")
-  for (guess, mistakes, moves) in [
-    (Guess.lone_fern, 37, "1 move"),
-    (Guess.fern, 22, "2 moves"),
-    (Guess.bell, 2, "3 moves"),
-    (Guess.puff, 1, "4 moves"),
+  for (card, mistakes, moves) in [
+    (lone_fern_sprouts, 37, "1 move"),
+    (fern_sprouts, 22, "2 moves"),
+    (bell_sprouts, 2, "3 moves"),
+    (puff_dies, 1, "4 moves"),
   ] {
-    write(tab, guess)
+    write_card(tab, card)
     submit_cards(tab)
     expect tab.has_text(css("#verdict"), "goes wrong in {mistakes} of the 336 situations")
     expect tab.texts(css("#verdict figcaption"))[0]
@@ -49,7 +41,7 @@ test "a wrong theory costs a move even if a trial has shown its patch" {
   tab = open_tab("/")
   tab.click("Advance one season")
   expect tab.has_text(css("#fit"), "of your 14 findings.")
-  write(tab, :fern)
+  write_card(tab, fern_sprouts)
   submit_cards(tab)
   expect tab.texts(css("#verdict p"))
     == ["Your theory goes wrong in 21 of the 336 situations. This one is in your field notes."]
@@ -78,7 +70,7 @@ test "an old save keeps its moves, and its last theory stays paid for" {
   submit_and_expect(tab, "2 moves")
   tab.reload()
   expect_unsolved_after(tab, "2 moves")
-  write(tab, :puff)
+  write_card(tab, puff_dies)
   submit_and_expect(tab, "2 moves")
   tab.click("Discard: Ashfern sprouts beside no plants.")
   submit_cards(tab)
@@ -88,12 +80,12 @@ test "an old save keeps its moves, and its last theory stays paid for" {
 test "two tabs pay once for one theory, and once each for different ones" {
   set_time_limit(2m)
   first = open_tab("/")
-  write(first, :lone_fern)
+  write_card(first, lone_fern_sprouts)
   second = open_tab("/")
   for tab in [first, second] { submit_and_expect(tab, "1 move") }
-  write(first, :fern)
+  write_card(first, fern_sprouts)
   submit_and_expect(first, "2 moves")
-  write(second, :bell)
+  write_card(second, bell_sprouts)
   submit_and_expect(second, "3 moves")
   expect_unsolved_after(first, "3 moves")
 }
@@ -119,8 +111,8 @@ fn submit_repeat(tab: BrowserTab, written: List<Text>) {
 test "a theory is free if it does the same as an earlier one, whatever its wording or order" {
   set_time_limit(3m)
   tab = open_tab("/")
-  for (guess, moves) in [(Guess.lone_fern, "1 move"), (Guess.fern, "2 moves")] {
-    write(tab, guess)
+  for (card, moves) in [(lone_fern_sprouts, "1 move"), (fern_sprouts, "2 moves")] {
+    write_card(tab, card)
     expect_price(tab, costs_a_move)
     submit_and_expect(tab, moves)
   }
@@ -134,11 +126,11 @@ test "a theory is free if it does the same as an earlier one, whatever its wordi
   submit_repeat(tab, [lone_fern])
 
   tab.click("Discard: {lone_fern}")
-  add_card(tab, "Ashfern sprouts", "ferns", ["0 ferns"])
+  write_card(tab, sprouts(:fern).beside([0], :ferns))
   for label in ["Add a condition", "0 bells", "Add a condition", "0 puffs"] { tab.click(label) }
   reworded = "Ashfern sprouts beside no ferns and no bells and no puffs."
   submit_repeat(tab, [reworded])
-  add_card(tab, "Emberbell sprouts", "plants of any kind", ["0 plants"])
+  write_card(tab, sprouts(:bell).beside([0], :plants))
   submit_repeat(tab, [reworded, "Emberbell sprouts beside no plants."])
 
   raise_last_card(tab)
@@ -152,25 +144,25 @@ test "a theory is free if it does the same as an earlier one, whatever its wordi
 test "a right theory is priced like a wrong one, and all are free until a solved burn starts over" {
   set_time_limit(3m)
   tab = open_tab("/")
-  for guess in [Guess.fern, :bell] { write(tab, guess) }
+  for card in [fern_sprouts, bell_sprouts] { write_card(tab, card) }
   expect_price(tab, costs_a_move)
-  write(tab, :puff)
+  write_card(tab, puff_dies)
   expect_price(tab, costs_a_move)
   tab.click("Discard: Smokepuff dies beside no plants.")
   submit_and_expect(tab, "1 move")
-  write(tab, :puff)
+  write_card(tab, puff_dies)
   expect_price(tab, costs_a_move)
   submit_cards(tab)
   expect tab.texts(css("#score")) == ["★★★ Solved in 1 move. Par is 5."]
 
   tab.click("Test plot")
-  write(tab, :lone_fern)
+  write_card(tab, lone_fern_sprouts)
   expect_price(tab, "Free, now that this burn is solved")
   submit_cards(tab)
   expect tab.texts(css("#scoreline")) == ["Solved · 1 move · par 5"]
 
   start_over(tab)
-  for guess in [Guess.fern, :bell] { write(tab, guess) }
+  for card in [fern_sprouts, bell_sprouts] { write_card(tab, card) }
   expect_price(tab, costs_a_move)
   submit_and_expect(tab, "1 move")
 }

@@ -1,9 +1,9 @@
 // Steps and questions that the page tests share.
 import test_tabs { BrowserTab, css, open_blank_tab, open_tab, wait }
-import ./rules/cards { Card }
+import ./rules/cards { Card, Change, sprouts }
+import ./rules/examples { fern_sprouts, puff_dies }
 import ./rules/link
 import ./rules/sharing { SharedBurn }
-import ./rules/wording
 
 pub const damage_notice = "Your saved work was damaged, and some of it may be missing."
 
@@ -95,13 +95,39 @@ pub fn marked_cells(tab: BrowserTab, plot: Str, mark: (Int, Int, Int)) -> List<(
   marked
 }
 
-// `counts` are the labels of the buttons to press, such as "2 ferns".
-pub fn add_card(tab: BrowserTab, change: Str, counted: Str, counts: [Str]) {
+// Writes a card by the editor's controls, and presses its counts in the order that they're given.
+// The labels are spelled out here, and not taken from `wording`, so that this checks them too.
+pub fn write_card(tab: BrowserTab, card: Card) {
   tab.click("New card")
-  tab.type("What happens", change)
-  tab.type("What condition 1 counts", counted)
-  for count in counts { tab.click(count) }
+  tab.type("What happens", label_of(card.change))
+  for i, condition in card.conditions {
+    if i > 0 { tab.click("Add a condition") }
+    kind = condition.counted.name
+    tab.type(
+      "What condition {i + 1} counts",
+      if kind == "plants" { "plants of any kind" } else { kind },
+    )
+    for count in condition.counts { tab.click(count.with_noun(kind[..kind.size - 1], kind)) }
+  }
 }
+
+fn label_of(change: Change) -> Text {
+  titles = ["", "Ashfern", "Emberbell", "Smokepuff"]
+  match (change.from, change.to) {
+    (:bare, plant) => "{titles[Int(plant)]} sprouts"
+    (plant, :bare) => "{titles[Int(plant)]} dies"
+    (loser, winner) => "{titles[Int(winner)]} spreads over a {loser.name}"
+  }
+}
+
+// These are the first burn's laws, in another order, and with a card that's partly overruled.
+pub fn write_right_cards(tab: BrowserTab) {
+  for card in [puff_dies, fern_sprouts, sprouts(:bell).beside([2, 3, 4, 5, 6], :ferns)] {
+    write_card(tab, card)
+  }
+}
+
+pub fn sentences(tab: BrowserTab) -> List<Text> { tab.texts(css(".sentence")) }
 
 // A press that came straight after another would be the rest of a double click.
 pub fn take_clue(tab: BrowserTab) {
@@ -110,15 +136,6 @@ pub fn take_clue(tab: BrowserTab) {
 }
 
 pub fn submit_cards(tab: BrowserTab) { tab.click("Submit and grow the hillside") }
-
-// These are the first burn's laws, in another order, and with a card that's partly overruled.
-pub fn add_right_cards(tab: BrowserTab) {
-  add_card(tab, "Smokepuff dies", "plants of any kind", ["0 plants"])
-  add_card(tab, "Ashfern sprouts", "ferns", ["2 ferns"])
-  add_card(tab, "Emberbell sprouts", "ferns", [
-    "2 ferns", "3 ferns", "4 ferns", "5 ferns", "6 ferns",
-  ])
-}
 
 // Opens the list of burns, reads it, and closes it again.
 pub fn burn_rows(tab: BrowserTab) -> List<Text> {
@@ -139,23 +156,6 @@ pub fn start_over(tab: BrowserTab) {
 
 pub fn remove_burn(tab: BrowserTab) {
   for label in ["Burns", "Remove this burn", "Remove"] { tab.click(label) }
-}
-
-pub fn sentences(tab: BrowserTab) -> List<Text> { tab.texts(css(".sentence")) }
-
-// Writes any card, by the editor's controls.
-pub fn write_card(tab: BrowserTab, card: Card) {
-  tab.click("New card")
-  tab.type("What happens", wording.change(card.change))
-  for i, condition in card.conditions {
-    if i > 0 { tab.click("Add a condition") }
-    counted = condition.counted
-    tab.type(
-      "What condition {i + 1} counts",
-      if counted == :plants { "plants of any kind" } else { counted.name },
-    )
-    for count in condition.counts { tab.click(wording.amount(count, counted.singular)) }
-  }
 }
 
 // The burn's name and story, and its score line.

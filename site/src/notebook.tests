@@ -3,12 +3,13 @@ import random
 import test_tabs { BrowserTab, css, open_tab }
 import ./helpers {
   address_of, burn_rows, click_cell, damage_notice, go_to, heading, open_saved, submit_cards,
+  write_card,
 }
 import ./rules/cards { Counted }
 import ./rules/example_saves {
   OldNotebook, OldWork, deck_of, full_notebook, full_work, old_work, steps_of, text_with_ids,
 }
-import ./rules/examples { meadow, two_step }
+import ./rules/examples { fern_sprouts, meadow, two_step }
 import ./rules/ground { Ground }
 import ./rules/link
 import ./rules/saved_work { Notebook }
@@ -433,7 +434,7 @@ test "a damaged name gets the notice and the copy, and costs only its own part" 
   )
   tab = open_tab("/")
   for label in ["Clue", "Advance one season"] { tab.click(label) }
-  helpers.add_card(tab, "Ashfern sprouts", "ferns", ["2 ferns"])
+  write_card(tab, fern_sprouts)
   sound = tab.stored(:local, "notebook") else panic("nothing is saved")
   (before, some(after)) = sound.cut_text("\"{name}\"") else panic("the name isn't there")
   text = "{before}\"{damaged}\"{after}"

@@ -1,6 +1,8 @@
 // A press does what it was aimed at, and no more.
 import test_tabs { BoundingBox, BrowserTab, css, open_blank_tab, wait }
-import ./helpers { add_card, cell_point, read_plot }
+import ./helpers { cell_point, read_plot, write_card }
+import ./rules/cards { sprouts }
+import ./rules/examples { fern_sprouts }
 
 with test_tabs
 
@@ -130,7 +132,7 @@ test "at any width, nothing that's planted or pointed at moves the plots or the 
   tab = open_window(each(Pointer.mouse, Pointer.finger), 1920, 1200)
 
   // This card gets most cells wrong, which makes for long captions and readings.
-  add_card(tab, "Smokepuff sprouts", "bells", ["0 bells", "1 bell", "2 bells"])
+  write_card(tab, sprouts(:puff).beside([0, 1, 2], :bells))
   tab.click("Advance one season")
   tab.point_at(css("body"), 1.0, 1.0)
   after_trial = layout_at_each_width(tab)
@@ -171,7 +173,7 @@ test "a burst of presses on anything that costs a move costs just one" {
   label = each("Clue", "Advance one season", "Submit and grow the hillside")
   (count, gap) = each((2, 0ms), (2, 450ms), (5, 200ms))
   tab = open_window(:mouse, 1280, 800)
-  add_card(tab, "Ashfern sprouts", "ferns", ["2 ferns"])
+  write_card(tab, fern_sprouts)
   button = tab.bounding_box(label)
   tab.point_at(css("body"), button.x + 10.0, button.y + 10.0)
   for _ in 0..count {

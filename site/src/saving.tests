@@ -2,9 +2,11 @@
 import random
 import test_tabs { BrowserTab, css, open_tab }
 import ./helpers {
-  add_card, add_right_cards, click_cell, damage_notice, heading, open_with_few_frames,
-  open_workshop, sentences, submit_cards, take_clue,
+  click_cell, damage_notice, heading, open_with_few_frames, open_workshop, sentences, submit_cards,
+  take_clue, write_card, write_right_cards,
 }
+import ./rules/cards { dies }
+import ./rules/examples { fern_sprouts }
 
 with test_tabs
 
@@ -19,7 +21,7 @@ test "a tab that found no room saves again once there is, even if another has sa
   set_time_limit(2m)
   has_other_tab = each(true, false)
   tab = open_with_few_frames("/")
-  add_right_cards(tab)
+  write_right_cards(tab)
   tab.set_storage_full(true)
   submit_cards(tab)
   tab.set_storage_full(false)
@@ -33,7 +35,7 @@ test "a tab that found no room saves again once there is, even if another has sa
   dismiss_notices(tab)
   tab.click("Test plot")
   take_clue(tab)
-  add_card(tab, "Ashfern dies", "ferns", ["6 ferns"])
+  write_card(tab, dies(:fern).beside([6], :ferns))
   tab.reload()
   expect sentences(tab)[3..] == ["Ashfern dies beside exactly 6 ferns."]
   expect was_told == has_other_tab
@@ -51,7 +53,7 @@ test "the page says that changes aren't being saved for as long as they aren't" 
   for (count, is_full) in [(2, false), (3, true), (4, true), (5, false)] {
     dismiss_notices(tab)
     tab.set_storage_full(is_full)
-    add_card(tab, "Ashfern dies", "ferns", ["{count} ferns"])
+    write_card(tab, dies(:fern).beside([count], :ferns))
     expect tab.is_visible(unsaved) == is_full
   }
 
@@ -85,7 +87,7 @@ test "a draft that couldn't be saved gives way too, and its tab stays in the wor
   maker = open_with_few_frames("/")
   open_workshop(maker)
   maker.set_storage_full(true)
-  add_card(maker, "Ashfern sprouts", "ferns", ["2 ferns"])
+  write_card(maker, fern_sprouts)
   expect maker.is_visible(unsaved) and sentences(maker).size == 1
 
   maker.set_storage_full(false)

@@ -1,7 +1,9 @@
 import test_tabs { css, open_blank_tab, open_tab }
 import ../helpers {
-  add_card, add_right_cards, go_to, open_saved, sentences, submit_cards, take_clue,
+  go_to, open_saved, sentences, submit_cards, take_clue, write_card, write_right_cards,
 }
+import ../rules/cards { dies }
+import ../rules/examples { fern_sprouts }
 
 with test_tabs
 
@@ -11,7 +13,7 @@ test "a trial, a clue and a wrong theory each cost a move" {
   tab.click("Advance one season")
   tab.click("Clue")
   expect tab.texts(css(".clues p")) == ["Ashfern sprouts. Count the ferns."]
-  add_card(tab, "Ashfern sprouts", "ferns", ["2 ferns"])
+  write_card(tab, fern_sprouts)
   for _ in 0..2 {
     submit_cards(tab)
     tab.click("Back to the plot")
@@ -27,7 +29,7 @@ test "each burn keeps its own work" {
   tab = open_tab("/")
   tab.click("Clear plot")
   tab.click("Advance one season")
-  add_right_cards(tab)
+  write_right_cards(tab)
   submit_cards(tab)
   tab.click("Next burn")
   expect tab.is_disabled("Undo planting") and tab.count(css(".sentence")) == 0
@@ -41,7 +43,7 @@ test "each burn keeps its own work" {
 
 test "a discarded card goes back to its own burn" {
   tab = open_tab("/")
-  add_card(tab, "Ashfern dies", "puffs", ["0 puffs"])
+  write_card(tab, dies(:fern).beside([0], :puffs))
   tab.click("Discard: Ashfern dies beside no puffs.")
   go_to(tab, "Whorl Ridge")
   tab.click("Undo")

@@ -1,9 +1,9 @@
 import test_tabs { BrowserTab, css, open_tab, wait }
 import ../helpers {
-  add_card, add_right_cards, go_to, open_still, open_workshop, soil_letter, submit_cards,
-  write_card,
+  go_to, open_still, open_workshop, soil_letter, submit_cards, write_card, write_right_cards,
 }
 import ../paint/hill
+import ../rules/cards { spreads_over, sprouts }
 import ../rules/examples { bell_sprouts, fern_sprouts, puff_dies }
 import ../rules/ground { Spot }
 import ../rules/hillside
@@ -12,7 +12,7 @@ with test_tabs
 
 test "a right theory keeps step with the truth" {
   tab = open_tab("/")
-  add_right_cards(tab)
+  write_right_cards(tab)
   submit_cards(tab)
   wait(1200ms)
   expect tab.texts(css("#race")) == ["Season 3 · different in 0 of 1,320 cells"]
@@ -44,7 +44,7 @@ fn first_differences(seed: Int) -> Int {
 
 test "a wrong theory grows its own hillside, and its differences are marked and counted" {
   tab = open_tab("/")
-  add_card(tab, "Smokepuff sprouts", "plants of any kind", ["0 plants"])
+  write_card(tab, sprouts(:puff).beside([0], :plants))
   submit_cards(tab)
   tab.click("Step")
   wait(400ms)
@@ -64,7 +64,7 @@ test "a wrong theory grows its own hillside, and its differences are marked and 
 
 test "the hillsides wait while the tab is hidden, or if the player prefers no motion" {
   tab = open_still("/")
-  add_card(tab, "Ashfern sprouts", "ferns", ["2 ferns"])
+  write_card(tab, fern_sprouts)
   submit_cards(tab)
   wait(1s)
   tab.click("Play")
@@ -112,8 +112,8 @@ fn puffs_then_bells(cell: Str, around: [Text]) -> Text {
 
 fn submit_puffs_then_bells() -> BrowserTab {
   tab = open_tab("/")
-  add_card(tab, "Smokepuff sprouts", "plants of any kind", ["0 plants"])
-  add_card(tab, "Emberbell spreads over a puff", "bells", ["1 bell"])
+  write_card(tab, sprouts(:puff).beside([0], :plants))
+  write_card(tab, spreads_over(:bell, :puff).beside([1], :bells))
   submit_cards(tab)
   tab
 }
@@ -191,7 +191,7 @@ test "rewinding draws both hillsides as they were last sown" {
 
 test "the hillside grows by the theory that was submitted, and not by later edits" {
   tab = open_tab("/")
-  add_card(tab, "Smokepuff sprouts", "plants of any kind", ["0 plants"])
+  write_card(tab, sprouts(:puff).beside([0], :plants))
   submit_cards(tab)
   for label in ["Back to the plot", "1 plant", "Hillside", "Step"] { tab.click(label) }
   expect tab.texts(css("#race"))
@@ -205,7 +205,7 @@ test "two tabs pay once for each move, and a hillside follows the other tab's su
     tab.click("Clue")
   }
 
-  add_card(second, "Smokepuff sprouts", "plants of any kind", ["0 plants", "1 plant"])
+  write_card(second, sprouts(:puff).beside([0, 1], :plants))
   submit_cards(first)
   first.click("Step")
   second.click("1 plant")
@@ -244,7 +244,7 @@ test "the workshop's hillside grows from the usual sowing, just as the same laws
   }
 
   go_to(tab, "Cinder Flat")
-  add_right_cards(tab)
+  write_right_cards(tab)
   submit_cards(tab)
   for _ in 0..10 { tab.click("Step") }
   expect_plants(tab, "#by-truth", expected)

@@ -1,9 +1,9 @@
 import test_tabs { BrowserTab, TestColor, css, open_tab }
 import ../helpers {
-  add_card, add_right_cards, address_of, burn_rows, click_cell, go_to, open_still, start_over,
-  submit_cards, write_card,
+  address_of, burn_rows, click_cell, go_to, open_still, start_over, submit_cards, write_card,
+  write_right_cards,
 }
-import ../rules/examples { two_step }
+import ../rules/examples { bell_sprouts, fern_sprouts, puff_dies, two_step }
 
 with test_tabs
 
@@ -11,9 +11,9 @@ test "the score line stands still from the solving of a burn until it's started 
   set_time_limit(2m)
   tab = open_tab("/")
   tab.click("Advance one season")
-  add_card(tab, "Smokepuff dies", "plants of any kind", ["0 plants"])
-  add_card(tab, "Ashfern sprouts", "ferns", ["2 ferns"])
-  add_card(tab, "Emberbell sprouts", "ferns", ["3 ferns", "4 ferns", "5 ferns", "6 ferns"])
+  write_card(tab, puff_dies)
+  write_card(tab, fern_sprouts)
+  write_card(tab, bell_sprouts)
   submit_cards(tab)
   tab.click("Test plot")
   expect tab.has_text(css("#fit"), "of your 14 findings")
@@ -56,7 +56,7 @@ test "the score line stands still from the solving of a burn until it's started 
 test "a clue isn't said to cost a move once it's free" {
   tab = open_tab("/")
   expect tab.attribute("Clue", "data-tip") == "Costs a move"
-  add_right_cards(tab)
+  write_right_cards(tab)
   submit_cards(tab)
   tab.click("Test plot")
   expect tab.attribute("Clue", "data-tip") == "Free, now that this burn is solved"
@@ -81,7 +81,7 @@ test "the banner greens while a numbered burn is solved, and not for a shared on
   expect tab.is_visible(css("#score")) and read_banner(tab) == at_first
 
   go_to(tab, "Cinder Flat")
-  add_right_cards(tab)
+  write_right_cards(tab)
   submit_cards(tab)
   expect read_banner(tab) != at_first
   start_over(tab)

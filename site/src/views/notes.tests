@@ -1,5 +1,6 @@
 import test_tabs { BrowserTab, css, open_tab }
-import ../helpers { add_card, click_cell }
+import ../helpers { click_cell, write_card }
+import ../rules/examples { fern_sprouts }
 
 with test_tabs
 
@@ -13,7 +14,7 @@ test "the notes list each situation once, with what's unexplained first" {
   click_cell(tab, 0, 6)
   tab.click("Advance one season")
   tab.click("Field notes")
-  add_card(tab, "Ashfern sprouts", "ferns", ["2 ferns"])
+  write_card(tab, fern_sprouts)
   expect rows_in(tab) == [
     "Smokepuff 0 0 0 0 Dies Unexplained",
     "Ashfern 1 0 0 1 Waits Fits",

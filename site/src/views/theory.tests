@@ -1,13 +1,13 @@
 import test_tabs { BrowserTab, css, open_tab, wait }
-import ../helpers { add_card, marked_cells, read_plot, sentences, start_over }
+import ../helpers { marked_cells, read_plot, sentences, start_over, write_card }
+import ../rules/cards { dies, spreads_over, sprouts }
+import ../rules/examples { fern_sprouts }
 
 with test_tabs
 
 test "a card's sentence follows its controls, and is kept" {
   tab = open_tab("/")
-  add_card(tab, "Emberbell spreads over a puff", "bells", [
-    "3 bells", "1 bell", "2 bells", "1 bell",
-  ])
+  write_card(tab, spreads_over(:bell, :puff).beside([3, 1, 2, 1], :bells))
   tab.click("Add a condition")
   tab.click("0 ferns")
   tab.reload()
@@ -19,8 +19,8 @@ test "a card's sentence follows its controls, and is kept" {
 
 test "the forecast follows the cards, in their order" {
   tab = open_tab("/")
-  add_card(tab, "Emberbell sprouts", "ferns", ["2 ferns"])
-  add_card(tab, "Smokepuff sprouts", "ferns", ["1 fern", "2 ferns"])
+  write_card(tab, sprouts(:bell).beside([2], :ferns))
+  write_card(tab, sprouts(:puff).beside([1, 2], :ferns))
   expect read_plot(tab, "#outcome", rows: 1) == [".pbp.."]
   tab.focus(css("aside li:last-child > button"))
   for key in ["space", "up", "space"] { tab.press(key) }
@@ -29,8 +29,8 @@ test "the forecast follows the cards, in their order" {
 
 test "a discarded card can be put back where it was" {
   tab = open_tab("/")
-  add_card(tab, "Ashfern dies", "puffs", ["0 puffs"])
-  add_card(tab, "Smokepuff dies", "ferns", ["6 ferns"])
+  write_card(tab, dies(:fern).beside([0], :puffs))
+  write_card(tab, dies(:puff).beside([6], :ferns))
   tab.click("Discard: Ashfern dies beside no puffs.")
   expect sentences(tab) == ["Smokepuff dies beside exactly 6 ferns."]
   tab.click("Undo")
@@ -40,7 +40,7 @@ test "a discarded card can be put back where it was" {
 
 test "cards are weighed against the findings, and only against those" {
   tab = open_tab("/")
-  add_card(tab, "Ashfern sprouts", "ferns", ["2 ferns"])
+  write_card(tab, fern_sprouts)
   expect tab.texts(css(".standing")) == ["No finding tests this yet"]
   expect tab.texts(css(".tally")) == List.filled(7, "–")
   tab.click("Advance one season")
@@ -56,7 +56,7 @@ test "cards are weighed against the findings, and only against those" {
 test "the cells that the theory gets wrong are marked" {
   tab = open_tab("/")
   tab.click("Advance one season")
-  add_card(tab, "Ashfern sprouts", "ferns", ["2 ferns"])
+  write_card(tab, fern_sprouts)
   wait(2s)
   expect marked_cells(tab, "#outcome", (255, 111, 145)) == [(5, 1)]
   expect tab.texts(css("#summary")) == ["4 changes · 1 unexplained"]
@@ -80,10 +80,7 @@ test "a new card at the end of a long theory is scrolled into sight" {
 
 test "two discarded cards come back in their order, if the older is undone first" {
   tab = open_tab("/")
-  for change in ["Ashfern sprouts", "Emberbell sprouts"] {
-    add_card(tab, change, "ferns", ["2 ferns"])
-  }
-
+  for card in [fern_sprouts, sprouts(:bell).beside([2], :ferns)] { write_card(tab, card) }
   written = sentences(tab)
   for sentence in written { tab.click("Discard: {sentence}") }
   tab.click(css(".toasts > :last-child button", text: "Undo"))
@@ -93,10 +90,10 @@ test "two discarded cards come back in their order, if the older is undone first
 
 test "Undo brings a card back even if the burn has been started over since" {
   tab = open_tab("/")
-  add_card(tab, "Ashfern dies", "puffs", ["0 puffs"])
+  write_card(tab, dies(:fern).beside([0], :puffs))
   tab.click("Discard: Ashfern dies beside no puffs.")
   start_over(tab)
-  add_card(tab, "Smokepuff dies", "ferns", ["6 ferns"])
+  write_card(tab, dies(:puff).beside([6], :ferns))
   tab.click("Undo")
   expect sentences(tab)
     == ["Ashfern dies beside no puffs.", "Smokepuff dies beside exactly 6 ferns."]

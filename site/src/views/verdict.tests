@@ -1,5 +1,8 @@
 import test_tabs { BrowserTab, css, open_tab }
-import ../helpers { add_card, add_right_cards, click_cell, soil_letter, submit_cards, take_clue }
+import ../helpers {
+  click_cell, soil_letter, submit_cards, take_clue, write_card, write_right_cards,
+}
+import ../rules/examples { eager_fern_sprouts, puff_dies }
 
 with test_tabs
 
@@ -16,8 +19,8 @@ fn read_cells(tab: BrowserTab, canvas: Str, width: F64, middles: [(Int, Int)]) -
 
 test "a wrong theory is shown one patch where it goes wrong" {
   tab = open_tab("/")
-  add_card(tab, "Smokepuff dies", "plants of any kind", ["0 plants"])
-  add_card(tab, "Ashfern sprouts", "ferns", ["2 ferns", "3 ferns"])
+  write_card(tab, puff_dies)
+  write_card(tab, eager_fern_sprouts)
   submit_cards(tab)
 
   // A gap can have 3, 4, 5 or 6 ferns in 10, 6, 3 and 1 ways.
@@ -40,7 +43,7 @@ test "a wrong theory is shown one patch where it goes wrong" {
 test "a right theory passes, though it's worded differently from the laws" {
   tab = open_tab("/")
   tab.click("Advance one season")
-  add_right_cards(tab)
+  write_right_cards(tab)
   submit_cards(tab)
   expect tab.texts(css("#score")) == ["★★★ Solved in 1 move. Par is 5."]
   expect tab.texts(css(".laws li")) == [
@@ -52,7 +55,7 @@ test "a right theory passes, though it's worded differently from the laws" {
 
 test "changing a card doesn't change the verdict until it's submitted" {
   tab = open_tab("/")
-  add_right_cards(tab)
+  write_right_cards(tab)
   tab.click("6 ferns")
   submit_cards(tab)
   tab.click("Back to the plot")
@@ -72,7 +75,7 @@ test "a theory with no cards, or with an unfinished one, can't be submitted" {
 
 test "one blank condition holds back a theory whose other cards are finished" {
   tab = open_tab("/")
-  add_right_cards(tab)
+  write_right_cards(tab)
   tab.click("Add a condition")
   expect tab.is_disabled("Submit and grow the hillside")
   tab.click("0 bells")
@@ -88,7 +91,7 @@ test "going over par loses a star" {
     take_clue(tab)
   }
 
-  add_right_cards(tab)
+  write_right_cards(tab)
   submit_cards(tab)
   expect tab.texts(css("#score")) == ["★★☆ Solved in 6 moves. Par is 5."]
 }
