@@ -1,6 +1,8 @@
 // Steps and questions that the page tests share.
+import json
 import test_tabs { BrowserTab, css, open_blank_tab, open_tab, wait }
 import ./rules/cards { Card, Change, sprouts }
+import ./rules/example_saves { OldNotebook, OldWork }
 import ./rules/examples { fern_sprouts, puff_dies }
 import ./rules/link
 import ./rules/sharing { SharedBurn }
@@ -26,6 +28,10 @@ pub fn open_saved(text: Str) -> BrowserTab {
   tab.store(:local, "notebook", text)
   tab.visit("/")
   tab
+}
+
+pub fn open_old_notebook(on_burn: Int, work_by_burn: List<(Int, OldWork)>) -> BrowserTab {
+  open_saved(json.encode(OldNotebook { burn_number: on_burn, work_by_burn }))
 }
 
 pub fn address_of(burn: SharedBurn) -> Text { "/#{link.code_for(burn)}" }

@@ -1,4 +1,4 @@
-// What's read from a save's text. What the player is then told is in ../notebook.tests.
+// What's read from a save's text. What the player is then told is in ../damage.tests.
 import ./cards { Card, Theory }
 import ./deck { Discard, Pile }
 import ./example_saves {

@@ -1,4 +1,4 @@
-import test_tabs { css, open_blank_tab, open_tab }
+import test_tabs { css, open_tab }
 import ../helpers {
   go_to, open_saved, sentences, submit_cards, take_clue, write_card, write_right_cards,
 }
@@ -68,17 +68,6 @@ test "starting over asks first" {
   tab.click("Start this burn over")
   tab.click("Erase")
   expect tab.has_text(css("#scoreline"), "· 0 moves ·")
-}
-
-test "a damaged notebook gives a fresh start" {
-  tab = open_blank_tab()
-  tab.store(
-    :local,
-    "notebook",
-    each(`{"burn_number":0}`, `{"work_by_burn":[[1,{"planting":{"rows":[]}}]]}`),
-  )
-  tab.visit("/")
-  expect tab.texts(css("#packing")) == ["14 situations · ✦ 14 new"]
 }
 
 test "at any width, each name in the list is on one line, and the scores line up" {
