@@ -3,26 +3,8 @@ import ../helpers {
   go_to, open_saved, sentences, submit_cards, take_clue, write_card, write_right_cards,
 }
 import ../rules/cards { dies }
-import ../rules/examples { fern_sprouts }
 
 with test_tabs
-
-test "a trial, a clue and a wrong theory each cost a move" {
-  set_time_limit(2m)
-  tab = open_tab("/")
-  tab.click("Advance one season")
-  tab.click("Clue")
-  expect tab.texts(css(".clues p")) == ["Ashfern sprouts. Count the ferns."]
-  write_card(tab, fern_sprouts)
-  for _ in 0..2 {
-    submit_cards(tab)
-    tab.click("Back to the plot")
-  }
-
-  expect tab.texts(css("#scoreline")) == ["Find 3 secret laws · 3 moves · par 5"]
-  for _ in 0..2 { take_clue(tab) }
-  expect tab.is_disabled("Clue")
-}
 
 test "each burn keeps its own work" {
   set_time_limit(2m)

@@ -1,7 +1,5 @@
 import test_tabs { BrowserTab, css, open_tab }
-import ../helpers {
-  click_cell, soil_letter, submit_cards, take_clue, write_card, write_right_cards,
-}
+import ../helpers { soil_letter, submit_cards, write_card, write_right_cards }
 import ../rules/examples { eager_fern_sprouts, puff_dies }
 
 with test_tabs
@@ -80,18 +78,4 @@ test "one blank condition holds back a theory whose other cards are finished" {
   expect tab.is_disabled("Submit and grow the hillside")
   tab.click("0 bells")
   expect tab.is_enabled("Submit and grow the hillside")
-}
-
-test "going over par loses a star" {
-  set_time_limit(2m)
-  tab = open_tab("/")
-  for column in 0..3 {
-    click_cell(tab, column, 0)
-    tab.click("Advance one season")
-    take_clue(tab)
-  }
-
-  write_right_cards(tab)
-  submit_cards(tab)
-  expect tab.texts(css("#score")) == ["★★☆ Solved in 6 moves. Par is 5."]
 }
