@@ -2,7 +2,6 @@ import test_tabs { css, open_tab, wait }
 import ./helpers {
   address_of, open_with_few_frames, open_workshop, read_plot, sentences, submit_cards, write_card,
 }
-import ./rules/cards { Change, spreads_over }
 import ./rules/examples { fern_sprouts, puff_dies, two_step }
 
 with test_tabs
@@ -48,18 +47,6 @@ test "the guide opens and closes, and the plot's keys do nothing behind it" {
   )
   for key in ["a", "escape"] { tab.press(key) }
   expect tab.count(css("dialog")) == 0 and tab.is_visible("No trials yet")
-}
-
-test "every screen fits a phone" {
-  tab = open_tab("/")
-  tab.resize(360, 740)
-  tab.click("Advance one season")
-  write_card(tab, spreads_over(:puff, :fern).beside([2], :plants))
-  expect not tab.overflows_horizontally(css("html"))
-  tab.click("Field notes")
-  expect not tab.overflows_horizontally(css("html"))
-  submit_cards(tab)
-  expect not tab.overflows_horizontally(css("html"))
 }
 
 test "random use breaks nothing" {

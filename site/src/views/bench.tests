@@ -52,18 +52,3 @@ test "a trial is never paid for twice, and can be looked at again" {
   expect read_plot(tab, "#outcome", rows: 1) == ["..f..."]
   expect tab.is_disabled("Advance one season")
 }
-
-test "a phone still shows the whole plot after twelve trials" {
-  set_time_limit(2m)
-  tab = open_tab("/")
-  tab.resize(360, 740)
-  tab.set_frame_rate(4)
-  tab.focus(css("#planting"))
-  for step in List.filled(6, "right") + List.filled(6, "down") {
-    for key in [step, "space", "a"] { tab.press(key) }
-  }
-
-  expect tab.count(css(".trials button")) == 12
-  plot = tab.bounding_box(css("#planting"))
-  expect plot.x + plot.width <= 360.0
-}

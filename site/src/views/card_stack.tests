@@ -1,6 +1,6 @@
 import test_tabs { css, open_tab }
-import ../helpers { sentences, write_card }
-import ../rules/cards { sprouts }
+import ../helpers { go_to, sentences, start_over, write_card }
+import ../rules/cards { dies, sprouts }
 import ../rules/examples { fern_sprouts }
 
 with test_tabs
@@ -22,4 +22,47 @@ test "a card is marked if it's untested, overruled, impossible or missing a coun
     == "Smokepuff sprouts beside exactly 4 ferns and exactly 3 bells and … puffs."
   expect tab.texts(css(".standing"))[2] == "Choose a count to finish this card"
   expect not tab.is_visible("Add a condition")
+}
+
+test "a discarded card can be put back where it was" {
+  tab = open_tab("/")
+  write_card(tab, dies(:fern).beside([0], :puffs))
+  write_card(tab, dies(:puff).beside([6], :ferns))
+  tab.click("Discard: Ashfern dies beside no puffs.")
+  expect sentences(tab) == ["Smokepuff dies beside exactly 6 ferns."]
+  tab.click("Undo")
+  expect sentences(tab)
+    == ["Ashfern dies beside no puffs.", "Smokepuff dies beside exactly 6 ferns."]
+}
+
+test "two discarded cards come back in their order, if the older is undone first" {
+  tab = open_tab("/")
+  for card in [fern_sprouts, sprouts(:bell).beside([2], :ferns)] { write_card(tab, card) }
+  written = sentences(tab)
+  for sentence in written { tab.click("Discard: {sentence}") }
+  tab.click(css(".toasts > :last-child button", text: "Undo"))
+  tab.click("Undo")
+  expect sentences(tab) == written
+}
+
+test "a discarded card goes back to its own burn" {
+  tab = open_tab("/")
+  write_card(tab, dies(:fern).beside([0], :puffs))
+  tab.click("Discard: Ashfern dies beside no puffs.")
+  go_to(tab, "Whorl Ridge")
+  tab.click("Undo")
+  expect tab.count(css(".sentence")) == 0
+  go_to(tab, "Cinder Flat")
+  expect sentences(tab) == ["Ashfern dies beside no puffs."]
+}
+
+test "Undo brings a card back even if the burn has been started over since" {
+  tab = open_tab("/")
+  write_card(tab, dies(:fern).beside([0], :puffs))
+  tab.click("Discard: Ashfern dies beside no puffs.")
+  start_over(tab)
+  write_card(tab, dies(:puff).beside([6], :ferns))
+  tab.click("Undo")
+  expect sentences(tab)
+    == ["Ashfern dies beside no puffs.", "Smokepuff dies beside exactly 6 ferns."]
 }

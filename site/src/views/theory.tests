@@ -1,6 +1,6 @@
-import test_tabs { BrowserTab, css, open_tab, wait }
-import ../helpers { marked_cells, read_plot, sentences, start_over, write_card }
-import ../rules/cards { dies, spreads_over, sprouts }
+import test_tabs { css, open_tab, wait }
+import ../helpers { marked_cells, read_plot, sentences, write_card }
+import ../rules/cards { spreads_over, sprouts }
 import ../rules/examples { fern_sprouts }
 
 with test_tabs
@@ -25,17 +25,6 @@ test "the forecast follows the cards, in their order" {
   tab.focus(css("aside li:last-child > button"))
   for key in ["space", "up", "space"] { tab.press(key) }
   expect read_plot(tab, "#outcome", rows: 1) == [".ppp.."]
-}
-
-test "a discarded card can be put back where it was" {
-  tab = open_tab("/")
-  write_card(tab, dies(:fern).beside([0], :puffs))
-  write_card(tab, dies(:puff).beside([6], :ferns))
-  tab.click("Discard: Ashfern dies beside no puffs.")
-  expect sentences(tab) == ["Smokepuff dies beside exactly 6 ferns."]
-  tab.click("Undo")
-  expect sentences(tab)
-    == ["Ashfern dies beside no puffs.", "Smokepuff dies beside exactly 6 ferns."]
 }
 
 test "cards are weighed against the findings, and only against those" {
@@ -76,25 +65,4 @@ test "a new card at the end of a long theory is scrolled into sight" {
   wait(1s)
   (editor, pane) = (tab.bounding_box(css(".editor")), tab.bounding_box(css(".deck")))
   expect pane.y <= editor.y and editor.y + editor.height <= pane.y + pane.height
-}
-
-test "two discarded cards come back in their order, if the older is undone first" {
-  tab = open_tab("/")
-  for card in [fern_sprouts, sprouts(:bell).beside([2], :ferns)] { write_card(tab, card) }
-  written = sentences(tab)
-  for sentence in written { tab.click("Discard: {sentence}") }
-  tab.click(css(".toasts > :last-child button", text: "Undo"))
-  tab.click("Undo")
-  expect sentences(tab) == written
-}
-
-test "Undo brings a card back even if the burn has been started over since" {
-  tab = open_tab("/")
-  write_card(tab, dies(:fern).beside([0], :puffs))
-  tab.click("Discard: Ashfern dies beside no puffs.")
-  start_over(tab)
-  write_card(tab, dies(:puff).beside([6], :ferns))
-  tab.click("Undo")
-  expect sentences(tab)
-    == ["Ashfern dies beside no puffs.", "Smokepuff dies beside exactly 6 ferns."]
 }
