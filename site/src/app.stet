@@ -4,7 +4,7 @@ import widgets/shortcuts
 import widgets/tabs
 import widgets/toasts
 import widgets/tooltips
-import ./screens
+import ./screens { Tab }
 import ./views/bench { Bench }
 import ./views/hills { HillsideScreen }
 import ./views/masthead { Masthead, Scoreline }
@@ -60,7 +60,10 @@ view Page() {
     }
     <Masthead/>
     <main>
-      if screens.current == :workshop { <Workshop/> } else { <Fieldwork/> }
+      match screens.current {
+        :fieldwork(tab) => <Fieldwork tab={tab}/>
+        :workshop => <Workshop/>
+      }
     </main>
     <dialog.ConfirmDialog/>
     <toasts.ToastList/>
@@ -68,25 +71,24 @@ view Page() {
   </div>
 }
 
-view Fieldwork() {
+view Fieldwork(tab: Tab) {
   <div class="tab-bar">
     <tabs.Tabs
       id="screens"
       aria-label="Fieldwork"
-      items={screens.of_a_burn}
-      selected={screens.current}
-      on.select={screens.show(value)}
+      items={Tab.all}
+      selected={tab}
+      on.select={screens.show_tab(value)}
     >
-      view label(screen) { {screen.label} }
+      view label(item) { {item.label} }
     </tabs.Tabs>
     <Scoreline/>
   </div>
   <tabs.Panel id="screens">
-    match screens.current {
+    match tab {
       :plot => <div class="desk"><Bench/><TheoryPanel/></div>
       :notes => <div class="desk"><FieldNotes/><TheoryPanel/></div>
       :hillside => <HillsideScreen/>
-      :workshop => {}
     }
   </tabs.Panel>
 }

@@ -19,7 +19,7 @@ pub const commands: List<Command<Shortcut>> = [
 
 pub fn run(shortcut: Shortcut) {
   // These all work on the plot, which mustn't change while it's out of sight.
-  if screens.current != :plot { return }
+  if screens.current is not :fieldwork(:plot) { return }
   match shortcut {
     :choose(cell) => trowel.choose(cell)
     :advance => notebook.advance_season()

@@ -2,30 +2,34 @@
 import ./notebook
 import ./rules/saved_work { Place }
 
-pub table Screen | label: Str {
-  plot           | "Test plot"
-  notes          | "Field notes"
-  hillside       | "Hillside"
-  workshop       | "The workshop"
+pub table Tab | label: Str {
+  plot        | "Test plot"
+  notes       | "Field notes"
+  hillside    | "Hillside"
 }
 
-pub const of_a_burn: List<Screen> = [:plot, :notes, :hillside]
+// The player is either studying a burn, in one of its tabs, or making one.
+pub type Screen = fieldwork(Tab) | workshop
 
-// A tab that's reloaded in the workshop stays there.
+// A page that's reloaded in the workshop stays there.
 const workshop_key = "in_workshop"
 
 pub var current: Screen = if Storage.get(:session, workshop_key) is none {
-  :plot
+  :fieldwork(:plot)
 } else {
   :workshop
 }
 
-pub fn show(screen: Screen) {
+fn show(screen: Screen) {
   @current = screen
   _ = Storage.set(:session, workshop_key, if screen == :workshop { "yes" } else { none })
 }
 
+pub fn show_tab(tab: Tab) { show(:fieldwork(tab)) }
+
+pub fn show_workshop() { show(:workshop) }
+
 pub fn visit_burn(place: Place) {
   notebook.go_to_burn(place)
-  show(:plot)
+  show_tab(:plot)
 }

@@ -26,7 +26,7 @@ pub view BurnList(on.close) {
   }
 
   fn make_burn() {
-    screens.show(:workshop)
+    screens.show_workshop()
     on.close()
   }
 
@@ -56,7 +56,7 @@ pub view BurnList(on.close) {
 
     // One of the new cards may have the id of the theory's open one.
     close_card()
-    screens.show(:workshop)
+    screens.show_workshop()
     await on.close()
   }
 
@@ -67,7 +67,7 @@ pub view BurnList(on.close) {
     detail = "Its trials, cards, clues and score will be erased."
     if await dialog.confirm(question, detail: detail, accept: "Erase", is_destructive: true) {
       notebook.start_over(place)
-      screens.show(:plot)
+      screens.show_tab(:plot)
       await on.close()
     }
   }
@@ -79,7 +79,7 @@ pub view BurnList(on.close) {
     detail = "Its trials, cards, clues and score will be erased. Only its link can open it again."
     if await dialog.confirm(question, detail: detail, accept: "Remove", is_destructive: true) {
       notebook.remove_burn(shared)
-      screens.show(:plot)
+      screens.show_tab(:plot)
       await on.close()
     }
   }

@@ -22,7 +22,7 @@ pub view HillsideScreen() {
         <p>
           "Submit a theory, and one will grow by your cards while the other grows by the truth."
         </p>
-        <button on.click={screens.show(:plot)}>
+        <button on.click={screens.show_tab(:plot)}>
           <Icon name={icons.arrow_left}/>"Back to the plot"
         </button>
       </div>

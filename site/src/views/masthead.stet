@@ -19,7 +19,7 @@ pub view Masthead() {
         <h1>"What Grows After Fire"</h1>
         <p id="story">
           if screens.current == :workshop {
-            <b>"{screens.current.label}."</b>" Invent laws for a friend to work out."
+            <b>"The workshop."</b>" Invent laws for a friend to work out."
           } else {
             <b><bdi>{notebook.burn.name}</bdi>"."</b>" {notebook.burn.story}"
           }

@@ -22,7 +22,7 @@ fn take_clue(event: PointerEvent) {
 
 fn submit() {
   notebook.submit_theory()
-  screens.show(:hillside)
+  screens.show_tab(:hillside)
   Window.focus("verdict")
 }
 

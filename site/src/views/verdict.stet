@@ -35,7 +35,7 @@ view Refuted(judged: Theory, mistake: Situation) {
       if judged == notebook.theory { "Your theory" } else { "The theory that you last submitted" }
       " goes wrong in {@mistake_count} of the {situation_count} situations. This one is in your field notes."
     </p>
-    <button on.click={screens.show(:plot)}>
+    <button on.click={screens.show_tab(:plot)}>
       <Icon name={icons.arrow_left}/>"Back to the plot"
     </button>
   </div>

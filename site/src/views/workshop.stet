@@ -10,7 +10,7 @@ import ./hills { DraftHillside }
 import ./link_field { LinkField }
 
 pub view Workshop() {
-  <button class="ghost back" on.click={screens.show(:plot)}>
+  <button class="ghost back" on.click={screens.show_tab(:plot)}>
     <Icon name={icons.arrow_left}/>"Back to the plot"
   </button>
   <div class="workshop">
