@@ -9,12 +9,24 @@ import ../rules/saved_work { Place }
 import ../rules/sharing { SharedBurn }
 import ../rules/wording { amount }
 import ../screens
-import ./card_stack { close_card }
 import ./link_field { LinkField }
 import ./stars { Stars }
 
 // In the workshop, the player isn't on any burn.
 live current: Place? = if screens.current == :workshop { none } else { notebook.place }
+
+// Returns false if the player would rather keep the draft that they have.
+fn copy_to_draft(place: Place, name: Text) -> Bool {
+  notebook.start_draft(place, may_replace: false) catch :draft_has_work {
+    question = "Replace your draft?"
+    detail = "Its name and cards will be erased, and those of {name} put in their place."
+    agreed = await dialog.confirm(question, detail: detail, accept: "Replace", is_destructive: true)
+    if not agreed { return false }
+    notebook.start_draft(place, may_replace: true)
+  }
+
+  true
+}
 
 pub view BurnList(on.close) {
   // There's one more wild burn to go on to, until they run out.
@@ -33,31 +45,15 @@ pub view BurnList(on.close) {
   action start_draft() {
     skip if running
 
-    (place, name) = (notebook.place, notebook.burn.name)
-    {
-      notebook.start_draft(place, may_replace: false) catch :draft_has_work {
-        question = "Replace your draft?"
-        detail = "Its name and cards will be erased, and those of {name} put in their place."
-        if not await dialog.confirm(
-          question,
-          detail: detail,
-          accept: "Replace",
-          is_destructive: true,
-        ) {
-          return
-        }
-
-        notebook.start_draft(place, may_replace: true)
-      }
-    } catch _ {
+    is_started = await copy_to_draft(notebook.place, notebook.burn.name) catch _ {
       toasts.show("That burn is no longer solved, so your draft was kept.", kind: :warning)
       return
     }
 
-    // One of the new cards may have the id of the theory's open one.
-    close_card()
-    screens.show_workshop()
-    await on.close()
+    if is_started {
+      screens.show_workshop()
+      await on.close()
+    }
   }
 
   action start_over() {

@@ -11,20 +11,21 @@ import ../rules/wording { amount }
 import ./card_editor { CardEditor }
 import ./pictures { PlantIcon }
 
-var open_id: Int? = none
+// The card whose editor is showing. Each stack counts its ids from 1, so an id alone won't do.
+var opened: (Stack, Int)? = none
 
 pub fn new_card(stack: Stack, blank: Card) {
   notebook.add_card(stack, blank)
-  if notebook.deck_in(stack).entries.last() is some(entry) { open_card(entry.id) }
+  if notebook.deck_in(stack).entries.last() is some(entry) { open_card(stack, entry.id) }
 }
 
-fn open_card(id: Int) {
-  @open_id = id
+fn open_card(stack: Stack, id: Int) {
+  @opened = (stack, id)
   Window.focus("card-{id}")
   Window.scroll_into_view("rule-{id}")
 }
 
-pub fn close_card() { @open_id = none }
+fn close_card() { @opened = none }
 
 action discard(stack: Stack, entry: Entry) {
   overlap if running
@@ -62,7 +63,7 @@ pub view CardStack(stack: Stack) {
 }
 
 view RuleCard(stack: Stack, entry: Entry, position: Size?) {
-  live is_open = @open_id == entry.id
+  live is_open = @opened == (stack, entry.id)
   live subject = entry.card.change.subject()
   live sentence = wording.card(entry.card)
 
@@ -79,7 +80,7 @@ view RuleCard(stack: Stack, entry: Entry, position: Size?) {
         id="card-{entry.id}"
         class="plain sentence"
         aria-expanded={@is_open}
-        on.click={if @is_open { close_card() } else { open_card(entry.id) }}
+        on.click={if @is_open { close_card() } else { open_card(stack, entry.id) }}
       >
         <span class="emblem"><PlantIcon plant={@subject}/></span>
         <span class="words">{@sentence}</span>

@@ -1,5 +1,5 @@
 import test_tabs { css, open_tab }
-import ../helpers { go_to, sentences, start_over, write_card }
+import ../helpers { go_to, open_still, open_workshop, sentences, start_over, write_card }
 import ../rules/cards { dies, sprouts }
 import ../rules/examples { fern_sprouts }
 
@@ -22,6 +22,17 @@ test "a card is marked if it's untested, overruled, impossible or missing a coun
     == "Smokepuff sprouts beside exactly 4 ferns and exactly 3 bells and … puffs."
   expect tab.texts(css(".standing"))[2] == "Choose a count to finish this card"
   expect not tab.is_visible("Add a condition")
+}
+
+test "opening a card doesn't open the one that has its id in another stack" {
+  set_time_limit(2m)
+  tab = open_still("/")
+  write_card(tab, fern_sprouts)
+  open_workshop(tab)
+  write_card(tab, fern_sprouts)
+  expect tab.count(css(".editor")) == 1
+  tab.click("Back to the plot")
+  expect sentences(tab).size == 1 and tab.count(css(".editor")) == 0
 }
 
 test "a discarded card can be put back where it was" {
