@@ -33,19 +33,14 @@ pub view HillsideScreen() {
 }
 
 view Race(theory: Theory, truth: Theory) {
-  var seed = first_seed
   var hills = Hillsides(theory, truth, first_seed)
-  var seasons_a_second = usual_speed
   var marks_differences = true
   live differences = @hills.by_theory.differences(@hills.by_truth)
-
-  fn start_over() { @hills = Hillsides(theory, truth, @seed) }
-
-  task follow_sowing {
-    restart on theory, truth, @seed
-
-    start_over()
-  }
+  live seasons = playback(
+    [theory, truth],
+    on.rewind: @hills = Hillsides(theory, truth, value),
+    on.advance: @hills.advance(),
+  )
 
   <Pair
     by_theory={Hill {
@@ -53,14 +48,9 @@ view Race(theory: Theory, truth: Theory) {
       marked: if @marks_differences { @differences } else { [] },
     }}
     by_truth={Hill { ground: @hills.by_truth }}
-    growth_ms={growth_ms_at(@seasons_a_second)}
+    growth_ms={@seasons.growth_ms}
   />
-  <Controls
-    seasons_a_second={edit @seasons_a_second}
-    on.advance={@hills.advance()}
-    on.rewind={start_over()}
-    on.sow={@seed += 1}
-  >
+  <Controls seasons={@seasons}>
     <label>
       <input type="checkbox" role="switch" checked={edit @marks_differences}/>"Mark differences"
     </label>
@@ -74,45 +64,38 @@ view Race(theory: Theory, truth: Theory) {
 }
 
 pub view DraftHillside(laws: Theory) {
-  var seed = first_seed
   var ground = hillside.sow(first_seed)
   var season = 0
-  var seasons_a_second = usual_speed
-
-  fn start_over() { (@ground, @season) = (hillside.sow(@seed), 0) }
-
-  fn advance() {
-    (@ground, @season) = (@ground.next_season(laws), @season + 1)
-  }
-
-  task follow_sowing {
-    restart on laws, @seed
-
-    start_over()
-  }
+  live seasons = playback(
+    [laws],
+    on.rewind: (@ground, @season) = (hillside.sow(value), 0),
+    on.advance: (@ground, @season) = (@ground.next_season(laws), @season + 1),
+  )
 
   <HillPicture
     shown={Hill { ground: @ground }}
-    growth_ms={growth_ms_at(@seasons_a_second)}
+    growth_ms={@seasons.growth_ms}
     id="by-draft"
     class="hill"
     role="img"
     aria-label="A hillside that grows by your cards"
   />
-  <Controls
-    seasons_a_second={edit @seasons_a_second}
-    on.advance={advance()}
-    on.rewind={start_over()}
-    on.sow={@seed += 1}
-  >
-    <p id="season">"Season {@season}"</p>
-  </Controls>
+  <Controls seasons={@seasons}><p id="season">"Season {@season}"</p></Controls>
 }
 
-fn growth_ms_at(seasons_a_second: Int) -> F64 { 750.0 / F64(seasons_a_second) }
+// Runs the seasons of whatever grows by these theories, and rewinds it when one of them changes.
+// `on.rewind` is given the seed to sow from.
+helper playback(theories: List<Theory>, on.rewind: Int, on.advance) {
+  var seed = first_seed
+  pub var seasons_a_second = usual_speed
+  pub var is_playing = not prefers_stillness()
+  pub live growth_ms = 750.0 / F64(@seasons_a_second)
 
-view Controls(edit seasons_a_second: Int, children: view(), on.advance, on.rewind, on.sow) {
-  var is_playing = not prefers_stillness()
+  task follow_sowing {
+    restart on theories, @seed
+
+    rewind()
+  }
 
   task play {
     run while @is_playing
@@ -126,22 +109,46 @@ view Controls(edit seasons_a_second: Int, children: view(), on.advance, on.rewin
     }
   }
 
+  pub fn play_or_pause() { @is_playing = not @is_playing }
+
+  pub fn step() {
+    @is_playing = false
+    on.advance()
+  }
+
+  pub fn rewind() { on.rewind(@seed) }
+
+  pub fn sow_afresh() { @seed += 1 }
+
+  pub fn set_speed(speed: Int) { @seasons_a_second = speed }
+}
+
+view Controls(seasons: playback, children: view()) {
   <div class="controls">
-    <button class="play" on.click={@is_playing = not @is_playing}>
-      if @is_playing { <Icon name={icons.pause}/>"Pause" } else { <Icon name={icons.play}/>"Play" }
-    </button>
-    <button
-      class="ghost"
-      on.click={
-        @is_playing = false
-        on.advance()
+    <button class="play" on.click={seasons.play_or_pause()}>
+      if seasons.is_playing {
+        <Icon name={icons.pause}/>"Pause"
+      } else {
+        <Icon name={icons.play}/>"Play"
       }
-    >
-      <Icon name={icons.step_forward}/>"Step"
     </button>
-    <button class="ghost" on.click={on.rewind()}><Icon name={icons.rotate_ccw}/>"Rewind"</button>
-    <button class="ghost" on.click={on.sow()}><Icon name={icons.sprout}/>"Sow afresh"</button>
-    <label>"Speed" <input type="range" min="1" max="8" value={edit @seasons_a_second}/></label>
+    <button class="ghost" on.click={seasons.step()}><Icon name={icons.step_forward}/>"Step"</button>
+    <button class="ghost" on.click={seasons.rewind()}>
+      <Icon name={icons.rotate_ccw}/>"Rewind"
+    </button>
+    <button class="ghost" on.click={seasons.sow_afresh()}>
+      <Icon name={icons.sprout}/>"Sow afresh"
+    </button>
+    <label>
+      "Speed"
+      <input
+        type="range"
+        min="1"
+        max="8"
+        value={seasons.seasons_a_second}
+        on.input={seasons.set_speed(value)}
+      />
+    </label>
     children()
   </div>
 }

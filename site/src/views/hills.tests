@@ -269,3 +269,19 @@ test "changing the draft's cards rewinds its hillside, and changing its name doe
   wait(1s)
   expect tab.texts(css("#season")).any(it => it is "Season 6" | "Season 7" | "Season 8")
 }
+
+test "a draft's hillside that's playing grows by the cards as they are now" {
+  set_time_limit(3m)
+  tab = open_still("/")
+  open_workshop(tab)
+  tab.click("Play")
+  wait(500ms)
+  for card in [fern_sprouts, bell_sprouts, puff_dies] { write_card(tab, card) }
+  wait(1s)
+  tab.click("Pause")
+  season = tab.texts(css("#season"))[0].words().list()[1].to_int() else panic("no season is shown")
+  expect season > 0
+  var expected = sown_except(1, [])
+  for _ in 0..season { expected = grow(expected, cinder_flat) }
+  expect_plants(tab, "#by-draft", expected)
+}
