@@ -50,6 +50,9 @@ pub fn law_count(number: BurnNumber) -> Size {
   if wild_with_four_laws.has(number) { 4 } else { 5 }
 }
 
+// In these burns, the stray fifth law that wild.stet tries made no difference, and was left out.
+// They were found by inventing every burn's laws, which "every burn has as many laws as it's said
+// to", in burns.tests, does again to check this list.
 const wild_with_four_laws: List<Int> = [
   16, 38, 76, 78, 146, 158, 223, 254, 268, 273, 275, 282, 290, 303, 310, 325, 336, 343, 348, 371,
   385, 395, 430, 435, 441, 443, 472, 490, 496, 505, 520, 522, 540, 543, 551, 562, 563, 597, 627,

@@ -68,7 +68,8 @@ pub fn Card.fits(self, situation: Situation) -> Bool {
   @change.from == situation.center and @conditions.all(condition => condition.holds(situation))
 }
 
-pub fn Card.is_finished(self) -> Bool { @conditions.all(it => not it.counts.is_empty()) }
+// Whether every condition has a count. A shared burn's laws need more, in `sharing.is_finished`.
+pub fn Card.has_all_counts(self) -> Bool { @conditions.all(it => not it.counts.is_empty()) }
 
 pub data Theory { cards: List<Card> = [] }
 
@@ -80,7 +81,7 @@ pub fn Theory.can_be_submitted(self) -> Bool {
 
   claim result == (@cards.size > 0 and not has_blank)
 
-  not @cards.is_empty() and @cards.all(card => card.is_finished())
+  not @cards.is_empty() and @cards.all(card => card.has_all_counts())
 }
 
 // The position of the highest card that fits.

@@ -33,7 +33,7 @@ fn tally(change: Change, findings: [Finding]) -> Tally {
 }
 
 pub type Standing =
-  | unfinished
+  | missing_count
   | impossible
   | overruled
   | untested
@@ -54,7 +54,7 @@ pub fn standing(theory: Theory, position: Size, findings: [Finding]) -> Standing
   }
 
   card = theory.cards[position]
-  if not card.is_finished() { return :unfinished }
+  if not card.has_all_counts() { return :missing_count }
   fitting = all_situations().filter(it => card.fits(it))
   if fitting.is_empty() { return :impossible }
   if fitting.all(it => theory.deciding_card(it) != position) { return :overruled }

@@ -31,6 +31,6 @@ test "a card answers only for the findings that it decides" {
   }
 
   expect List.filled_by(6, i => standing(theory, i, findings))
-    == [:supported(1), :supported(2), :overruled, :untested, :impossible, :unfinished]
+    == [:supported(1), :supported(2), :overruled, :untested, :impossible, :missing_count]
   expect unexplained(theory, findings).is_empty()
 }

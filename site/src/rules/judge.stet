@@ -76,5 +76,5 @@ pub fn is_needed(theory: Theory, position: Size) -> Bool {
   claim result == any it: Situation { rest.outcome(it) != theory.outcome(it) }
 
   others = Theory { cards: theory.cards[..position] + theory.cards[position + 1..] }
-  not is_right(others, theory)
+  not act_alike(others, theory)
 }

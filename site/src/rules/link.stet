@@ -114,7 +114,7 @@ fn law_from(number: u32) -> Card {
 }
 
 proof fn law_reads_back(law: Card) {
-  require sharing.is_complete(law) and every it in law.conditions { sharing.is_in_order(it.counts) }
+  require sharing.is_finished(law) and every it in law.conditions { sharing.is_in_order(it.counts) }
   claim law_from(number_for(law)) == law
 
   // Each condition comes back from its own nine bits, which aren't all 0.

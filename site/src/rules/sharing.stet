@@ -20,7 +20,7 @@ pub table Flaw | message: Str {
 // Only `share` makes one, and nothing changes it. Two are the same burn just when they're equal.
 pub type SharedBurn { pub readonly name: Text, pub readonly laws: Theory }
   claim 1 <= @name.char_count() <= 40 and 1 <= @laws.cards.size <= 8
-  claim every law in @laws.cards { is_complete(law) }
+  claim every law in @laws.cards { is_finished(law) }
   // The same burn is never written in two ways.
   claim unicode.trim(@name) == @name
   claim every law in @laws.cards {
@@ -41,18 +41,18 @@ pub fn SharedBurn.burn(self) -> Burn {
 }
 
 // The editor keeps a card to between one and three conditions, but a save or a link may not.
-pub fn is_complete(card: Card) -> Bool {
+pub fn is_finished(card: Card) -> Bool {
   spec has_counts = every it in card.conditions { it.counts.size > 0 }
   claim result == (has_counts and 1 <= card.conditions.size <= 3)
 
-  card.is_finished() and 1 <= card.conditions.size <= most_conditions
+  card.has_all_counts() and 1 <= card.conditions.size <= most_conditions
 }
 
 pub fn share(typed_name: Str, written: Theory) -> SharedBurn fails Flaw {
   // The first check that fails is the one that's told, and a draft that passes them all is shared.
   spec is_named = 1 <= unicode.trim(typed_name).char_count() <= 40
   spec is_counted = is_named and 1 <= written.cards.size <= 8
-  spec is_written = is_counted and every card in written.cards { is_complete(card) }
+  spec is_written = is_counted and every card in written.cards { is_finished(card) }
   spec is_honest = is_written and every i in 0..written.cards.size { judge.is_needed(written, i) }
   claim succeeds == is_honest
   claim if fails :name { not is_named }
@@ -69,7 +69,7 @@ pub fn share(typed_name: Str, written: Theory) -> SharedBurn fails Flaw {
   laws = Theory { cards: written.cards.map(tidied) }
   if not (1 <= name.char_count() <= longest_name) { fail Flaw.name }
   if not (1 <= laws.cards.size <= most_laws) { fail Flaw.law_count }
-  if not laws.cards.all(is_complete) { fail Flaw.unfinished }
+  if not laws.cards.all(is_finished) { fail Flaw.unfinished }
   for position in 0..laws.cards.size {
     proof tidying_keeps_need(written, laws, position)
     if not judge.is_needed(laws, position) { fail Flaw.needless }
@@ -88,7 +88,7 @@ fn tidied(card: Card) -> Card {
   }
 
   claim every it: Situation { result.fits(it) == card.fits(it) }
-  claim is_complete(result) == is_complete(card)
+  claim is_finished(result) == is_finished(card)
   claim every it in result.conditions { is_in_order(it.counts) }
 
   conditions = card.conditions.map(it => Condition { ..it, counts: in_order(it.counts) })

@@ -6,7 +6,7 @@ import ./hillside
 import ./judge
 import ./situation { Cell, Count, plants }
 
-const most_drafts = 12
+const most_candidates = 12
 const seasons_to_settle = 24
 
 const pioneer_counts: List<List<Count>> = [[1], [2], [1, 2], [2, 3]]
@@ -27,16 +27,16 @@ const count_choices: List<List<Count>> = [
 // Most random laws end in ash or in a single plant, so this looks for some that are worth watching.
 pub fn invent_laws(seed: Int) -> Theory {
   var rng = random.new(seed)
-  for _ in 1..most_drafts {
-    laws = draft(edit rng)
+  for _ in 1..most_candidates {
+    laws = candidate_laws(edit rng)
     if is_lively(laws) { return laws }
   }
 
-  draft(edit rng)
+  candidate_laws(edit rng)
 }
 
 // The plants follow one another in a cycle, which keeps a hillside moving. One stray law is added.
-fn draft(edit rng: Rng) -> Theory {
+fn candidate_laws(edit rng: Rng) -> Theory {
   order = rng.sample(plants, 3)
   last: Cell = if rng.chance(0.5) { :bare } else { order[0] }
   pioneer = cards.sprouts(order[0]).beside(pick(edit rng, pioneer_counts), counting(order[0]))

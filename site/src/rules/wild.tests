@@ -1,7 +1,7 @@
-// Every wild burn's laws are some draft, whichever of them is lively.
-test "every law of a draft makes a difference, and could be written in the editor" (seed: Int) {
+// Every wild burn's laws are one of these candidates, whichever of them is lively.
+test "every law of a candidate makes a difference, and could be written in the editor" (seed: Int) {
   var rng = random.new(seed)
-  laws = draft(edit rng)
+  laws = candidate_laws(edit rng)
   expect 4 <= laws.cards.size <= 5
   for position, law in laws.cards {
     expect judge.is_needed(laws, position)

@@ -118,8 +118,8 @@ view Evidence(position: Size) {
 
 // Whether one of the draft's cards is fit to be a law.
 view Worth(position: Size) {
-  if not notebook.draft_laws.cards[position].is_finished() {
-    <p class="standing">{describe(:unfinished)}</p>
+  if not notebook.draft_laws.cards[position].has_all_counts() {
+    <p class="standing">{describe(:missing_count)}</p>
   } else if not judge.is_needed(notebook.draft_laws, position) {
     <p class="standing needless">"Makes no difference"</p>
   }
@@ -127,7 +127,7 @@ view Worth(position: Size) {
 
 fn describe(standing: Standing) -> Text {
   match standing {
-    :unfinished => "Choose a count to finish this card"
+    :missing_count => "Choose a count to finish this card"
     :impossible => "No cell can have these neighbors"
     :overruled => "A higher card always decides first"
     :untested => "No finding tests this yet"

@@ -63,7 +63,7 @@ test "changing a card doesn't change the verdict until it's submitted" {
   expect tab.count(css(".laws")) == 0
 }
 
-test "a theory with no cards, or with an unfinished one, can't be submitted" {
+test "a theory with no cards, or with one that lacks a count, can't be submitted" {
   tab = open_tab("/")
   expect tab.is_disabled("Submit and grow the hillside")
   tab.click("New card")
