@@ -90,9 +90,6 @@ pub fn Ground.differences(self, other: Ground) -> List<Spot> {
 
 pub fn Ground.situation_at(self, spot: Spot) -> Situation {
   claim result.center == @at(spot)
-  claim result.ferns == spot.neighbors().count(other => @at(other) == :fern)
-  claim result.bells == spot.neighbors().count(other => @at(other) == :bell)
-  claim result.puffs == spot.neighbors().count(other => @at(other) == :puff)
   claim every kind: Cell {
     result.count(kind) == spot.neighbors().count(other => @at(other) == kind)
   }

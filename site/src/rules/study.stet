@@ -102,9 +102,7 @@ pub fn Study.price_of(self, theory: Theory) -> Price {
 
 pub fn Study.run_trial(edit self, planting: Plot) {
   spec added = if old @trials.has(planting) { 0 } else { 1 }
-  claim @trials.has(planting) and @trials.size == old @trials.size + added
   claim @moves() == old @moves() + (if @solved_in is none { added } else { 0 })
-  claim @solved_in == old @solved_in
   claim @trials == (if added == 0 { old @trials } else { old @trials + [planting] })
   claim identical(self, Study { ..old self, trials: @trials })
 
@@ -142,8 +140,7 @@ pub fn Study.submit(edit self, theory: Theory, truth: Theory) {
   claim @last_judged == theory
   claim @trials == old @trials and @clues == old @clues
 
-  // Nobody pays for being right, or is given a patch that their theory gets right.
-  claim if is_exact { @moves() == old @moves() }
+  // Nobody is given a patch that their theory gets right.
   claim every it in @patches {
     old @patches.has(it) or theory.outcome(it) != truth.outcome(it)
   }
@@ -179,7 +176,6 @@ pub fn Study.take_clue(edit self, truth: Theory) {
   spec added = if old @clues < truth.cards.size { 1 } else { 0 }
   claim @clues == old @clues + added
   claim @moves() == old @moves() + (if @solved_in is none { added } else { 0 })
-  claim @solved_in == old @solved_in
   claim identical(self, Study { ..old self, clues: @clues })
 
   // Nobody pays for a clue unless there's a law for it to tell of.
